@@ -1,0 +1,30 @@
+import ./samples { Border, Doodle, block, bordered, sketch }
+
+test "empty borders are trimmed, but faint ink and inner gaps are kept" {
+  grid = sketch([".....", "..#..", ".....", ".+.#.", "....."])
+  crop = Rect { x: 1, y: 1, width: 3, height: 3 }
+  expect bounds(grid) == crop
+  expect cropped(grid, crop) == sketch([".#.", "...", "+.#"])
+}
+
+test "a grid with no ink has no bounds" { expect bounds(block(each(0, 3), each(0, 2), 0)) is none }
+
+test "a solid block is fully dense, and centered" {
+  expect measure(block(4, 2))
+    == Shape { width: 4, height: 2, density: 1.0, center_x: 0.5, center_y: 0.5 }
+}
+
+test "the center of ink leans toward the heavier side" {
+  shape = measure(sketch(["++", "#+"]))
+  expect shape.density == 0.4
+  expect shape.center_x == 0.375 and shape.center_y == 0.625
+}
+
+test "a border moves the crop, and leaves the artwork alone" (doodle: Doodle, border: Border) {
+  grid = doodle.grid()
+  crop = bounds(grid) else panic("a doodle has ink")
+  moved = Rect { ..crop, x: crop.x + border.left, y: crop.y + border.top }
+  expect bounds(bordered(grid, border)) == moved
+  expect cropped(bordered(grid, border), moved) == cropped(grid, crop)
+  expect cropped(grid, crop).coverage.sum(c => Int(c)) == grid.coverage.sum(c => Int(c))
+}

@@ -1,0 +1,45 @@
+// Artwork for the tests.
+
+import ../logowall { Grid }
+
+// In a sketch, # is solid ink, + is a fifth of that, and anything else is empty.
+pub fn sketch(lines: [Str]) -> Grid {
+  var coverage = List<u8>()
+  for line in lines {
+    for c in line.bytes {
+      coverage.push(if c == '#' { 255 } else if c == '+' { 51 } else { 0 })
+    }
+  }
+
+  Grid { width: lines[0].size, height: lines.size, coverage }
+}
+
+pub fn block(width: Int, height: Int, coverage: u8 = 255) -> Grid {
+  Grid { width, height, coverage: List.filled(width * height, coverage) }
+}
+
+pub type Thickness = Int where 0 <= it <= 5
+pub data Border { left: Thickness, top: Thickness, right: Thickness, bottom: Thickness }
+
+pub fn bordered(grid: Grid, border: Border) -> Grid {
+  width = border.left + grid.width + border.right
+  var larger = block(width, border.top + grid.height + border.bottom, 0)
+  for at, amount in grid.coverage {
+    larger.coverage[(border.top + at / grid.width) * width + border.left + at % grid.width] = amount
+  }
+
+  larger
+}
+
+pub type Side = Int where 1 <= it <= 16
+pub type Ink = u8 where it > 0
+
+// Artwork that a test can generate: a repeating pattern, which starts with ink so that it has some.
+pub data Doodle { width: Side, height: Side, first: Ink, rest: List<u8> }
+
+pub fn Doodle.grid(self) -> Grid {
+  var pattern: List<u8> = [@first]
+  pattern.extend(@rest)
+  coverage = List.filled_by(@width * @height, at => pattern[at % pattern.size])
+  Grid { width: @width, height: @height, coverage }
+}
