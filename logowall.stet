@@ -14,3 +14,11 @@ pub data Grid { width: Length, height: Length, coverage: List<u8> }
 
 // x and y are the top left corner, and y grows downward.
 pub data Rect { x: Int, y: Int, width: Length, height: Length }
+
+pub type Percent = Int where 0 <= it <= 100
+
+pub data Options {
+  // How far a mark's weight goes by its ink, and not by the box around it. At 100 the marks in a
+  // tier have equal ink, and at 0 they have equal boxes.
+  ink_percent: Percent = 50,
+}

@@ -16,6 +16,9 @@ pub data Shape {
   center_y: F64,
 } where width > 0 and height > 0
 
+pub fn Shape.short_side(self) -> Length { min(@width, @height) }
+pub fn Shape.long_side(self) -> Length { max(@width, @height) }
+
 pub fn is_complete(grid: Grid) -> Bool { grid.coverage.size == grid.width * grid.height }
 
 fn cell(grid: Grid, x: Int, y: Int) -> u8 { grid.coverage[y * grid.width + x] }

@@ -1,0 +1,32 @@
+fn shape(width: Int, height: Int, density: F64 = 1.0) -> Shape {
+  Shape { width, height, density, center_x: 0.5, center_y: 0.5 }
+}
+
+fn sides(of: Shape, options: Options = Options {}) -> (Int, Int)? {
+  size = try size_for(of, 100.0, options)
+  (size.width, size.height)
+}
+
+test "solid marks get equal areas, whatever their proportions and resolution" {
+  expect sides(shape(1, 1)) == (100, 100)
+  expect sides(shape(640, 640)) == (100, 100)
+  expect sides(shape(16, 1)) == (400, 25)
+  expect sides(shape(10, 40)) == (50, 200)
+}
+
+test "a light mark is enlarged, as far as ink_percent says" {
+  outline = shape(8, 8, density: 1.0 / 16.0)
+  expect sides(outline, Options { ink_percent: 0 }) == (100, 100)
+  expect sides(outline) == (200, 200)
+  expect sides(outline, Options { ink_percent: 100 }) == (400, 400)
+}
+
+test "the long side follows the rounded short one" {
+  // The ideal size is 707.1 by 14.1.
+  expect sides(shape(50, 1)) == (700, 14)
+}
+
+test "a size that no frame could hold is none" {
+  expect size_for(shape(1, 1), 2e9, Options {}) is none
+  expect size_for(shape(100, 1), 2e8, Options {}) is none
+}
