@@ -12,6 +12,16 @@ pub type Length = Int where 0 <= it <= max_length
 // channel. The cells are square, and go row by row from the top left.
 pub data Grid { width: Length, height: Length, coverage: List<u8> }
 
+// The room that a mark needs on each side of its ink.
+pub type ClearSpace = units(Length) | percent_of_height(u16)
+
+pub data Mark {
+  grid: Grid,
+  // A lower number is a higher tier. Only the order of the numbers matters.
+  tier: Int = 1,
+  clear_space: ClearSpace = :units(0),
+}
+
 // x and y are the top left corner, and y grows downward.
 pub data Rect { x: Int, y: Int, width: Length, height: Length }
 
@@ -21,4 +31,24 @@ pub data Options {
   // How far a mark's weight goes by its ink, and not by the box around it. At 100 the marks in a
   // tier have equal ink, and at 0 they have equal boxes.
   ink_percent: Percent = 50,
+  // How large each tier's marks look, as a percent of those in the tier above.
+  tier_percent: Percent = 70,
+  // The least gap between a tier's marks, as a percent of the side of a solid square in that tier.
+  // Clear spaces may widen it.
+  gap_percent: u16 = 50,
+}
+
+// Why a wall was refused. A case's number is the position of the mark at fault.
+pub type Problem =
+  // The grid doesn't have width * height cells.
+  | wrong_cell_count(Size)
+  | no_ink(Size)
+
+Problem is Shown {
+  fn text(self) -> Text {
+    match self {
+      :wrong_cell_count(mark) => "the grid of mark {mark} doesn't have width * height cells"
+      :no_ink(mark) => "mark {mark} has no ink"
+    }
+  }
 }
