@@ -1,6 +1,8 @@
-// Artwork for the tests.
+// Artwork and tiles for the tests.
 
-import ../logowall { Grid }
+import ../logowall { Grid, Rect }
+import ./sizing { Sizing }
+import ./tiles { Tile }
 
 // In a sketch, # is solid ink, + is a fifth of that, and anything else is empty.
 pub fn sketch(lines: [Str]) -> Grid {
@@ -42,4 +44,17 @@ pub fn Doodle.grid(self) -> Grid {
   pattern.extend(@rest)
   coverage = List.filled_by(@width * @height, at => pattern[at % pattern.size])
   Grid { width: @width, height: @height, coverage }
+}
+
+pub fn tile(width: Int, height: Int, tier: Int = 1, margin: Int = 0) -> Tile {
+  Tile {
+    mark: 0,
+    tier,
+    crop: Rect { x: 0, y: 0, width, height },
+    size: Sizing { width, height },
+    center_x: width / 2,
+    center_y: height / 2,
+    clear_space: margin,
+    margin,
+  }
 }
