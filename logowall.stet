@@ -22,6 +22,10 @@ pub data Mark {
   clear_space: ClearSpace = :units(0),
 }
 
+pub data Frame { width: Length, height: Length }
+
+pub data Point { x: Int, y: Int }
+
 // x and y are the top left corner, and y grows downward.
 pub data Rect { x: Int, y: Int, width: Length, height: Length }
 
@@ -36,6 +40,22 @@ pub data Options {
   // The least gap between a tier's marks, as a percent of the side of a solid square in that tier.
   // Clear spaces may widen it.
   gap_percent: u16 = 50,
+}
+
+// Where one mark goes. To draw it, scale the `crop` of its picture to fill `rect`.
+pub data Placement {
+  // The mark's position in the list that was arranged.
+  mark: Size,
+  // The part of its grid that has ink, in cells.
+  crop: Rect,
+  // Where that part goes in the frame.
+  rect: Rect,
+  // Rows are numbered from 0, from the top of the wall.
+  row: Size,
+  // Its y is the same for all the marks in a row.
+  ink_center: Point,
+  // The mark's clear space at this size, in the frame's units.
+  clear_space: Length,
 }
 
 // Why a wall was refused. A case's number is the position of the mark at fault.

@@ -22,6 +22,10 @@ pub data Tile {
 
 pub fn Tile.outer_width(self) -> Int { @size.width + 2 * @margin }
 
+// How far the tile reaches above and below its center of ink.
+pub fn Tile.ascent(self) -> Int { @center_y + @margin }
+pub fn Tile.descent(self) -> Int { @size.height - @center_y + @margin }
+
 pub fn measure_all(marks: [Mark]) -> List<Measured> {
   var measured = List<Measured>()
   for at, mark in marks {
