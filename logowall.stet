@@ -2,6 +2,9 @@
 
 pub module
 
+import ./layout/fitting
+import ./layout/tiles
+
 // The product of two lengths has to fit in an Int, with room to round it.
 pub const max_length = 1_000_000_000
 
@@ -63,12 +66,30 @@ pub type Problem =
   // The grid doesn't have width * height cells.
   | wrong_cell_count(Size)
   | no_ink(Size)
+  // The mark would be less than one unit thick. A larger frame or finer units may help.
+  | too_thin(Size)
+  // No arrangement was found that fits even the clear spaces that were given in units.
+  | no_room
 
 Problem is Shown {
   fn text(self) -> Text {
     match self {
       :wrong_cell_count(mark) => "the grid of mark {mark} doesn't have width * height cells"
       :no_ink(mark) => "mark {mark} has no ink"
+      :too_thin(mark) => "mark {mark} would be less than one unit thick"
+      :no_room => "the frame has no room for the marks' clear spaces"
     }
   }
+}
+
+// Sizes the marks and arranges them in rows, as large as it can fit them in the frame. Returns a
+// placement for each mark, in reading order.
+export fn arrange(marks: [Mark], frame: Frame, options: Options = Options {}) -> List<Placement>
+    fails Problem {
+  wall = fitting.largest_wall(tiles.measure_all(marks), frame, options) else fail :no_room
+  if wall.first_where(each => each.rect.width == 0 or each.rect.height == 0) is some(thin) {
+    fail :too_thin(thin.mark)
+  }
+
+  wall
 }

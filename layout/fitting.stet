@@ -1,0 +1,34 @@
+// Searches for the scale at which a wall fills its frame.
+
+import ../logowall { Frame, Options, Placement }
+import ./placing
+import ./rows
+import ./tiles { Measured }
+
+// This is the precision of an F64.
+const halvings = 53
+
+// All the marks grow together, so that they stay equally prominent. In a tight frame, some may be
+// left with a side of 0.
+pub fn largest_wall(marks: [Measured], frame: Frame, options: Options) -> List<Placement>? {
+  var best = try wall_at(marks, 0.0, frame, options)
+
+  // No mark in the frame can outweigh a solid square that's larger than the frame.
+  var fits = 0.0, too_large = F64(max(frame.width, frame.height) + 1)
+  for _ in 0..halvings {
+    scale = (fits + too_large) / 2.0
+    if wall_at(marks, scale, frame, options) is some(wall) {
+      best = wall
+      fits = scale
+    } else {
+      too_large = scale
+    }
+  }
+
+  best
+}
+
+fn wall_at(marks: [Measured], scale: F64, frame: Frame, options: Options) -> List<Placement>? {
+  sized = try tiles.at_scale(marks, scale, options)
+  placing.place(try rows.form(sized, frame.width), frame)
+}

@@ -1,0 +1,57 @@
+import ./layout/samples { Border, block, bordered, sketch }
+
+const square = Mark { grid: block(8, 8) }
+const wordmark = Mark { grid: block(32, 2) }
+const gapless = Options { gap_percent: 0 }
+
+// Returns each mark's width and height, in the order that the marks were given.
+fn sizes(wall: [Placement]) -> List<(Int, Int)> {
+  wall.sorted_by(each => each.mark).map(each => (each.rect.width, each.rect.height))
+}
+
+test "a square and a wordmark get equal weight, and fill the frame" {
+  wall = arrange([square, wordmark], Frame { width: 500, height: 100 }, gapless)
+  expect wall.map(each => (each.mark, each.rect)) == [
+    (1, Rect { x: 0, y: 37, width: 400, height: 25 }),
+    (0, Rect { x: 400, y: 0, width: 100, height: 100 }),
+  ]
+}
+
+test "the number of rows suits the frame" {
+  (width, height, row_count) = each((600, 100, 1), (300, 200, 2), (200, 300, 3), (100, 600, 6))
+  wall = arrange(List.filled(6, square), Frame { width, height }, gapless)
+  expect wall[5].row == row_count - 1
+  expect sizes(wall).all(size => size == (100, 100))
+}
+
+test "twins get one size, even if only one of them is squeezed by its clear space" {
+  padded = bordered(wordmark.grid, Border { left: 5, top: 0, right: 1, bottom: 4 })
+  twin = Mark { grid: padded, clear_space: :units(120) }
+  expect sizes(arrange([wordmark, twin], Frame { width: 400, height: 900 }))
+    == [(160, 10), (160, 10)]
+}
+
+test "no marks make an empty wall" {
+  expect arrange([], Frame { width: each(0, 100), height: 0 }).is_empty()
+}
+
+test "the largest frame is filled" {
+  frame = Frame { width: max_length, height: max_length }
+  expect sizes(arrange([square], frame, gapless)) == [(max_length, max_length)]
+  faint = Mark { grid: sketch(["+........+"]) }
+  expect sizes(arrange([faint], frame, gapless)) == [(max_length, max_length / 10)]
+}
+
+test "a wall is refused before it would lose a mark or a clear space" {
+  demanding = Mark { ..square, clear_space: :units(50) }
+  expect sizes(arrange([demanding], Frame { width: 101, height: 101 })) == [(1, 1)]
+  expect arrange([demanding], Frame { width: 101, height: 100 }) fails :too_thin(0)
+  expect arrange([demanding], Frame { width: 99, height: 101 }) fails :no_room
+  expect arrange([square, wordmark], Frame { width: 15, height: 500 }) fails :too_thin(1)
+}
+
+test "a problem names the mark at fault" {
+  expect "{Problem.wrong_cell_count(1)}" == "the grid of mark 1 doesn't have width * height cells"
+  expect "{Problem.no_ink(2)}" == "mark 2 has no ink"
+  expect "{Problem.too_thin(3)}" == "mark 3 would be less than one unit thick"
+}

@@ -1,0 +1,151 @@
+// Tries the rules in NOTES.md on generated walls, seeing only what a user of the package would.
+
+import logowall { ClearSpace, Frame, Grid, Mark, Options, Percent, Placement, Rect, arrange }
+import ../layout/samples { Border, Doodle, bordered }
+
+type Tier = Int where 1 <= it <= 3
+type Space = Int where 0 <= it <= 60
+type Extent = Int where 5_000 <= it <= 20_000
+
+data Sponsor { doodle: Doodle, border: Border, tier: Tier, space: Space, is_relative: Bool }
+
+fn Sponsor.mark(self) -> Mark {
+  clear_space: ClearSpace = if @is_relative {
+    :percent_of_height(u16(@space))
+  } else {
+    :units(@space)
+  }
+
+  Mark { grid: bordered(@doodle.grid(), @border), tier: @tier, clear_space }
+}
+
+// The area of a mark's ink, and its center, once it has been drawn in the frame.
+data Drawn { area: F64, x: F64, y: F64 }
+
+fn drawn(grid: Grid, placed: Placement) -> Drawn {
+  cell_width = F64(placed.rect.width) / F64(placed.crop.width)
+  cell_height = F64(placed.rect.height) / F64(placed.crop.height)
+  var area = 0.0, x = 0.0, y = 0.0
+  for at, coverage in grid.coverage {
+    if coverage == 0 { continue }
+    column = at % grid.width - placed.crop.x
+    line = at / grid.width - placed.crop.y
+    expect 0 <= column < placed.crop.width and 0 <= line < placed.crop.height
+    ink = F64(coverage) / 255.0 * cell_width * cell_height
+    area += ink
+    x += ink * (F64(column) + 0.5) * cell_width
+    y += ink * (F64(line) + 0.5) * cell_height
+  }
+
+  Drawn { area, x: F64(placed.rect.x) + x / area, y: F64(placed.rect.y) + y / area }
+}
+
+fn distance(a: Rect, b: Rect) -> Int {
+  across = max(b.x - a.x - a.width, a.x - b.x - b.width)
+  max(across, max(b.y - a.y - a.height, a.y - b.y - b.height))
+}
+
+fn is_enough(gap: Int, mark: Mark, rect: Rect) -> Bool {
+  match mark.clear_space {
+    :units(units) => gap >= units
+    :percent_of_height(percent) => gap * 100 >= rect.height * percent
+  }
+}
+
+fn expect_rules(marks: [Mark], frame: Frame, wall: [Placement]) {
+  expect wall.map(placed => placed.mark).sorted() == List.filled_by(marks.size, at => at)
+  for at, placed in wall {
+    mark = marks[placed.mark]
+    rect = placed.rect
+    crop = placed.crop
+    stretch = rect.width * crop.height - rect.height * crop.width
+    expect 2 * stretch.abs() <= min(crop.width, crop.height)
+
+    ink = drawn(mark.grid, placed)
+    expect (ink.x - F64(placed.ink_center.x)).abs() < 0.501
+    expect (ink.y - F64(placed.ink_center.y)).abs() < 0.501
+
+    expect is_enough(min(rect.x, frame.width - rect.x - rect.width), mark, rect)
+    expect is_enough(min(rect.y, frame.height - rect.y - rect.height), mark, rect)
+    for other in wall {
+      expect other.mark == placed.mark or is_enough(distance(rect, other.rect), mark, rect)
+    }
+
+    for later in wall[at + 1..] {
+      if later.row == placed.row {
+        expect marks[later.mark].tier == mark.tier and later.ink_center.y == placed.ink_center.y
+      } else {
+        expect marks[later.mark].tier >= mark.tier and later.rect.y >= rect.y + rect.height
+      }
+    }
+
+    expect if at == 0 { placed.row == 0 } else { placed.row - wall[at - 1].row is 0..=1 }
+  }
+}
+
+test "a roomy frame gets a wall that keeps the rules" (
+  sponsors: List<Sponsor>,
+  width: Extent,
+  height: Extent,
+) {
+  marks = sponsors.map(sponsor => sponsor.mark())
+  frame = Frame { width, height }
+  expect_rules(marks, frame, arrange(marks, frame))
+}
+
+test "extreme frames, tiers and options are refused or keep the rules" (
+  entries: List<(Doodle, Int, ClearSpace)>,
+  frame: Frame,
+  options: Options,
+) {
+  marks =
+    entries.map(((doodle, tier, clear_space)) => Mark { grid: doodle.grid(), tier, clear_space })
+  wall = arrange(marks, frame, options) catch :no_room | :too_thin(_) { return }
+  expect_rules(marks, frame, wall)
+}
+
+const poster = Frame { width: 900_000, height: 600_000 }
+
+test "a twin with another border and clear space gets the same size" (
+  sponsor: Sponsor,
+  others: List<Sponsor>,
+  border: Border,
+  space: Space,
+) {
+  sponsors = others + [sponsor, Sponsor { ..sponsor, border, space }]
+  wall = arrange(sponsors.map(each => each.mark()), poster)
+  [a, b] = wall.filter(placed => placed.mark >= others.size) else panic("there are two twins")
+  expect (a.rect.width, a.rect.height) == (b.rect.width, b.rect.height)
+}
+
+test "empty borders move nothing on the wall" (sponsors: List<Sponsor>) {
+  marks = sponsors.map(sponsor => sponsor.mark())
+  bare = sponsors.map(sponsor => Mark { ..sponsor.mark(), grid: sponsor.doodle.grid() })
+  expect arrange(marks, poster).map(placed => placed.rect)
+    == arrange(bare, poster).map(placed => placed.rect)
+}
+
+fn prominence(grid: Grid, placed: Placement, ink_percent: Percent) -> F64 {
+  share = F64(ink_percent) / 100.0
+  box = F64(placed.rect.width * placed.rect.height)
+  (drawn(grid, placed).area.pow(share) * box.pow(1.0 - share)).sqrt()
+}
+
+// The share of its size that a mark may gain or lose by being rounded to whole units.
+fn rounding(placed: Placement) -> F64 { 1.0 / F64(min(placed.rect.width, placed.rect.height)) }
+
+test "as drawn, a tier's marks weigh the same, and more than a lower tier's" (
+  sponsors: List<Sponsor>,
+  ink_percent: Percent,
+) {
+  marks = sponsors.map(sponsor => sponsor.mark())
+  wall = arrange(marks, poster, Options { ink_percent }).sorted_by(placed => placed.mark)
+  weights = wall.map(placed => prominence(marks[placed.mark].grid, placed, ink_percent))
+  for a in wall {
+    for b in wall {
+      ratio = weights[a.mark] / weights[b.mark]
+      if marks[a.mark].tier == marks[b.mark].tier { expect ratio < 1.0 + rounding(a) + rounding(b) }
+      if marks[a.mark].tier > marks[b.mark].tier { expect ratio < 0.7 + rounding(a) + rounding(b) }
+    }
+  }
+}
