@@ -43,6 +43,19 @@ pub data Options {
   // The least gap between a tier's marks, as a percent of the side of a solid square in that tier.
   // Clear spaces may widen it.
   gap_percent: u16 = 50,
+  // Limits on every mark's ink, in the frame's units. The wall stops growing before they leave half
+  // of a tier's marks too small.
+  max_width: Length? = none,
+  max_height: Length? = none,
+}
+
+pub type Limit = max_width | max_height
+
+pub data HeldBack {
+  limit: Limit,
+  // How much of the size that would match its tier the mark lacks, rounded up. This is 0 if it has
+  // reached the limit, but the rest of its tier hasn't outgrown it.
+  shortfall_percent: Percent,
 }
 
 // Where one mark goes. To draw it, scale the `crop` of its picture to fill `rect`.
@@ -59,6 +72,8 @@ pub data Placement {
   ink_center: Point,
   // The mark's clear space at this size, in the frame's units.
   clear_space: Length,
+  // This is set if the mark is as large as a size limit allows.
+  held_back: HeldBack?,
 }
 
 // Why a wall was refused. A case's number is the position of the mark at fault.

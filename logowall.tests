@@ -31,6 +31,27 @@ test "twins get one size, even if only one of them is squeezed by its clear spac
     == [(160, 10), (160, 10)]
 }
 
+const roomy = Frame { width: 5_000, height: 5_000 }
+
+test "an outlier is held back and flagged, and the rest of its tier keeps growing" {
+  wall = arrange([wordmark, square, wordmark], roomy, Options { max_height: 50, max_width: 400 })
+  expect sizes(wall) == [(400, 25), (50, 50), (400, 25)]
+  expect wall[1].held_back == HeldBack { limit: :max_height, shortfall_percent: 51 }
+}
+
+test "a limit doesn't push a square and a wordmark to the same height" {
+  wall = arrange([wordmark, square], roomy, Options { max_height: 100 })
+  expect sizes(wall) == [(400, 25), (100, 100)]
+  expect wall[0].held_back is none
+  expect wall[1].held_back == HeldBack { limit: :max_height, shortfall_percent: 0 }
+}
+
+test "a lower tier doesn't catch up with a lone top sponsor that's at its limit" {
+  marks = [1, 2, 2, 2].map(tier => Mark { ..square, tier })
+  expect sizes(arrange(marks, roomy, Options { max_width: 100 }))
+    == [(100, 100), (70, 70), (70, 70), (70, 70)]
+}
+
 test "no marks make an empty wall" {
   expect arrange([], Frame { width: each(0, 100), height: 0 }).is_empty()
 }

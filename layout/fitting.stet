@@ -3,7 +3,7 @@
 import ../logowall { Frame, Options, Placement }
 import ./placing
 import ./rows
-import ./tiles { Measured }
+import ./tiles { Measured, Tile }
 
 // This is the precision of an F64.
 const halvings = 53
@@ -30,5 +30,17 @@ pub fn largest_wall(marks: [Measured], frame: Frame, options: Options) -> List<P
 
 fn wall_at(marks: [Measured], scale: F64, frame: Frame, options: Options) -> List<Placement>? {
   sized = try tiles.at_scale(marks, scale, options)
+  if not is_fair(sized) { return none }
   placing.place(try rows.form(sized, frame.width), frame)
+}
+
+// Limits may leave only a minority of each tier too small. Otherwise a roomy frame would push every
+// mark up to its limit, and a square would be as tall as a wordmark.
+fn is_fair(sized: [Tile]) -> Bool {
+  var lead_by_tier = Map<Int, Int>()
+  for tile in sized {
+    lead_by_tier.get_or_insert(tile.tier, 0) += if tile.size.falls_short() { -1 } else { 1 }
+  }
+
+  lead_by_tier.all((_, lead) => lead > 0)
 }

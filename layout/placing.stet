@@ -52,5 +52,6 @@ fn place_tile(tile: Tile, row: Size, left: Int, line: Int) -> Placement {
     row,
     ink_center: Point { x: x + tile.center_x, y: line },
     clear_space: tile.clear_space,
+    held_back: tile.size.held_back,
   }
 }

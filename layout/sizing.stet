@@ -2,15 +2,52 @@
 //
 // A mark's prominence is the side of the solid square that looks as heavy as it does.
 
-import ../logowall { Length, Options, Percent, max_length }
+import ../logowall { HeldBack, Length, Limit, Options, Percent, max_length }
 import ./ink { Shape }
 
-pub data Sizing { width: Length, height: Length }
+pub data Sizing { width: Length, height: Length, held_back: HeldBack? = none }
+
+pub fn Sizing.falls_short(self) -> Bool { @held_back is some(held) and held.shortfall_percent > 0 }
 
 // Returns none if a side would be longer than any frame's. A side may round to 0.
 pub fn size_for(shape: Shape, prominence: F64, options: Options) -> Sizing? {
   ideal = prominence / prominence_per_unit(shape, options.ink_percent)
-  scaled(shape, try ideal.round().to_int(0, max_length))
+  wanted = try ideal.round().to_int(0, max_length)
+  if tightest_cap(shape, options) is some(cap) and cap.short_side <= wanted {
+    held_back = HeldBack { limit: cap.limit, shortfall_percent: shortfall(cap.short_side, wanted) }
+    return Sizing { ..try scaled(shape, cap.short_side), held_back }
+  }
+
+  scaled(shape, wanted)
+}
+
+// The longest that a limit lets a shape's short side be.
+data Cap { limit: Limit, short_side: Int }
+
+fn tightest_cap(shape: Shape, options: Options) -> Cap? {
+  by_width = options.max_width.map(most => Cap {
+    limit: :max_width,
+    short_side: longest_short_side(shape, shape.width, most),
+  })
+
+  by_height = options.max_height.map(most => Cap {
+    limit: :max_height,
+    short_side: longest_short_side(shape, shape.height, most),
+  })
+
+  if by_width is some(a) and by_height is some(b) and b.short_side < a.short_side { return b }
+  by_width else by_height
+}
+
+// Undoes the rounding in `scaled`, to keep one side of the shape within `most`.
+fn longest_short_side(shape: Shape, side: Length, most: Length) -> Int {
+  ((2 * most + 1) * shape.short_side() - 1) / (2 * side)
+}
+
+fn shortfall(allowed: Length, wanted: Length) -> Percent {
+  require allowed <= wanted
+
+  if allowed == wanted { 0 } else { (100 * (wanted - allowed)).ceil_div(wanted) }
 }
 
 // The shape's prominence when its short side is one unit long.

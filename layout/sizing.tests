@@ -30,3 +30,30 @@ test "a size that no frame could hold is none" {
   expect size_for(shape(1, 1), 2e9, Options {}) is none
   expect size_for(shape(100, 1), 2e8, Options {}) is none
 }
+
+test "a mark is flagged once it reaches a limit" {
+  square = shape(1, 1)
+  expect size_for(square, 100.0, Options { max_height: 101 }) == Sizing { width: 100, height: 100 }
+  (limit, shortfall_percent) = each((100, 0), (99, 1), (60, 40))
+  held_back = HeldBack { limit: :max_height, shortfall_percent }
+  expect size_for(square, 100.0, Options { max_height: limit })
+    == Sizing { width: limit, height: limit, held_back }
+}
+
+test "the tighter limit is the one that's named" {
+  (max_width, width, limit) = each((319, 304, Limit.max_width), (336, 320, Limit.max_height))
+  size =
+    size_for(shape(16, 1), 100.0, Options { max_width, max_height: 20 }) else panic("it's small")
+  expect size.width == width and size.held_back?.limit == limit
+}
+
+test "a mark that's held back has the largest size within its limits" {
+  artwork = shape(each(1..8), each(1..8))
+  for most in 0..20 {
+    (width, height) =
+      sides(artwork, Options { max_width: most, max_height: 9 }) else panic("it's small")
+    larger = scaled(artwork, min(width, height) + 1) else panic("it's small")
+    expect width <= most and height <= 9
+    expect larger.width > most or larger.height > 9
+  }
+}

@@ -102,6 +102,8 @@ test "extreme frames, tiers and options are refused or keep the rules" (
     entries.map(((doodle, tier, clear_space)) => Mark { grid: doodle.grid(), tier, clear_space })
   wall = arrange(marks, frame, options) catch :no_room | :too_thin(_) { return }
   expect_rules(marks, frame, wall)
+  if options.max_width is some(most) { expect wall.all(placed => placed.rect.width <= most) }
+  if options.max_height is some(most) { expect wall.all(placed => placed.rect.height <= most) }
 }
 
 const poster = Frame { width: 900_000, height: 600_000 }
@@ -149,3 +151,25 @@ test "as drawn, a tier's marks weigh the same, and more than a lower tier's" (
     }
   }
 }
+
+test "under limits, a mark that's lighter than its tier is flagged with what it lacks" (
+  sponsors: List<Sponsor>,
+  max_width: Extent,
+  max_height: Extent,
+) {
+  marks = sponsors.map(sponsor => sponsor.mark())
+  wall = arrange(marks, poster, Options { max_width, max_height })
+  expect_rules(marks, poster, wall)
+  for placed in wall {
+    expect placed.rect.width <= max_width and placed.rect.height <= max_height
+    peers = wall.filter(other => marks[other.mark].tier == marks[placed.mark].tier)
+    whole = peers.filter(other => shortfall(other) == 0.0)
+    expect 2 * whole.size > peers.size
+
+    full_weight = prominence(marks[whole[0].mark].grid, whole[0], 50)
+    lack = 1.0 - prominence(marks[placed.mark].grid, placed, 50) / full_weight
+    expect (lack - shortfall(placed)).abs() < 0.01 + rounding(placed) + rounding(whole[0])
+  }
+}
+
+fn shortfall(placed: Placement) -> F64 { F64(placed.held_back?.shortfall_percent else 0) / 100.0 }
