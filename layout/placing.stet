@@ -27,14 +27,24 @@ fn place_row(row: [Tile], number: Size, line: Int, width: Length) -> List<Placem
   spare = width - row.sum(tile => tile.outer_width())
   if spare < 0 { return none }
 
+  extra = extra_gap(row, spare)
+  slack = spare - extra * (row.size - 1)
+
   // The row is centered by its ink, as far as the frame allows.
-  var placements = List<Placement>(), left = (spare / 2 - lean(row)).clamp(0, spare)
+  var placements = List<Placement>(), left = (slack / 2 - lean(row)).clamp(0, slack)
   for tile in row {
     placements.push(place_tile(tile, number, left, line))
-    left += tile.outer_width()
+    left += tile.outer_width() + extra
   }
 
   placements
+}
+
+// Wordmarks that are close together read as one phrase, so spare width goes into the gaps. No gap
+// more than doubles, or a short row would fall apart.
+fn extra_gap(row: [Tile], spare: Length) -> Length {
+  least_margin = row.map(tile => tile.margin).min() else 0
+  min(spare / (row.size + 1), 2 * least_margin)
 }
 
 // How far the tiles' centers of ink are to the right of their middles, on average.

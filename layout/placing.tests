@@ -27,3 +27,10 @@ test "rows may fill the frame, but not exceed it" {
   expect corners(stack, 40, 40) == [(0, 0), (20, 0), (10, 20)]
   expect corners(stack, 39, 40) is none and corners(stack, 40, 39) is none
 }
+
+test "spare width widens the gaps, up to double" {
+  spaced = samples.tile(20, 20, margin: 5)
+  expect corners([[spaced, spaced]], 60, 30) == [(5, 5), (35, 5)]
+  expect corners([[spaced, spaced]], 72, 30) == [(9, 5), (43, 5)]
+  expect corners([[spaced, spaced]], 1000, 30) == [(470, 5), (510, 5)]
+}
