@@ -1,0 +1,29 @@
+// Arranges far more marks, and far larger pictures, than a real wall has.
+
+import logowall { Frame, Grid, Mark, arrange }
+
+fn block(width: Int, height: Int, coverage: u8) -> Grid {
+  Grid { width, height, coverage: List.filled(width * height, coverage) }
+}
+
+// The rectangles can't cover the whole frame, because of the gaps between them.
+fn check_wall(marks: [Mark], frame: Frame) {
+  wall = arrange(marks, frame)
+  percent =
+    100 * wall.sum(each => each.rect.width * each.rect.height) / (frame.width * frame.height)
+  Console.print("{wall.size} marks cover {percent}% of the frame")
+  if wall.size != marks.size { panic("a mark is missing") }
+  if percent < 20 { panic("the frame is mostly empty") }
+}
+
+fn main() {
+  many = List.filled_by(10_000, n => Mark {
+    grid: block(5 + n % 37, 4 + n % 11, u8(100 + n % 156)),
+    tier: n % 3,
+  })
+
+  check_wall(many, Frame { width: 40_000, height: 20_000 })
+
+  detailed = List.filled_by(6, n => Mark { grid: block(4_096, 4_096 / (n + 1), 255) })
+  check_wall(detailed, Frame { width: 1_920, height: 1_080 })
+}
