@@ -1,6 +1,7 @@
 // Finds the ink in a grid, and measures it.
 
 import ../logowall { Grid, Length, Rect }
+import ./rules { cells_in, coverage_at, edges_have_ink, is_trimmed, row_has_ink }
 
 const solid = 255
 
@@ -26,10 +27,45 @@ fn cell(grid: Grid, x: Int, y: Int) -> u8 { grid.coverage[y * grid.width + x] }
 // Returns the smallest rectangle that holds all the ink, or none if there's no ink.
 pub fn bounds(grid: Grid) -> Rect? {
   require is_complete(grid)
+  claim if result is some(crop) { is_trimmed(grid, crop) }
+  claim if result is none {
+    every y in 0..grid.height { not row_has_ink(grid, y) }
+  }
 
   var left: Int = grid.width, top: Int = grid.height, right = 0, bottom = 0
   for y in 0..grid.height {
+    invariant every v in 0..y {
+      every u in 0..grid.width {
+        if coverage_at(grid, u, v) > 0 { left <= u < right and top <= v < bottom }
+      }
+    }
+
+    invariant if right == 0 {
+      left == grid.width and top == grid.height
+    } else {
+      edges_have_ink(grid, left, top, right, bottom)
+    }
+
+    invariant bottom <= y
+
     for x in 0..grid.width {
+      invariant every v in 0..y + 1 {
+        every u in 0..grid.width {
+          if (v < y or u < x) and coverage_at(grid, u, v) > 0 {
+            left <= u < right and top <= v < bottom
+          }
+        }
+      }
+
+      invariant if right == 0 {
+        left == grid.width and top == grid.height
+      } else {
+        edges_have_ink(grid, left, top, right, bottom)
+      }
+
+      invariant bottom <= y + 1
+
+      prove cell(grid, x, y) == coverage_at(grid, x, y)
       if cell(grid, x, y) == 0 { continue }
       left = min(left, x)
       top = min(top, y)
@@ -43,10 +79,16 @@ pub fn bounds(grid: Grid) -> Rect? {
 }
 
 pub fn cropped(grid: Grid, crop: Rect) -> Grid {
+  claim result.width == crop.width and result.height == crop.height
+  claim result.coverage == cells_in(grid, crop, crop.height)
+
   var coverage = List<u8>()
   for y in crop.y..crop.y + crop.height {
+    invariant coverage == cells_in(grid, crop, y - crop.y)
+
     start = y * grid.width + crop.x
     coverage.extend(grid.coverage[start..start + crop.width])
+    prove grid.coverage[start..start + crop.width] == rules.row_in(grid, crop, y)
   }
 
   Grid { width: crop.width, height: crop.height, coverage }
