@@ -1,6 +1,6 @@
 // The terms that the package's claims are written in. They call none of the code that they judge.
 
-import ../logowall { Grid, Rect }
+import ../logowall { ClearSpace, Grid, Options, Rect }
 
 pub spec fn coverage_at(grid: Grid, x: Int, y: Int) -> u8 {
   grid.coverage.get(y * grid.width + x) else 0
@@ -42,4 +42,29 @@ pub spec fn cells_in(grid: Grid, crop: Rect, rows: Int) -> [u8] {
 
 pub spec fn row_in(grid: Grid, crop: Rect, y: Int) -> [u8] {
   range_list(0, crop.width).map(x => coverage_at(grid, crop.x + x, y))
+}
+
+pub spec fn is_same_artwork(a: Grid, a_crop: Rect, b: Grid, b_crop: Rect) -> Bool {
+  a_crop.width == b_crop.width
+    and a_crop.height == b_crop.height
+    and cells_in(a, a_crop, a_crop.height) == cells_in(b, b_crop, b_crop.height)
+}
+
+// The long side is within half a unit of what the short side calls for.
+pub spec fn is_in_proportion(width: Int, height: Int, ink_width: Int, ink_height: Int) -> Bool {
+  tolerance = min(ink_width, ink_height)
+  stretch = 2 * (width * ink_height - height * ink_width)
+  stretch <= tolerance and -stretch <= tolerance
+}
+
+pub spec fn is_within_limits(width: Int, height: Int, options: Options) -> Bool {
+  (if options.max_width is some(most) { width <= most })
+    and (if options.max_height is some(most) { height <= most })
+}
+
+pub spec fn is_enough(units: Int, asked: ClearSpace, height: Int) -> Bool {
+  match asked {
+    :units(least) => units >= least
+    :percent_of_height(percent) => 100 * units >= percent * height
+  }
 }

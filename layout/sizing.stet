@@ -4,6 +4,7 @@
 
 import ../logowall { HeldBack, Length, Limit, Options, Percent, max_length }
 import ./ink { Shape }
+import ./rules { is_in_proportion, is_within_limits }
 
 pub data Sizing { width: Length, height: Length, held_back: HeldBack? = none }
 
@@ -11,13 +12,21 @@ pub fn Sizing.falls_short(self) -> Bool { @held_back is some(held) and held.shor
 
 // Returns none if a side would be longer than any frame's. A side may round to 0.
 pub fn size_for(shape: Shape, prominence: F64, options: Options) -> Sizing? {
+  claim if result is some(size) {
+    is_in_proportion(size.width, size.height, shape.width, shape.height)
+      and is_within_limits(size.width, size.height, options)
+  }
+
   ideal = prominence / prominence_per_unit(shape, options.ink_percent)
   wanted = try ideal.round().to_int(0, max_length)
   if tightest_cap(shape, options) is some(cap) and cap.short_side <= wanted {
     held_back = HeldBack { limit: cap.limit, shortfall_percent: shortfall(cap.short_side, wanted) }
+    proof allowed_is_within_limits(shape, cap.short_side, options)
     return Sizing { ..try scaled(shape, cap.short_side), held_back }
   }
 
+  prove is_allowed(shape, wanted, options)
+  proof allowed_is_within_limits(shape, wanted, options)
   scaled(shape, wanted)
 }
 
@@ -25,6 +34,9 @@ pub fn size_for(shape: Shape, prominence: F64, options: Options) -> Sizing? {
 data Cap { limit: Limit, short_side: Int }
 
 fn tightest_cap(shape: Shape, options: Options) -> Cap? {
+  claim (result is none) == (options.max_width is none and options.max_height is none)
+  claim if result is some(cap) { is_allowed(shape, cap.short_side, options) }
+
   by_width = options.max_width.map(most => Cap {
     limit: :max_width,
     short_side: longest_short_side(shape, shape.width, most),
@@ -62,6 +74,10 @@ fn prominence_per_unit(shape: Shape, ink_percent: Percent) -> F64 {
 // The short side is exact and the long one is rounded, since half a unit would show on a thin
 // wordmark's height, but doesn't on its width.
 fn scaled(shape: Shape, short: Length) -> Sizing? {
+  claim if result is some(size) {
+    is_in_proportion(size.width, size.height, shape.width, shape.height)
+  }
+
   rounded = (2 * short * shape.long_side() + shape.short_side()) / (2 * shape.short_side())
   long = try Length.of(rounded)
   if shape.width >= shape.height {
@@ -69,4 +85,19 @@ fn scaled(shape: Shape, short: Length) -> Sizing? {
   } else {
     Sizing { width: short, height: long }
   }
+}
+
+// At this short side, neither side would round to more than its limit.
+spec fn is_allowed(shape: Shape, short: Int, options: Options) -> Bool {
+  (if options.max_width is some(most) {
+    2 * short * shape.width < (2 * most + 1) * shape.short_side()
+  })
+    and (if options.max_height is some(most) {
+      2 * short * shape.height < (2 * most + 1) * shape.short_side()
+    })
+}
+
+proof fn allowed_is_within_limits(shape: Shape, short: Length, options: Options) {
+  require is_allowed(shape, short, options)
+  claim if scaled(shape, short) is some(size) { is_within_limits(size.width, size.height, options) }
 }

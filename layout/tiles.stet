@@ -1,7 +1,8 @@
 // Turns marks into tiles, which are marks that have a size and a margin but no position yet.
 
-import ../logowall { ClearSpace, Length, Mark, Options, Problem, Rect, max_length }
+import ../logowall { ClearSpace, Grid, Length, Mark, Options, Problem, Rect, max_length }
 import ./ink { Shape }
+import ./rules { is_enough, is_in_proportion, is_same_artwork, is_trimmed, is_within_limits }
 import ./sizing { Sizing }
 
 // A mark that has been measured. That's done once, however many scales are tried.
@@ -27,11 +28,20 @@ pub fn Tile.ascent(self) -> Int { @center_y + @margin }
 pub fn Tile.descent(self) -> Int { @size.height - @center_y + @margin }
 
 pub fn measure_all(marks: [Mark]) -> List<Measured> {
+  claim if succeeds { are_measures_of(result, marks) }
+
   var measured = List<Measured>()
   for at, mark in marks {
+    invariant measured.size == at
+    invariant every i in 0..at { is_measure_of(measured[i], marks[i], i) }
+    invariant every i in 0..at {
+      shape_in(marks[i].grid, measured[i].crop) returns _
+        and identical(measured[i].shape, shape_in(marks[i].grid, measured[i].crop))
+    }
+
     if not ink.is_complete(mark.grid) { fail Problem.wrong_cell_count(at) }
     crop = ink.bounds(mark.grid) else fail Problem.no_ink(at)
-    shape = ink.measure(ink.cropped(mark.grid, crop))
+    shape = shape_in(mark.grid, crop)
     measured.push(Measured {
       mark: at,
       tier: mark.tier,
@@ -41,14 +51,42 @@ pub fn measure_all(marks: [Mark]) -> List<Measured> {
     })
   }
 
+  prove every i, a in measured {
+    every j, b in measured {
+      if is_same_artwork(marks[i].grid, a.crop, marks[j].grid, b.crop) {
+        identical(a.shape, b.shape)
+      }
+    }
+  } by {
+    shape_ignores_border(marks[i].grid, a.crop, marks[j].grid, b.crop)
+  }
+
   measured
+}
+
+// Measuring a cropped copy keeps the border out of the result, even out of its rounding.
+fn shape_in(grid: Grid, crop: Rect) -> Shape { ink.measure(ink.cropped(grid, crop)) }
+
+proof fn shape_ignores_border(a: Grid, a_crop: Rect, b: Grid, b_crop: Rect) {
+  claim if is_same_artwork(a, a_crop, b, b_crop) {
+    if shape_in(a, a_crop) returns x and shape_in(b, b_crop) returns y { identical(x, y) }
+  }
 }
 
 // `scale` is the prominence of the highest tier. Returns none if a tile is too large for any frame.
 pub fn at_scale(marks: [Measured], scale: F64, options: Options) -> List<Tile>? {
+  claim if result is some(sized) { are_tiles_of(sized, marks, options) }
+
   prominences = prominence_by_tier(marks, scale, options)
   var tiles = List<Tile>()
-  for mark in marks {
+  for at, mark in marks {
+    invariant tiles.size == at
+    invariant every i in 0..at {
+      is_tile_of(tiles[i], marks[i], options)
+        and prominences.get(marks[i].tier) is some(prominence)
+        and sizing.size_for(marks[i].shape, prominence, options) == tiles[i].size
+    }
+
     tiles.push(try tile_for(mark, prominences[mark.tier], options))
   }
 
@@ -66,6 +104,11 @@ fn prominence_by_tier(marks: [Measured], scale: F64, options: Options) -> Map<In
 }
 
 fn tile_for(mark: Measured, prominence: F64, options: Options) -> Tile? {
+  claim if result is some(tile) {
+    is_tile_of(tile, mark, options)
+      and sizing.size_for(mark.shape, prominence, options) == tile.size
+  }
+
   size = try sizing.size_for(mark.shape, prominence, options)
   clear_space = try in_units(mark.clear_space, size.height)
   half_gap = try (prominence * F64(options.gap_percent) / 200.0).round().to_int(0, max_length)
@@ -91,4 +134,40 @@ fn in_units(clear_space: ClearSpace, height: Length) -> Length? {
 
 fn part_of(length: Length, share: F64) -> Length {
   (F64(length) * share).round().to_int(0, length) else panic("a center of ink is inside its box")
+}
+
+spec fn is_measure_of(measured: Measured, mark: Mark, at: Int) -> Bool {
+  measured.mark == at
+    and measured.tier == mark.tier
+    and measured.clear_space == mark.clear_space
+    and is_trimmed(mark.grid, measured.crop)
+    and measured.shape.width == measured.crop.width
+    and measured.shape.height == measured.crop.height
+}
+
+pub spec fn are_measures_of(measured: [Measured], marks: [Mark]) -> Bool {
+  measured.size == marks.size and every i, a in measured {
+    is_measure_of(a, marks[i], i) and every j, b in measured {
+      if is_same_artwork(marks[i].grid, a.crop, marks[j].grid, b.crop) {
+        identical(a.shape, b.shape)
+      }
+    }
+  }
+}
+
+spec fn is_tile_of(tile: Tile, mark: Measured, options: Options) -> Bool {
+  tile.mark == mark.mark
+    and tile.tier == mark.tier
+    and tile.crop == mark.crop
+    and is_in_proportion(tile.size.width, tile.size.height, mark.shape.width, mark.shape.height)
+    and is_within_limits(tile.size.width, tile.size.height, options)
+    and is_enough(tile.clear_space, mark.clear_space, tile.size.height)
+}
+
+pub spec fn are_tiles_of(tiles: [Tile], marks: [Measured], options: Options) -> Bool {
+  tiles.size == marks.size and every i, a in marks {
+    is_tile_of(tiles[i], a, options) and every j, b in marks {
+      if a.tier == b.tier and identical(a.shape, b.shape) { tiles[i].size == tiles[j].size }
+    }
+  }
 }
