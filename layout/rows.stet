@@ -7,19 +7,48 @@ pub data Row { tier: Int, tiles: List<Tile> }
 
 // Returns the rows from top to bottom, or none if some tile is wider than a row may be.
 pub fn form(tiles: [Tile], width: Length) -> List<Row>? {
-  var rows = List<Row>()
-  for peers in tiles.sorted_by(tile => tile.tier).chunks_by(tile => tile.tier) {
-    for hand in try deal_into_fewest(peers, width) {
-      // Every other row is mirrored, so that the wide marks don't line up on one side.
-      mixed = interleaved(hand)
-      rows.push(Row {
-        tier: peers[0].tier,
-        tiles: if rows.size % 2 == 0 { mixed } else { mixed.reversed() },
-      })
+  claim if result is some(stack) { is_permutation(tiles_in(stack), tiles) and is_ranked(stack) }
+
+  ranked = tiles.sorted_by(tile => tile.tier)
+  var rows = List<Row>(), start = 0
+  while start < ranked.size {
+    invariant 0 <= start <= ranked.size
+    invariant is_permutation(tiles_in(rows), ranked[..start]) and is_ranked(rows)
+    invariant if start < ranked.size {
+      every row in rows { row.tier <= ranked[start].tier }
     }
+
+    decreases ranked.size - start
+
+    tier = ranked[start].tier
+    end = ranked.partition_point(tile => tile.tier <= tier)
+    add_tier(edit rows, tier, try deal_into_fewest(ranked[start..end], width))
+    prove ranked[..end] == ranked[..start] + ranked[start..end]
+    start = end
   }
 
   rows
+}
+
+fn add_tier(edit rows: List<Row>, tier: Int, hands: [List<Tile>]) {
+  proved require is_ranked(rows) and every row in rows { row.tier <= tier }
+  proved require every hand in hands {
+    every tile in hand { tile.tier == tier }
+  }
+
+  claim is_ranked(rows) and every row in rows { row.tier <= tier }
+  claim is_permutation(tiles_in(rows), tiles_in(old rows) + gathered(hands))
+
+  for at, hand in hands {
+    invariant is_ranked(rows) and every row in rows { row.tier <= tier }
+    invariant is_permutation(tiles_in(rows), tiles_in(old rows) + gathered(hands[..at]))
+
+    // Every other row is mirrored, so that the wide marks don't line up on one side.
+    var mixed = interleaved(hand)
+    if rows.size % 2 == 1 { mixed.reverse() }
+    prove is_permutation(mixed, hand)
+    rows.push(Row { tier, tiles: mixed })
+  }
 }
 
 fn is_wide(tile: Tile) -> Bool { tile.crop.width >= 2 * tile.crop.height }
@@ -27,6 +56,8 @@ fn is_wide(tile: Tile) -> Bool { tile.crop.width >= 2 * tile.crop.height }
 // The wide tiles are dealt first, so that each row gets its share of them, and the narrowest last,
 // to even the rows out.
 fn deal_into_fewest(tiles: [Tile], width: Length) -> List<List<Tile>>? {
+  claim if result is some(hands) { is_dealt(hands, tiles) }
+
   deck = tiles.sorted_by(tile => (not is_wide(tile), -tile.outer_width()))
   row_count = deck.size.partition_point(count => deal(deck, count, width) is none)
   deal(deck, row_count, width)
@@ -39,12 +70,20 @@ fn is_roomier(a: Room, b: Room) -> Bool { (-a.free, a.row) < (-b.free, b.row) }
 
 // Gives each tile to the row with the most room. Returns none if a tile doesn't fit there.
 fn deal(deck: [Tile], row_count: Size, width: Length) -> List<List<Tile>>? {
+  claim if result is some(dealt) { is_dealt(dealt, deck) }
+
   var hands = List.filled(row_count, List<Tile>()), rooms = Heap<Room>()
   for row in 0..row_count { rooms.push(Room { row, free: width }, is_roomier) }
 
-  for tile in deck {
+  for at, tile in deck {
+    invariant is_permutation(gathered(hands), deck[..at])
+    invariant every hand in hands {
+      every each in hand { deck.has(each) }
+    }
+
     room = try rooms.pop(is_roomier)
     free = try Length.of(room.free - tile.outer_width())
+    proof dealing_adds_one(hands, room.row, tile)
     hands[room.row].push(tile)
     rooms.push(Room { row: room.row, free }, is_roomier)
   }
@@ -54,10 +93,17 @@ fn deal(deck: [Tile], row_count: Size, width: Length) -> List<List<Tile>>? {
 
 // Spreads the wide tiles evenly among the compact ones.
 fn interleaved(tiles: [Tile]) -> List<Tile> {
+  claim is_permutation(result, tiles)
+
   wide = tiles.filter(tile => is_wide(tile))
   compact = tiles.filter(tile => not is_wide(tile))
   var mixed = List<Tile>(), next_wide = 0, next_compact = 0
-  for _ in 0..tiles.size {
+  proof permutation_partition(tiles, tile => is_wide(tile), tile => not is_wide(tile))
+  for at in 0..tiles.size {
+    invariant next_wide + next_compact == at
+    invariant 0 <= next_wide <= wide.size and 0 <= next_compact <= compact.size
+    invariant is_permutation(mixed, wide[..next_wide] + compact[..next_compact])
+
     // Tile i of a kind that has n belongs (i + 1/2) / n of the way along the row.
     if (2 * next_wide + 1) * compact.size <= (2 * next_compact + 1) * wide.size {
       mixed.push(wide[next_wide])
@@ -69,4 +115,40 @@ fn interleaved(tiles: [Tile]) -> List<Tile> {
   }
 
   mixed
+}
+
+pub spec fn tiles_in(rows: [Row]) -> [Tile] { rows.flat_map(row => row.tiles) }
+
+// Each row holds one tier, and none is above a row of a higher tier.
+pub spec fn is_ranked(rows: [Row]) -> Bool {
+  every j, row in rows {
+    (every tile in row.tiles { tile.tier == row.tier })
+      and every i in 0..j { rows[i].tier <= row.tier }
+  }
+}
+
+spec fn gathered(hands: [List<Tile>]) -> [Tile] { hands.flat_map(hand => hand) }
+
+spec fn is_dealt(hands: [List<Tile>], deck: [Tile]) -> Bool {
+  is_permutation(gathered(hands), deck) and every hand in hands {
+    every tile in hand { deck.has(tile) }
+  }
+}
+
+proof fn dealing_adds_one(hands: [List<Tile>], row: Size, tile: Tile) {
+  decreases hands.size
+  claim if row < hands.size {
+    is_permutation(gathered(hands.with_item_at(row, hands[row] + [tile])), gathered(hands) + [tile])
+  }
+
+  if row < hands.size {
+    last = hands.size - 1
+    after = hands.with_item_at(row, hands[row] + [tile])
+    if row < last {
+      dealing_adds_one(hands[..last], row, tile)
+      prove after[..last] == hands[..last].with_item_at(row, hands[row] + [tile])
+    } else {
+      prove after[..last] == hands[..last]
+    }
+  }
 }
