@@ -1,16 +1,28 @@
 // Gives each tile in the rows a position in the frame.
 
 import ../logowall { Frame, Length, Placement, Point, Rect }
-import ./rows { Row }
+import ./rows { Row, is_ranked, tiles_in }
+import ./rules { is_in_rows, is_inside }
 import ./tiles { Tile }
 
 // Stacks the rows in the middle of the frame. Returns none if they don't fit.
 pub fn place(stack: [Row], frame: Frame) -> List<Placement>? {
+  proved require is_ranked(stack)
+  claim if result is some(wall) {
+    shows_rows(wall, stack)
+      and is_in_rows(wall)
+      and every placed in wall { is_inside(placed, frame) }
+  }
+
   spare = frame.height - stack.sum(row => height(row))
   if spare < 0 { return none }
 
   var placements = List<Placement>(), top = spare / 2
   for number, row in stack {
+    invariant top == spare / 2 + stack[..number].sum(each => height(each)) and top >= 0
+    invariant shows_rows(placements, stack[..number]) and is_in_rows(placements)
+    invariant every placed in placements { is_in_band(placed, 0, top, frame.width) }
+
     placements.append(try place_row(row.tiles, number, top + ascent(row), frame.width))
     top += height(row)
   }
@@ -18,12 +30,28 @@ pub fn place(stack: [Row], frame: Frame) -> List<Placement>? {
   placements
 }
 
-fn ascent(row: Row) -> Int { row.tiles.map(tile => tile.ascent()).max() else 0 }
-fn descent(row: Row) -> Int { row.tiles.map(tile => tile.descent()).max() else 0 }
+fn ascent(row: Row) -> Size {
+  claim every tile in row.tiles { tile.ascent() <= result }
+
+  row.tiles.map(tile => tile.ascent()).max() else 0
+}
+
+fn descent(row: Row) -> Size {
+  claim every tile in row.tiles { tile.descent() <= result }
+
+  row.tiles.map(tile => tile.descent()).max() else 0
+}
+
 fn height(row: Row) -> Int { ascent(row) + descent(row) }
 
 // Sets tiles side by side, with their centers of ink at the height `line`.
 fn place_row(row: [Tile], number: Size, line: Int, width: Length) -> List<Placement>? {
+  claim if result is some(placed) {
+    placed.size == row.size
+      and is_in_rows(placed)
+      and every i, tile in row { is_on_line(placed[i], tile, number, line, width) }
+  }
+
   spare = width - row.sum(tile => tile.outer_width())
   if spare < 0 { return none }
 
@@ -32,7 +60,16 @@ fn place_row(row: [Tile], number: Size, line: Int, width: Length) -> List<Placem
 
   // The row is centered by its ink, as far as the frame allows.
   var placements = List<Placement>(), left = (slack / 2 - lean(row)).clamp(0, slack)
-  for tile in row {
+  spec start = left
+  for at, tile in row {
+    invariant left == start + row[..at].sum(each => each.outer_width()) + extra * at and left >= 0
+    invariant placements.size == at and is_in_rows(placements)
+    invariant every i in 0..at {
+      is_on_line(placements[i], row[i], number, line, min(left, width))
+    }
+
+    prove row[..at + 1].sum(each => each.outer_width()) <= row.sum(each => each.outer_width())
+    prove extra * at <= extra * (row.size - 1)
     placements.push(place_tile(tile, number, left, line))
     left += tile.outer_width() + extra
   }
@@ -64,4 +101,36 @@ fn place_tile(tile: Tile, row: Size, left: Int, line: Int) -> Placement {
     clear_space: tile.clear_space,
     held_back: tile.size.held_back,
   }
+}
+
+pub spec fn shows(placed: Placement, tile: Tile) -> Bool {
+  placed.mark == tile.mark
+    and placed.crop == tile.crop
+    and placed.clear_space == tile.clear_space
+    and placed.rect.width == tile.size.width
+    and placed.rect.height == tile.size.height
+}
+
+pub spec fn shows_rows(wall: [Placement], stack: [Row]) -> Bool {
+  all = tiles_in(stack)
+  wall.size == all.size and every i, placed in wall {
+    shows(placed, all[i]) and placed.row < stack.size and stack[placed.row].tier == all[i].tier
+  }
+}
+
+// A mark and its clear space are between two heights, and between 0 and `right`.
+spec fn is_in_band(placed: Placement, top: Int, bottom: Int, right: Int) -> Bool {
+  rect = placed.rect
+  clear = placed.clear_space
+  clear <= rect.x
+    and rect.x + rect.width + clear <= right
+    and top + clear <= rect.y
+    and rect.y + rect.height + clear <= bottom
+}
+
+spec fn is_on_line(placed: Placement, tile: Tile, row: Size, line: Int, right: Int) -> Bool {
+  shows(placed, tile)
+    and placed.row == row
+    and placed.ink_center.y == line
+    and is_in_band(placed, line - tile.ascent(), line + tile.descent(), right)
 }

@@ -1,6 +1,6 @@
 // The terms that the package's claims are written in. They call none of the code that they judge.
 
-import ../logowall { ClearSpace, Grid, Options, Rect }
+import ../logowall { ClearSpace, Frame, Grid, Mark, Options, Placement, Rect }
 
 pub spec fn coverage_at(grid: Grid, x: Int, y: Int) -> u8 {
   grid.coverage.get(y * grid.width + x) else 0
@@ -66,5 +66,38 @@ pub spec fn is_enough(units: Int, asked: ClearSpace, height: Int) -> Bool {
   match asked {
     :units(least) => units >= least
     :percent_of_height(percent) => 100 * units >= percent * height
+  }
+}
+
+// These three take each mark together with its clear space.
+
+pub spec fn is_inside(placed: Placement, frame: Frame) -> Bool {
+  rect = placed.rect
+  clear = placed.clear_space
+  clear <= rect.x
+    and rect.x + rect.width + clear <= frame.width
+    and clear <= rect.y
+    and rect.y + rect.height + clear <= frame.height
+}
+
+pub spec fn is_left_of(a: Placement, b: Placement) -> Bool {
+  a.rect.x + a.rect.width + a.clear_space <= b.rect.x - b.clear_space
+}
+
+pub spec fn is_above(a: Placement, b: Placement) -> Bool {
+  a.rect.y + a.rect.height + a.clear_space <= b.rect.y - b.clear_space
+}
+
+// The marks are in reading order, and those in a row have their centers of ink on one line.
+pub spec fn is_in_rows(wall: [Placement]) -> Bool {
+  every j, b in wall {
+    every i in 0..j {
+      a = wall[i]
+      if a.row == b.row {
+        is_left_of(a, b) and a.ink_center.y == b.ink_center.y
+      } else {
+        a.row < b.row and is_above(a, b)
+      }
+    }
   }
 }

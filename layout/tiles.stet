@@ -19,7 +19,7 @@ pub data Tile {
   clear_space: Length,
   // The empty space on each side of the ink.
   margin: Length,
-} where margin >= clear_space
+} where margin >= clear_space and center_y <= size.height
 
 pub fn Tile.outer_width(self) -> Int { @size.width + 2 * @margin }
 
