@@ -3,7 +3,7 @@
 pub module
 
 import ./layout/fitting
-import ./layout/tiles
+import ./layout/rules
 
 // The product of two lengths has to fit in an Int, with room to round it.
 pub const max_length = 1_000_000_000
@@ -101,7 +101,19 @@ Problem is Shown {
 // placement for each mark, in reading order.
 export fn arrange(marks: [Mark], frame: Frame, options: Options = Options {}) -> List<Placement>
     fails Problem {
-  wall = fitting.largest_wall(tiles.measure_all(marks), frame, options) else fail :no_room
+  claim if succeeds { rules.has_each_mark_once(result, marks) }
+  claim if succeeds {
+    result.all(each => each.rect.width > 0 and each.rect.height > 0)
+  }
+
+  claim if succeeds { rules.keeps_artwork(result, marks) }
+  claim if succeeds { rules.keeps_clear_spaces(result, marks, frame) }
+  claim if succeeds { rules.sizes_twins_alike(result, marks) }
+  claim if succeeds { rules.keeps_tiers_in_order(result, marks) }
+  claim if succeeds { rules.is_in_rows(result) }
+  claim if succeeds { rules.keeps_limits(result, options) }
+
+  wall = fitting.largest_wall(marks, frame, options)
   if wall.first_where(each => each.rect.width == 0 or each.rect.height == 0) is some(thin) {
     fail :too_thin(thin.mark)
   }

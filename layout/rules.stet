@@ -101,3 +101,71 @@ pub spec fn is_in_rows(wall: [Placement]) -> Bool {
     }
   }
 }
+
+// The rest are about a whole wall.
+
+pub spec fn has_each_mark_once(wall: [Placement], marks: [Mark]) -> Bool {
+  wall.size == marks.size and every at in 0..marks.size {
+    any placed in wall { placed.mark == at }
+  }
+}
+
+pub spec fn keeps_artwork(wall: [Placement], marks: [Mark]) -> Bool {
+  every placed in wall {
+    marks.get(placed.mark) is some(mark)
+      and is_trimmed(mark.grid, placed.crop)
+      and is_in_proportion(
+        placed.rect.width, placed.rect.height, placed.crop.width, placed.crop.height,
+      )
+  }
+}
+
+pub spec fn keeps_clear_spaces(wall: [Placement], marks: [Mark], frame: Frame) -> Bool {
+  every j, placed in wall {
+    marks.get(placed.mark) is some(mark)
+      and is_enough(placed.clear_space, mark.clear_space, placed.rect.height)
+      and is_inside(placed, frame)
+      and every i in 0..j { is_left_of(wall[i], placed) or is_above(wall[i], placed) }
+  }
+}
+
+pub spec fn sizes_twins_alike(wall: [Placement], marks: [Mark]) -> Bool {
+  every a in wall {
+    every b in wall {
+      if marks.get(a.mark) is some(first)
+          and marks.get(b.mark) is some(second)
+          and first.tier == second.tier
+          and is_same_artwork(first.grid, a.crop, second.grid, b.crop) {
+        a.rect.width == b.rect.width and a.rect.height == b.rect.height
+      }
+    }
+  }
+}
+
+pub spec fn keeps_tiers_in_order(wall: [Placement], marks: [Mark]) -> Bool {
+  every a in wall {
+    every b in wall {
+      if marks.get(a.mark) is some(first)
+          and marks.get(b.mark) is some(second)
+          and first.tier < second.tier {
+        a.row < b.row and is_above(a, b)
+      }
+    }
+  }
+}
+
+pub spec fn keeps_limits(wall: [Placement], options: Options) -> Bool {
+  every placed in wall {
+    is_within_limits(placed.rect.width, placed.rect.height, options)
+  }
+}
+
+pub spec fn all_hold(wall: [Placement], marks: [Mark], frame: Frame, options: Options) -> Bool {
+  has_each_mark_once(wall, marks)
+    and keeps_artwork(wall, marks)
+    and keeps_clear_spaces(wall, marks, frame)
+    and sizes_twins_alike(wall, marks)
+    and keeps_tiers_in_order(wall, marks)
+    and is_in_rows(wall)
+    and keeps_limits(wall, options)
+}

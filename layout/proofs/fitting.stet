@@ -1,0 +1,62 @@
+// Joins the claims of the layout's stages into one about the wall.
+
+part of fitting
+
+// The rules, in terms of the measured marks.
+spec fn is_wall_of(
+  wall: [Placement],
+  measured: [Measured],
+  frame: Frame,
+  options: Options,
+) -> Bool {
+  wall.size == measured.size
+    and rules.is_in_rows(wall)
+    and rules.keeps_limits(wall, options)
+    and (every at in 0..measured.size {
+      any placed in wall { placed.mark == at }
+    })
+    and (every placed in wall {
+      measured.get(placed.mark) is some(mark)
+        and suits(placed, mark)
+        and rules.is_inside(placed, frame)
+    })
+    and every a in wall {
+      every b in wall { are_consistent(a, b, measured) }
+    }
+}
+
+spec fn suits(placed: Placement, mark: Measured) -> Bool {
+  rect = placed.rect
+  placed.crop == mark.crop
+    and rules.is_in_proportion(rect.width, rect.height, mark.shape.width, mark.shape.height)
+    and rules.is_enough(placed.clear_space, mark.clear_space, rect.height)
+}
+
+spec fn are_consistent(a: Placement, b: Placement, measured: [Measured]) -> Bool {
+  first = measured.get(a.mark) else return false
+  second = measured.get(b.mark) else return false
+  are_twins = first.tier == second.tier and identical(first.shape, second.shape)
+  (if first.tier < second.tier { a.row < b.row })
+    and (if are_twins {
+      a.rect.width == b.rect.width and a.rect.height == b.rect.height
+    })
+}
+
+// However the rows shuffled the tiles, a placement's `mark` leads back to its own.
+proof fn placements_match_tiles(wall: [Placement], stack: [Row], sized: [Tile]) {
+  require every at, tile in sized { tile.mark == at }
+  require is_permutation(rows.tiles_in(stack), sized), placing.shows_rows(wall, stack)
+  claim wall.size == sized.size
+  claim every at in 0..sized.size {
+    any placed in wall { placed.mark == at }
+  }
+
+  claim every placed in wall {
+    sized.get(placed.mark) is some(tile)
+      and placing.shows(placed, tile)
+      and stack.get(placed.row)?.tier == tile.tier
+  }
+
+  prove every tile in rows.tiles_in(stack) { sized.has(tile) }
+  prove every tile in sized { rows.tiles_in(stack).has(tile) }
+}
