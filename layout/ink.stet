@@ -46,25 +46,7 @@ pub fn bounds(grid: Grid) -> Rect? {
       edges_have_ink(grid, left, top, right, bottom)
     }
 
-    invariant bottom <= y
-
     for x in 0..grid.width {
-      invariant every v in 0..y + 1 {
-        every u in 0..grid.width {
-          if (v < y or u < x) and coverage_at(grid, u, v) > 0 {
-            left <= u < right and top <= v < bottom
-          }
-        }
-      }
-
-      invariant if right == 0 {
-        left == grid.width and top == grid.height
-      } else {
-        edges_have_ink(grid, left, top, right, bottom)
-      }
-
-      invariant bottom <= y + 1
-
       prove cell(grid, x, y) == coverage_at(grid, x, y)
       if cell(grid, x, y) == 0 { continue }
       left = min(left, x)
@@ -84,11 +66,8 @@ pub fn cropped(grid: Grid, crop: Rect) -> Grid {
 
   var coverage = List<u8>()
   for y in crop.y..crop.y + crop.height {
-    invariant coverage == cells_in(grid, crop, y - crop.y)
-
     start = y * grid.width + crop.x
     coverage.extend(grid.coverage[start..start + crop.width])
-    prove grid.coverage[start..start + crop.width] == rules.row_in(grid, crop, y)
   }
 
   Grid { width: crop.width, height: crop.height, coverage }

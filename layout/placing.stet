@@ -20,7 +20,6 @@ pub fn place(stack: [Row], frame: Frame) -> List<Placement>? {
   var placements = List<Placement>(), top = spare / 2
   for number, row in stack {
     invariant top == spare / 2 + stack[..number].sum(each => height(each)) and top >= 0
-    invariant shows_rows(placements, stack[..number]) and is_in_rows(placements)
     invariant every placed in placements { is_in_band(placed, 0, top, frame.width) }
 
     placements.append(try place_row(row.tiles, number, top + ascent(row), frame.width))

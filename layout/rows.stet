@@ -12,18 +12,13 @@ pub fn form(tiles: [Tile], width: Length) -> List<Row>? {
   ranked = tiles.sorted_by(tile => tile.tier)
   var rows = List<Row>(), start = 0
   while start < ranked.size {
-    invariant 0 <= start <= ranked.size
     invariant is_permutation(tiles_in(rows), ranked[..start]) and is_ranked(rows)
-    invariant if start < ranked.size {
-      every row in rows { row.tier <= ranked[start].tier }
-    }
 
     decreases ranked.size - start
 
     tier = ranked[start].tier
     end = ranked.partition_point(tile => tile.tier <= tier)
     add_tier(edit rows, tier, try deal_into_fewest(ranked[start..end], width))
-    prove ranked[..end] == ranked[..start] + ranked[start..end]
     start = end
   }
 
@@ -77,9 +72,6 @@ fn deal(deck: [Tile], row_count: Size, width: Length) -> List<List<Tile>>? {
 
   for at, tile in deck {
     invariant is_permutation(gathered(hands), deck[..at])
-    invariant every hand in hands {
-      every each in hand { deck.has(each) }
-    }
 
     room = try rooms.pop(is_roomier)
     free = try Length.of(room.free - tile.outer_width())

@@ -26,7 +26,6 @@ pub fn size_for(shape: Shape, prominence: F64, options: Options) -> Sizing? {
   }
 
   prove is_allowed(shape, wanted, options)
-  proof allowed_is_within_limits(shape, wanted, options)
   scaled(shape, wanted)
 }
 

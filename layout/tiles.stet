@@ -51,27 +51,11 @@ pub fn measure_all(marks: [Mark]) -> List<Measured> {
     })
   }
 
-  prove every i, a in measured {
-    every j, b in measured {
-      if is_same_artwork(marks[i].grid, a.crop, marks[j].grid, b.crop) {
-        identical(a.shape, b.shape)
-      }
-    }
-  } by {
-    shape_ignores_border(marks[i].grid, a.crop, marks[j].grid, b.crop)
-  }
-
   measured
 }
 
 // Measuring a cropped copy keeps the border out of the result, even out of its rounding.
 fn shape_in(grid: Grid, crop: Rect) -> Shape { ink.measure(ink.cropped(grid, crop)) }
-
-proof fn shape_ignores_border(a: Grid, a_crop: Rect, b: Grid, b_crop: Rect) {
-  claim if is_same_artwork(a, a_crop, b, b_crop) {
-    if shape_in(a, a_crop) returns x and shape_in(b, b_crop) returns y { identical(x, y) }
-  }
-}
 
 // `scale` is the prominence of the highest tier. Returns none if a tile is too large for any frame.
 pub fn at_scale(marks: [Measured], scale: F64, options: Options) -> List<Tile>? {

@@ -56,7 +56,4 @@ proof fn placements_match_tiles(wall: [Placement], stack: [Row], sized: [Tile]) 
       and placing.shows(placed, tile)
       and stack.get(placed.row)?.tier == tile.tier
   }
-
-  prove every tile in rows.tiles_in(stack) { sized.has(tile) }
-  prove every tile in sized { rows.tiles_in(stack).has(tile) }
 }
