@@ -90,7 +90,8 @@ pub fn measure(artwork: Grid) -> Shape {
   Shape {
     width: artwork.width,
     height: artwork.height,
-    density: ink / F64(solid) / F64(artwork.coverage.size),
+    // A single division rounds the same way at any resolution.
+    density: ink / F64(solid * artwork.coverage.size),
     center_x: moment_x / ink / F64(artwork.width),
     center_y: moment_y / ink / F64(artwork.height),
   }

@@ -28,3 +28,11 @@ test "a border moves the crop, and leaves the artwork alone" (doodle: Doodle, bo
   expect cropped(bordered(grid, border), moved) == cropped(grid, crop)
   expect cropped(grid, crop).coverage.sum(c => Int(c)) == grid.coverage.sum(c => Int(c))
 }
+
+test "artwork at three times the resolution is exactly as dense" (doodle: Doodle) {
+  grid = doodle.grid()
+  width = 3 * grid.width
+  coverage =
+    List.filled_by(9 * grid.coverage.size, at => cell(grid, at % width / 3, at / width / 3))
+  expect measure(Grid { width, height: 3 * grid.height, coverage }).density == measure(grid).density
+}
