@@ -13,3 +13,16 @@
 5. Tiers never share a row, and a higher tier is always above a lower one.
 6. The marks in a row have their centers of ink on one line.
 7. No mark exceeds a size limit, and none looks smaller than the rest of its tier without being flagged.
+
+## Other rules
+- Only a cell of 0 is empty. Faint ink counts, so a caller has to clear any haze around a scan.
+- Tiers step down by rank: 1, 2, 3 and 1, 10, 50 give the same wall.
+- The wall grows until it fills the frame, or until a size limit would leave half or more of some tier too small. So in a tier of one or two marks, none falls short, and the one that stopped the wall is flagged with a shortfall of 0.
+- A mark that falls short may look smaller than those of a lower tier.
+- A mark is wide if its ink is at least twice as wide as it's tall. Any other is compact.
+- A tier takes as few rows as dealing its marks allows, wide ones first, each to the emptiest row. The caller's order only breaks ties.
+- Dealing isn't an exhaustive search, so clear spaces that nearly fill the frame may be refused though some packing exists.
+- The rows are centered in the frame's height, and each is centered across it by its ink. Spare width widens a row's gaps, to at most double.
+- A mark keeps half its tier's gap from the frame's edge, or its clear space if that's more.
+- A clear space in percent is of the trimmed mark's height on the wall, rounded up.
+- No marks make an empty wall, which isn't a failure.
