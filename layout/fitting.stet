@@ -8,8 +8,13 @@ import ./rows { Row }
 import ./rules
 import ./tiles { Measured, Tile }
 
-// This is the precision of an F64.
-const halvings = 53
+// The search counts scales in steps, as finely as an F64 can. At the last step, a solid square is
+// larger than any frame.
+const steps_per_unit = 1 << 23
+const last_step = 1 << 53
+
+// A wall that fits the frame, with the step and the rows that it was made from.
+data Fit { step: Int, stack: List<Row>, wall: List<Placement> }
 
 // All the marks grow together, so that they stay equally prominent. In a tight frame, some may be
 // left with a side of 0.
@@ -17,35 +22,59 @@ pub fn largest_wall(marks: [Mark], frame: Frame, options: Options) -> List<Place
   claim if succeeds { rules.all_hold(result, marks, frame, options) }
 
   measured = tiles.measure_all(marks)
-  var best = wall_at(measured, 0.0, frame, options) else fail Problem.no_room
+  smallest = fit_at(0, :afresh, measured, frame, options) else fail Problem.no_room
+  dealt = grown(smallest, :afresh, measured, frame, options)
 
-  // No mark in the frame can outweigh a solid square that's larger than the frame.
-  var fits = 0.0, too_large = F64(max(frame.width, frame.height) + 1)
-  for _ in 0..halvings {
-    invariant rules.all_hold(best, marks, frame, options)
+  // A small change of scale can lead to a very different deal. So the next deal may be far too
+  // tall, while the rows of this one still have room to grow.
+  kept = Dealing.keep(dealt.stack)
+  larger = fit_at(dealt.step + 1, kept, measured, frame, options) else return dealt.wall
+  grown(larger, kept, measured, frame, options).wall
+}
 
-    scale = (fits + too_large) / 2.0
-    if wall_at(measured, scale, frame, options) is some(wall) {
-      best = wall
-      fits = scale
+// Where a wall's rows come from.
+type Dealing = afresh | keep(List<Row>)
+
+// Finds a step at which the wall fits, and beyond which it doesn't.
+fn grown(
+  take start: Fit,
+  dealing: Dealing,
+  measured: [Measured],
+  frame: Frame,
+  options: Options,
+) -> Fit {
+  var best = start, too_large = last_step
+  while too_large - best.step > 1 {
+    step = (best.step + too_large) / 2
+    if fit_at(step, dealing, measured, frame, options) is some(fit) {
+      best = fit
     } else {
-      too_large = scale
+      too_large = step
     }
   }
 
   best
 }
 
-fn wall_at(measured: [Measured], scale: F64, frame: Frame, options: Options) -> List<Placement>? {
-  proved require every at, each in measured { each.mark == at }
-  claim if result is some(wall) { is_wall_of(wall, measured, frame, options) }
+fn fit_at(
+  step: Int,
+  dealing: Dealing,
+  measured: [Measured],
+  frame: Frame,
+  options: Options,
+) -> Fit? {
+  claim if result is some(fit) { is_wall_of(fit.wall, measured, frame, options) }
 
-  sized = try tiles.at_scale(measured, scale, options)
+  sized = try tiles.at_scale(measured, F64(step) / F64(steps_per_unit), options)
   if not is_fair(sized) { return none }
-  stack = try rows.form(sized, frame.width)
-  placements = try placing.place(stack, frame)
-  proof placements_match_tiles(placements, stack, sized)
-  placements
+  stack = match dealing {
+    :afresh => try rows.form(sized, frame.width)
+    :keep(earlier) => rows.resized(earlier, sized)
+  }
+
+  wall = try placing.place(stack, frame)
+  proof placements_match_tiles(wall, stack, sized)
+  Fit { step, stack, wall }
 }
 
 // Limits may leave only a minority of each tier too small. Otherwise a roomy frame would push every

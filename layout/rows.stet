@@ -25,6 +25,11 @@ pub fn form(tiles: [Tile], width: Length) -> List<Row>? {
   rows
 }
 
+// Returns the same rows, with each mark's tile taken from `tiles`.
+pub fn resized(stack: [Row], tiles: [Tile]) -> List<Row> {
+  stack.map(row => Row { tier: row.tier, tiles: row.tiles.map(tile => tiles[tile.mark]) })
+}
+
 fn add_tier(edit rows: List<Row>, tier: Int, hands: [List<Tile>]) {
   proved require is_ranked(rows) and every row in rows { row.tier <= tier }
   proved require every hand in hands {

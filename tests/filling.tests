@@ -1,0 +1,75 @@
+// Tries the rule that a wall grows until it fills its frame, seeing only what a user would.
+
+import logowall { Frame, Mark, Options, Placement, arrange }
+import random
+import ../layout/samples { block }
+
+fn blocks(sides: [(Int, Int)]) -> List<Mark> {
+  sides.map(((width, height)) => Mark { grid: block(width, height) })
+}
+
+fn width_of(mark: Int, wall: [Placement]) -> Int {
+  wall.first_where(placed => placed.mark == mark)?.rect.width else panic("no mark is missing")
+}
+
+test "a wall doesn't stop growing where another deal would be too tall" {
+  marks = blocks([(1, 4), (9, 1), (4, 1), (1, 4)])
+  expect width_of(2, arrange(marks, Frame { width: each(1_500, 1_600), height: 1_100 })) == 660
+}
+
+// Short lists of small whole sides make many ties, which are what a search can trip over.
+fn drawn_marks(edit rng: random.Rng) -> List<Mark> {
+  tier_count = 1 + rng.below(2)
+  most_space = if rng.below(2) == 0 { 0 } else { 70 }
+  List.filled_by(1 + rng.below(10), _ => {
+    long = 1 + rng.below(9)
+    Mark {
+      grid: if rng.below(2) == 0 { block(long, 1) } else { block(2, long) },
+      tier: rng.below(tier_count),
+      clear_space: :units(rng.below(most_space + 1)),
+    }
+  })
+}
+
+fn drawn_frame(edit rng: random.Rng) -> Frame {
+  Frame { width: 800 + rng.below(1_500), height: 800 + rng.below(1_000) }
+}
+
+// A mark's width and height if it were one unit thicker, rounded up.
+fn thicker(placed: Placement) -> (Int, Int) {
+  short = min(placed.rect.width, placed.rect.height) + 1
+  cells = min(placed.crop.width, placed.crop.height)
+  ((short * placed.crop.width).ceil_div(cells), (short * placed.crop.height).ceil_div(cells))
+}
+
+// Whether a wall of solid blocks would still fit if each was one unit thicker, with gaps to match.
+fn has_room_to_grow(wall: [Placement], frame: Frame, options: Options) -> Bool {
+  var wall_height = 0
+  for row in wall.chunks_by(placed => placed.row) {
+    sizes = row.map(thicker)
+    area = sizes.map(((width, height)) => width * height).min() else panic("a row has a mark")
+    half_gap = ((area.isqrt() + 1) * options.gap_percent).ceil_div(200)
+
+    var row_width = 0, row_height = 0
+    for at, (width, height) in sizes {
+      margin = max(row[at].clear_space, half_gap)
+      row_width += width + 2 * margin
+      row_height = max(row_height, height + 2 * margin)
+    }
+
+    if row_width > frame.width { return false }
+    wall_height += row_height
+  }
+
+  wall_height <= frame.height
+}
+
+test "a wall fills its frame, across or down" (seed: u64) {
+  var rng = random.new(seed)
+  for _ in 0..10 {
+    marks = drawn_marks(edit rng)
+    frame = drawn_frame(edit rng)
+    options = Options { gap_percent: u16(50 * rng.below(3)) }
+    expect not has_room_to_grow(arrange(marks, frame, options), frame, options)
+  }
+}
