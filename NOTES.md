@@ -20,7 +20,7 @@
 - The wall grows until it fills the frame, or until a size limit would leave half or more of some tier too small. So in a tier of one or two marks, none falls short, and the one that stopped the wall is flagged with a shortfall of 0.
 - A mark that falls short may look smaller than those of a lower tier.
 - A mark is wide if its ink is at least twice as wide as it's tall. Any other is compact.
-- A tier takes as few rows as dealing its marks allows, wide ones first, each to the emptiest row. The caller's order only breaks ties.
+- A tier takes as few rows as dealing its marks allows, wide ones first, each to the emptiest row. That goes by their widths before rounding, and of two rows that are equally full, the one with more marks gets the next. The caller's order only breaks ties between marks.
 - Dealing isn't an exhaustive search, so clear spaces that nearly fill the frame may be refused though some packing exists.
 - The rows are centered in the frame's height, and each is centered across it by its ink. Spare width widens a row's gaps, to at most double.
 - A mark keeps half its tier's gap from the frame's edge, or its clear space if that's more.

@@ -58,31 +58,43 @@ fn is_wide(tile: Tile) -> Bool { tile.crop.width >= 2 * tile.crop.height }
 fn deal_into_fewest(tiles: [Tile], width: Length) -> List<List<Tile>>? {
   claim if result is some(hands) { is_dealt(hands, tiles) }
 
-  deck = tiles.sorted_by(tile => (not is_wide(tile), -tile.outer_width()))
+  deck = tiles.sorted_by(tile => (not is_wide(tile), -tile.bulk))
   row_count = deck.size.partition_point(count => deal(deck, count, width) is none)
   deal(deck, row_count, width)
 }
 
-// The width that's still free in a row.
-data Room { row: Size, free: Length }
+// What has been dealt to a row so far.
+data Load { row: Size, count: Size, bulk: Int, width: Int }
 
-fn is_roomier(a: Room, b: Room) -> Bool { (-a.free, a.row) < (-b.free, b.row) }
+fn Load.plus(self, tile: Tile) -> Load {
+  Load { row: @row, count: @count + 1, bulk: @bulk + tile.bulk, width: @width + tile.outer_width() }
+}
 
-// Gives each tile to the row with the most room. Returns none if a tile doesn't fit there.
+// A tie goes to the row with more tiles. That keeps narrow ones together, and as they tend to be
+// tall, it saves height.
+fn is_emptier(a: Load, b: Load) -> Bool { (a.bulk, -a.count, a.row) < (b.bulk, -b.count, b.row) }
+
+// Starts each row with a tile, and gives each of the rest to the emptiest row. Returns none if a
+// tile doesn't fit there.
 fn deal(deck: [Tile], row_count: Size, width: Length) -> List<List<Tile>>? {
+  require row_count <= deck.size
   claim if result is some(dealt) { is_dealt(dealt, deck) }
 
-  var hands = List.filled(row_count, List<Tile>()), rooms = Heap<Room>()
-  for row in 0..row_count { rooms.push(Room { row, free: width }, is_roomier) }
-
+  var hands = List.filled(row_count, List<Tile>()), loads = Heap<Load>()
   for at, tile in deck {
     invariant is_permutation(gathered(hands), deck[..at])
 
-    room = try rooms.pop(is_roomier)
-    free = try Length.of(room.free - tile.outer_width())
-    proof dealing_adds_one(hands, room.row, tile)
-    hands[room.row].push(tile)
-    rooms.push(Room { row: room.row, free }, is_roomier)
+    emptiest = if at < row_count {
+      Load { row: at, count: 0, bulk: 0, width: 0 }
+    } else {
+      try loads.pop(is_emptier)
+    }
+
+    load = emptiest.plus(tile)
+    if load.width > width { return none }
+    proof dealing_adds_one(hands, load.row, tile)
+    hands[load.row].push(tile)
+    loads.push(load, is_emptier)
   }
 
   hands

@@ -56,5 +56,6 @@ pub fn tile(width: Int, height: Int, tier: Int = 1, margin: Int = 0) -> Tile {
     center_y: height / 2,
     clear_space: margin,
     margin,
+    bulk: width + 2 * margin,
   }
 }

@@ -65,7 +65,7 @@ fn shortfall(allowed: Length, wanted: Length) -> Percent {
 //
 // Going by ink alone would blow up a fine outline, and going by its box alone would let a solid
 // block drown it, so the weight is a geometric mean of the two areas.
-fn prominence_per_unit(shape: Shape, ink_percent: Percent) -> F64 {
+pub fn prominence_per_unit(shape: Shape, ink_percent: Percent) -> F64 {
   box_area = F64(shape.long_side()) / F64(shape.short_side())
   (box_area * shape.density.pow(F64(ink_percent) / 100.0)).sqrt()
 }

@@ -19,6 +19,9 @@ pub data Tile {
   clear_space: Length,
   // The empty space on each side of the ink.
   margin: Length,
+  // The outer width before any rounding, in thousandths of the tier's prominence. Rows are dealt by
+  // this, since it stays the same as a wall grows, apart from limits and clear spaces in units.
+  bulk: Int,
 } where margin >= clear_space and center_y <= size.height
 
 pub fn Tile.outer_width(self) -> Int { @size.width + 2 * @margin }
@@ -105,7 +108,30 @@ fn tile_for(mark: Measured, prominence: F64, options: Options) -> Tile? {
     center_y: part_of(size.height, mark.shape.center_y),
     clear_space,
     margin: max(clear_space, half_gap),
+    bulk: bulk(mark, size, prominence, options),
   }
+}
+
+fn bulk(mark: Measured, size: Sizing, prominence: F64, options: Options) -> Int {
+  // Near a prominence of 0, lengths are left in the frame's units. Elsewhere `share` is exactly 1.
+  unit = max(prominence, 1.0)
+  share = prominence / unit
+
+  shape = mark.shape
+  short_side = if size.falls_short() {
+    F64(min(size.width, size.height)) / unit
+  } else {
+    share / sizing.prominence_per_unit(shape, options.ink_percent)
+  }
+
+  cell = short_side / F64(shape.short_side())
+  clear_space = match mark.clear_space {
+    :units(units) => F64(units) / unit
+    :percent_of_height(percent) => cell * F64(shape.height * percent) / 100.0
+  }
+
+  margin = max(clear_space, share * F64(options.gap_percent) / 200.0)
+  (1000.0 * (cell * F64(shape.width) + 2.0 * margin)).round().to_int_clamped()
 }
 
 // A clear space is a minimum, so it's rounded up.

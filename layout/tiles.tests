@@ -1,8 +1,8 @@
 import ../logowall { Grid }
 import ./samples { block, sketch }
 
-fn tiles_of(marks: [Mark]) -> List<Tile> {
-  at_scale(measure_all(marks), 100.0, Options {}) else panic("the scale is small")
+fn tiles_of(marks: [Mark], scale: F64 = 100.0, options: Options = Options {}) -> List<Tile> {
+  at_scale(measure_all(marks), scale, options) else panic("the scale is small")
 }
 
 test "a bad grid is refused by its position" {
@@ -26,4 +26,17 @@ test "the margin is the clear space or half the gap, whichever is more" {
 test "the center of ink is scaled with the mark" {
   tile = tiles_of([Mark { grid: sketch(["++", "#+"]) }])[0]
   expect (tile.size.width, tile.center_x, tile.center_y) == (126, 47, 79)
+}
+
+test "bulk doesn't change with the scale, or with rounding" {
+  spaces: List<ClearSpace> = [:units(0), :percent_of_height(150)]
+  marks = spaces.map(clear_space => Mark { grid: block(9, 1), clear_space })
+  expect tiles_of(marks, each(1.0, 4.4, 100.0, 222.2)).map(tile => tile.bulk) == [3_500, 4_000]
+}
+
+test "bulk counts clear spaces in units, and what a limit takes off" {
+  marks = [Mark { grid: block(4, 1), clear_space: :units(40) }]
+  expect tiles_of(marks)[0].bulk == 2_800
+  expect tiles_of(marks, options: Options { max_width: 100 })[0].bulk == 1_800
+  expect tiles_of(marks, 0.0)[0].bulk == 80_000
 }

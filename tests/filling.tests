@@ -14,7 +14,9 @@ fn width_of(mark: Int, wall: [Placement]) -> Int {
 
 test "a wall doesn't stop growing where another deal would be too tall" {
   marks = blocks([(1, 4), (9, 1), (4, 1), (1, 4)])
-  expect width_of(2, arrange(marks, Frame { width: each(1_500, 1_600), height: 1_100 })) == 660
+  for width in 1_500..=2_600 by 50 {
+    expect width_of(2, arrange(marks, Frame { width, height: 1_100 })) == 660
+  }
 }
 
 // Short lists of small whole sides make many ties, which are what a search can trip over.
