@@ -3,6 +3,7 @@
 ## Open questions
 - **Where does a size limit come from?** The spec flags marks that one holds back, but lists none among the inputs. Here it's an optional greatest width and height, the same for every mark. A limit for each mark could give identical artwork two sizes. The frame isn't such a limit: when it's tight, all the marks shrink together.
 - **May two clear spaces overlap?** Here they may not, which is the stricter reading. Neighbors that ask for 10 and 20 are at least 30 apart.
+- **Which comes first, a larger wall or mixed rows?** Two wordmarks and two tall marks can make two mixed rows, or three rows that are shorter in all, with the tall marks together. Here the larger wall wins, since otherwise widening a frame could shrink its marks by a fifth or more.
 - **Which tier is higher?** Here it's the lower number, so tier 1 comes before tier 2.
 
 ## Rules that always hold
@@ -20,7 +21,8 @@
 - The wall grows until it fills the frame, or until a size limit would leave half or more of some tier too small. So in a tier of one or two marks, none falls short, and the one that stopped the wall is flagged with a shortfall of 0.
 - A mark that falls short may look smaller than those of a lower tier.
 - A mark is wide if its ink is at least twice as wide as it's tall. Any other is compact.
-- A tier takes as few rows as dealing its marks allows, wide ones first, each to the emptiest row. That goes by their widths before rounding, and of two rows that are equally full, the one with more marks gets the next. The caller's order only breaks ties between marks.
+- A tier takes as few rows as dealing its marks allows. If the wall is then too tall, each tier of up to 32 marks takes the number of rows that makes it shortest.
+- Wide marks are dealt first, each mark to the emptiest row. That goes by their widths before rounding, and of two rows that are equally full, the one with more marks gets the next. The caller's order only breaks ties between marks.
 - Dealing isn't an exhaustive search, so clear spaces that nearly fill the frame may be refused though some packing exists.
 - The rows are centered in the frame's height, and each is centered across it by its ink. Spare width widens a row's gaps, to at most double.
 - A mark keeps half its tier's gap from the frame's edge, or its clear space if that's more.

@@ -4,7 +4,7 @@ part proofs/fitting
 
 import ../logowall { Frame, Mark, Options, Placement, Problem }
 import ./placing
-import ./rows { Row }
+import ./rows { Aim, Row }
 import ./rules
 import ./tiles { Measured, Tile }
 
@@ -22,20 +22,22 @@ pub fn largest_wall(marks: [Mark], frame: Frame, options: Options) -> List<Place
   claim if succeeds { rules.all_hold(result, marks, frame, options) }
 
   measured = tiles.measure_all(marks)
-  smallest = fit_at(0, :afresh, measured, frame, options) else fail Problem.no_room
-  dealt = grown(smallest, :afresh, measured, frame, options)
+  smallest = fit_at(0, :afresh(:shortest), measured, frame, options) else fail Problem.no_room
+  largest = grown(smallest, :afresh(:shortest), measured, frame, options)
+  dealt = fit_at(largest.step, :afresh(:fewest), measured, frame, options) else largest
 
-  // A small change of scale can lead to a very different deal. So the next deal may be far too
-  // tall, while the rows of this one still have room to grow.
+  // With limits or clear spaces in units, the deal changes with the scale. So the next one may be
+  // far too tall, while the rows of this one still have room to grow.
   kept = Dealing.keep(dealt.stack)
   larger = fit_at(dealt.step + 1, kept, measured, frame, options) else return dealt.wall
   grown(larger, kept, measured, frame, options).wall
 }
 
 // Where a wall's rows come from.
-type Dealing = afresh | keep(List<Row>)
+type Dealing = afresh(Aim) | keep(List<Row>)
 
-// Finds a step at which the wall fits, and beyond which it doesn't.
+// Finds a step at which the wall fits, and beyond which it doesn't. The range that's halved is the
+// same for every frame, so that a larger frame can't be sent to a smaller step by chance.
 fn grown(
   take start: Fit,
   dealing: Dealing,
@@ -68,7 +70,7 @@ fn fit_at(
   sized = try tiles.at_scale(measured, F64(step) / F64(steps_per_unit), options)
   if not is_fair(sized) { return none }
   stack = match dealing {
-    :afresh => try rows.form(sized, frame.width)
+    :afresh(aim) => try rows.form(sized, frame.width, aim)
     :keep(earlier) => rows.resized(earlier, sized)
   }
 

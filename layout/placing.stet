@@ -1,7 +1,7 @@
 // Gives each tile in the rows a position in the frame.
 
 import ../logowall { Frame, Length, Placement, Point, Rect }
-import ./rows { Row, is_ranked, tiles_in }
+import ./rows { Row, ascent, height, is_ranked, tiles_in }
 import ./rules { is_in_rows, is_inside }
 import ./tiles { Tile }
 
@@ -14,34 +14,20 @@ pub fn place(stack: [Row], frame: Frame) -> List<Placement>? {
       and every placed in wall { is_inside(placed, frame) }
   }
 
-  spare = frame.height - stack.sum(row => height(row))
+  spare = frame.height - stack.sum(row => height(row.tiles))
   if spare < 0 { return none }
 
   var placements = List<Placement>(), top = spare / 2
   for number, row in stack {
-    invariant top == spare / 2 + stack[..number].sum(each => height(each)) and top >= 0
+    invariant top == spare / 2 + stack[..number].sum(each => height(each.tiles)) and top >= 0
     invariant every placed in placements { is_in_band(placed, 0, top, frame.width) }
 
-    placements.append(try place_row(row.tiles, number, top + ascent(row), frame.width))
-    top += height(row)
+    placements.append(try place_row(row.tiles, number, top + ascent(row.tiles), frame.width))
+    top += height(row.tiles)
   }
 
   placements
 }
-
-fn ascent(row: Row) -> Size {
-  claim every tile in row.tiles { tile.ascent() <= result }
-
-  row.tiles.map(tile => tile.ascent()).max() else 0
-}
-
-fn descent(row: Row) -> Size {
-  claim every tile in row.tiles { tile.descent() <= result }
-
-  row.tiles.map(tile => tile.descent()).max() else 0
-}
-
-fn height(row: Row) -> Int { ascent(row) + descent(row) }
 
 // Sets tiles side by side, with their centers of ink at the height `line`.
 fn place_row(row: [Tile], number: Size, line: Int, width: Length) -> List<Placement>? {

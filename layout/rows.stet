@@ -5,8 +5,26 @@ import ./tiles { Tile }
 
 pub data Row { tier: Int, tiles: List<Tile> }
 
+// How far a row's tiles reach above and below their centers of ink.
+pub fn ascent(row: [Tile]) -> Size {
+  claim every tile in row { tile.ascent() <= result }
+
+  row.map(tile => tile.ascent()).max() else 0
+}
+
+fn descent(row: [Tile]) -> Size {
+  claim every tile in row { tile.descent() <= result }
+
+  row.map(tile => tile.descent()).max() else 0
+}
+
+pub fn height(row: [Tile]) -> Int { ascent(row) + descent(row) }
+
+// Fewer rows mix the marks better. But more rows can be shorter, if tall marks then share one.
+pub type Aim = fewest | shortest
+
 // Returns the rows from top to bottom, or none if some tile is wider than a row may be.
-pub fn form(tiles: [Tile], width: Length) -> List<Row>? {
+pub fn form(tiles: [Tile], width: Length, aim: Aim) -> List<Row>? {
   claim if result is some(stack) { is_permutation(tiles_in(stack), tiles) and is_ranked(stack) }
 
   ranked = tiles.sorted_by(tile => tile.tier)
@@ -18,7 +36,7 @@ pub fn form(tiles: [Tile], width: Length) -> List<Row>? {
 
     tier = ranked[start].tier
     end = ranked.partition_point(tile => tile.tier <= tier)
-    add_tier(edit rows, tier, try deal_into_fewest(ranked[start..end], width))
+    add_tier(edit rows, tier, try deal_tier(ranked[start..end], width, aim))
     start = end
   }
 
@@ -53,14 +71,39 @@ fn add_tier(edit rows: List<Row>, tier: Int, hands: [List<Tile>]) {
 
 fn is_wide(tile: Tile) -> Bool { tile.crop.width >= 2 * tile.crop.height }
 
+// Trying every number of rows takes time in the square of a tier's size, and gains little in a
+// large one, where tall marks are in most rows anyway.
+const most_to_compare = 32
+
 // The wide tiles are dealt first, so that each row gets its share of them, and the narrowest last,
 // to even the rows out.
-fn deal_into_fewest(tiles: [Tile], width: Length) -> List<List<Tile>>? {
+fn deal_tier(tiles: [Tile], width: Length, aim: Aim) -> List<List<Tile>>? {
   claim if result is some(hands) { is_dealt(hands, tiles) }
 
   deck = tiles.sorted_by(tile => (not is_wide(tile), -tile.bulk))
+  if aim is :shortest and deck.size <= most_to_compare { return shortest_deal(deck, width) }
+
   row_count = deck.size.partition_point(count => deal(deck, count, width) is none)
   deal(deck, row_count, width)
+}
+
+// Tries every number of rows, and keeps the fewest if there's a tie.
+fn shortest_deal(deck: [Tile], width: Length) -> List<List<Tile>>? {
+  claim if result is some(hands) { is_dealt(hands, deck) }
+
+  least_row = deck.map(tile => tile.outer_height()).min() else 0
+  var best: List<List<Tile>>? = none, best_height = 0
+  for count in 1..deck.size + 1 {
+    if best is not none and count * least_row >= best_height { break }
+    hands = deal(deck, count, width) else continue
+    total = hands.sum(hand => height(hand))
+    if best is none or total < best_height {
+      best = hands
+      best_height = total
+    }
+  }
+
+  best
 }
 
 // What has been dealt to a row so far.

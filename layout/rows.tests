@@ -9,8 +9,8 @@ fn spelled(letters: Str) -> List<Tile> {
   })
 }
 
-fn rows_of(tiles: [Tile], width: Length) -> List<Row> {
-  form(tiles, width) else panic("each tile fits")
+fn rows_of(tiles: [Tile], width: Length, aim: Aim = :fewest) -> List<Row> {
+  form(tiles, width, aim) else panic("each tile fits")
 }
 
 fn pattern(letters: Str, width: Length) -> Text {
@@ -36,7 +36,7 @@ test "tiers get their own rows in order, even if one row has room for all" {
 }
 
 test "a tile that's wider than the frame has no row" {
-  expect form([samples.tile(10, 10, margin: 5)], 19) is none
+  expect form([samples.tile(10, 10, margin: 5)], 19, each(Aim.all)) is none
 }
 
 test "rows fit, are within one tile of each other, and share the wide tiles" (
@@ -44,8 +44,16 @@ test "rows fit, are within one tile of each other, and share the wide tiles" (
 ) {
   tiles = sides.map(((width, height)) => samples.tile(width, height))
   widest_tile = tiles.map(tile => tile.outer_width()).max() else return
-  rows = rows_of(tiles, 40)
+  rows = rows_of(tiles, 40, each(Aim.all))
   widths = rows.map(row => row.tiles.sum(tile => tile.outer_width()))
   expect widths.all(a => 0 < a <= 40 and widths.all(b => a - b <= widest_tile))
   expect rows.count(row => row.tiles.any(is_wide)) == min(rows.size, tiles.count(is_wide))
+}
+
+test "no number of rows is shorter than the one that's chosen" (sides: List<(Side, Side)>) {
+  tiles = sides.first_items(32).map(((width, height)) => samples.tile(width, height))
+  chosen = rows_of(tiles, 40, :shortest).sum(row => height(row.tiles))
+  for narrower in 16..=40 {
+    expect chosen <= rows_of(tiles, narrower).sum(row => height(row.tiles))
+  }
 }

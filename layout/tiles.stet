@@ -25,6 +25,7 @@ pub data Tile {
 } where margin >= clear_space and center_y <= size.height
 
 pub fn Tile.outer_width(self) -> Int { @size.width + 2 * @margin }
+pub fn Tile.outer_height(self) -> Int { @size.height + 2 * @margin }
 
 // How far the tile reaches above and below its center of ink.
 pub fn Tile.ascent(self) -> Int { @center_y + @margin }

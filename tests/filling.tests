@@ -19,10 +19,21 @@ test "a wall doesn't stop growing where another deal would be too tall" {
   }
 }
 
+fn rows_of(wall: [Placement]) -> List<List<Int>> {
+  wall.chunks_by(placed => placed.row).map(row => row.map(placed => Int(placed.mark)).sorted())
+}
+
+test "tall marks get a row of their own only if that makes the wall larger" {
+  marks = blocks([(9, 1), (9, 1), (1, 9), (1, 9)])
+  frame = Frame { width: each(720, 900, 1_100), height: 1_033 }
+  expect rows_of(arrange(marks, frame)) == [[0], [1], [2, 3]]
+  expect width_of(0, arrange(marks, frame)) == 594
+  expect rows_of(arrange(marks, frame, Options { max_width: 432 })) == [[0, 2], [1, 3]]
+}
+
 // Short lists of small whole sides make many ties, which are what a search can trip over.
-fn drawn_marks(edit rng: random.Rng) -> List<Mark> {
+fn drawn_marks(edit rng: random.Rng, most_space: Int) -> List<Mark> {
   tier_count = 1 + rng.below(2)
-  most_space = if rng.below(2) == 0 { 0 } else { 70 }
   List.filled_by(1 + rng.below(10), _ => {
     long = 1 + rng.below(9)
     Mark {
@@ -69,9 +80,23 @@ fn has_room_to_grow(wall: [Placement], frame: Frame, options: Options) -> Bool {
 test "a wall fills its frame, across or down" (seed: u64) {
   var rng = random.new(seed)
   for _ in 0..10 {
-    marks = drawn_marks(edit rng)
+    marks = drawn_marks(edit rng, 70 * rng.below(2))
     frame = drawn_frame(edit rng)
     options = Options { gap_percent: u16(50 * rng.below(3)) }
     expect not has_room_to_grow(arrange(marks, frame, options), frame, options)
+  }
+}
+
+test "no mark is smaller in a larger frame" (seed: u64) {
+  var rng = random.new(seed)
+  marks = drawn_marks(edit rng, 0)
+    .map(mark => Mark { ..mark, clear_space: :percent_of_height(u16(rng.below(60))) })
+
+  var frame = drawn_frame(edit rng), before = arrange(marks, frame)
+  for _ in 0..10 {
+    if rng.below(4) == 0 { frame.height += rng.below(100) } else { frame.width += rng.below(300) }
+    wall = arrange(marks, frame)
+    expect before.all(placed => placed.rect.width <= width_of(placed.mark, wall))
+    before = wall
   }
 }
