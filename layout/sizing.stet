@@ -18,7 +18,9 @@ pub fn size_for(shape: Shape, prominence: F64, options: Options) -> Sizing? {
   }
 
   ideal = prominence / prominence_per_unit(shape, options.ink_percent)
-  wanted = try ideal.round().to_int(0, max_length)
+
+  // A limit may bring even a mark that's far too large back into the frame.
+  wanted = ideal.round().to_int_clamped(0, 100 * max_length)
   if tightest_cap(shape, options) is some(cap) and cap.short_side <= wanted {
     held_back = HeldBack { limit: cap.limit, shortfall_percent: shortfall(cap.short_side, wanted) }
     proof allowed_is_within_limits(shape, cap.short_side, options)
@@ -26,7 +28,7 @@ pub fn size_for(shape: Shape, prominence: F64, options: Options) -> Sizing? {
   }
 
   prove is_allowed(shape, wanted, options)
-  scaled(shape, wanted)
+  scaled(shape, try Length.of(wanted))
 }
 
 // The longest that a limit lets a shape's short side be.
@@ -55,7 +57,7 @@ fn longest_short_side(shape: Shape, side: Length, most: Length) -> Int {
   ((2 * most + 1) * shape.short_side() - 1) / (2 * side)
 }
 
-fn shortfall(allowed: Length, wanted: Length) -> Percent {
+fn shortfall(allowed: Length, wanted: Int) -> Percent {
   require allowed <= wanted
 
   if allowed == wanted { 0 } else { (100 * (wanted - allowed)).ceil_div(wanted) }

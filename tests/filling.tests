@@ -19,6 +19,26 @@ test "a wall doesn't stop growing where another deal would be too tall" {
   }
 }
 
+test "rows keep growing when clear spaces in units would change the deal" {
+  marks = [(3, 1, 0), (6, 1, 50), (1, 3, 100), (2, 1, 100)].map(((width, height, units)) => Mark {
+    grid: block(width, height),
+    clear_space: :units(units),
+  })
+
+  frame = Frame { width: 900, height: 600 }
+  wall = arrange(marks, frame)
+  expect width_of(0, wall) == 243 and not has_room_to_grow(wall, frame, Options {})
+}
+
+test "a mark that's held back doesn't stop the wall, however large it would have been" {
+  faint = Mark { grid: block(1, 1, 1) }
+  side = logowall.max_length / 4
+  frame = Frame { width: 3 * side, height: side }
+  options = Options { ink_percent: 100, gap_percent: 0, max_height: side }
+  wall = arrange([faint] + blocks([(1, 1), (1, 1)]), frame, options)
+  expect wall.all(placed => placed.rect.width == side)
+}
+
 fn rows_of(wall: [Placement]) -> List<List<Int>> {
   wall.chunks_by(placed => placed.row).map(row => row.map(placed => Int(placed.mark)).sorted())
 }
