@@ -28,3 +28,4 @@
 - A mark keeps half its tier's gap from the frame's edge, or its clear space if that's more.
 - A clear space in percent is of the trimmed mark's height on the wall, rounded up.
 - No marks make an empty wall, which isn't a failure.
+- If several things are wrong, the first bad grid is named, or else the first mark that the limits leave under one unit thick.

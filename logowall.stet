@@ -81,7 +81,8 @@ pub type Problem =
   // The grid doesn't have width * height cells.
   | wrong_cell_count(Size)
   | no_ink(Size)
-  // The mark would be less than one unit thick. A larger frame or finer units may help.
+  // The mark would be less than one unit thick. A larger frame, looser limits or finer units may
+  // help.
   | too_thin(Size)
   // No arrangement was found that fits even the clear spaces that were given in units.
   | no_room

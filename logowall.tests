@@ -71,6 +71,17 @@ test "a wall is refused before it would lose a mark or a clear space" {
   expect arrange([square, wordmark], Frame { width: 15, height: 500 }) fails :too_thin(1)
 }
 
+test "a mark that can't be drawn within the limits is named, and not one that it keeps small" {
+  hairline = Mark { grid: block(100, 1, 1), tier: 2 }
+  sound = Mark { grid: block(9, 1) }
+  expect arrange([sound, hairline], roomy, Options {
+    max_width: 99,
+    ink_percent: 100,
+  }) fails :too_thin(1)
+
+  expect sizes(arrange([hairline], roomy, Options { max_width: 100 })) == [(100, 1)]
+}
+
 test "a problem names the mark at fault" {
   expect "{Problem.wrong_cell_count(1)}" == "the grid of mark 1 doesn't have width * height cells"
   expect "{Problem.no_ink(2)}" == "mark 2 has no ink"

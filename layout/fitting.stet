@@ -6,6 +6,7 @@ import ../logowall { Frame, Mark, Options, Placement, Problem }
 import ./placing
 import ./rows { Aim, Row }
 import ./rules
+import ./sizing
 import ./tiles { Measured, Tile }
 
 // The search counts scales in steps, as finely as an F64 can. At the last step, a solid square is
@@ -22,6 +23,12 @@ pub fn largest_wall(marks: [Mark], frame: Frame, options: Options) -> List<Place
   claim if succeeds { rules.all_hold(result, marks, frame, options) }
 
   measured = tiles.measure_all(marks)
+
+  // Such a mark can keep the wall so small that others are too thin, through no fault of theirs.
+  if measured.find_where(each => sizing.is_ruled_out(each.shape, options)) is some(at) {
+    fail Problem.too_thin(at)
+  }
+
   smallest = fit_at(0, :afresh(:shortest), measured, frame, options) else fail Problem.no_room
   largest = grown(smallest, :afresh(:shortest), measured, frame, options)
   dealt = fit_at(largest.step, :afresh(:fewest), measured, frame, options) else largest

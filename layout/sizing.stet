@@ -31,6 +31,11 @@ pub fn size_for(shape: Shape, prominence: F64, options: Options) -> Sizing? {
   scaled(shape, try Length.of(wanted))
 }
 
+// Whether the limits leave a shape less than one unit thick, in any frame.
+pub fn is_ruled_out(shape: Shape, options: Options) -> Bool {
+  tightest_cap(shape, options) is some(cap) and cap.short_side == 0
+}
+
 // The longest that a limit lets a shape's short side be.
 data Cap { limit: Limit, short_side: Int }
 
