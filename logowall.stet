@@ -53,8 +53,8 @@ pub type Limit = max_width | max_height
 
 pub data HeldBack {
   limit: Limit,
-  // How much of the size that would match its tier the mark lacks, rounded up. This is 0 if it has
-  // reached the limit, but the rest of its tier hasn't outgrown it.
+  // How much of the size that would match its tier the mark lacks, rounded up. That goes by the
+  // tier's median mark as it's drawn, so this is 0 if the tier hasn't outgrown the mark.
   shortfall_percent: Percent,
 }
 

@@ -9,6 +9,10 @@ fn sizes(wall: [Placement]) -> List<(Int, Int)> {
   wall.sorted_by(each => each.mark).map(each => (each.rect.width, each.rect.height))
 }
 
+fn held_back(wall: [Placement]) -> List<HeldBack?> {
+  wall.sorted_by(each => each.mark).map(each => each.held_back)
+}
+
 test "a square and a wordmark get equal weight, and fill the frame" {
   wall = arrange([square, wordmark], Frame { width: 500, height: 100 }, gapless)
   expect wall.map(each => (each.mark, each.rect)) == [
@@ -36,7 +40,30 @@ const roomy = Frame { width: 5_000, height: 5_000 }
 test "an outlier is held back and flagged, and the rest of its tier keeps growing" {
   wall = arrange([wordmark, square, wordmark], roomy, Options { max_height: 50, max_width: 400 })
   expect sizes(wall) == [(400, 25), (50, 50), (400, 25)]
-  expect wall[1].held_back == HeldBack { limit: :max_height, shortfall_percent: 51 }
+  expect wall[1].held_back == HeldBack { limit: :max_height, shortfall_percent: 50 }
+}
+
+test "a mark that weighs as much as its tier isn't said to fall short" {
+  marks = [wordmark, square, wordmark]
+  wall = if each(true, false) {
+    arrange(marks, roomy, Options { max_width: 160, max_height: 40 })
+  } else {
+    arrange(marks, Frame { width: 160, height: 5_000 }, Options { ..gapless, max_height: 40 })
+  }
+
+  expect sizes(wall) == [(160, 10), (40, 40), (160, 10)]
+  expect held_back(wall)[1] == HeldBack { limit: :max_height, shortfall_percent: 0 }
+}
+
+test "a shortfall of less than one unit of thickness is still reported" {
+  wall = arrange([square, wordmark, square], roomy, Options { max_width: 160, max_height: 41 })
+  expect sizes(wall) == [(41, 41), (160, 10), (41, 41)]
+  expect held_back(wall)[1] == HeldBack { limit: :max_width, shortfall_percent: 3 }
+}
+
+test "a mark doesn't outgrow the only other one in its tier, when that reaches a limit" {
+  expect sizes(arrange([wordmark, square], roomy, Options { max_width: 160 }))
+    == [(160, 10), (40, 40)]
 }
 
 test "a limit doesn't push a square and a wordmark to the same height" {

@@ -6,6 +6,7 @@ import ../logowall { Frame, Mark, Options, Placement, Problem }
 import ./placing
 import ./rows { Aim, Row }
 import ./rules
+import ./shortfalls
 import ./sizing
 import ./tiles { Measured, Tile }
 
@@ -36,8 +37,9 @@ pub fn largest_wall(marks: [Mark], frame: Frame, options: Options) -> List<Place
   // With limits or clear spaces in units, the deal changes with the scale. So the next one may be
   // far too tall, while the rows of this one still have room to grow.
   kept = Dealing.keep(dealt.stack)
-  larger = fit_at(dealt.step + 1, kept, measured, frame, options) else return dealt.wall
-  grown(larger, kept, measured, frame, options).wall
+  larger = fit_at(dealt.step + 1, kept, measured, frame, options)
+  best = if larger is some(fit) { grown(fit, kept, measured, frame, options) } else { dealt }
+  shortfalls.filled_in(best.wall, measured, options)
 }
 
 // Where a wall's rows come from.
@@ -91,7 +93,7 @@ fn fit_at(
 fn is_fair(sized: [Tile]) -> Bool {
   var lead_by_tier = Map<Int, Int>()
   for tile in sized {
-    lead_by_tier.get_or_insert(tile.tier, 0) += if tile.size.falls_short() { -1 } else { 1 }
+    lead_by_tier.get_or_insert(tile.tier, 0) += if tile.size.is_cut { -1 } else { 1 }
   }
 
   lead_by_tier.all((_, lead) => lead > 0)

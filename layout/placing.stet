@@ -1,6 +1,6 @@
 // Gives each tile in the rows a position in the frame.
 
-import ../logowall { Frame, Length, Placement, Point, Rect }
+import ../logowall { Frame, HeldBack, Length, Placement, Point, Rect }
 import ./rows { Row, ascent, height, is_ranked, tiles_in }
 import ./rules { is_in_rows, is_inside }
 import ./tiles { Tile }
@@ -84,7 +84,8 @@ fn place_tile(tile: Tile, row: Size, left: Int, line: Int) -> Placement {
     row,
     ink_center: Point { x: x + tile.center_x, y: line },
     clear_space: tile.clear_space,
-    held_back: tile.size.held_back,
+    // Shortfalls are filled in once the wall has stopped growing.
+    held_back: tile.size.limit.map(limit => HeldBack { limit, shortfall_percent: 0 }),
   }
 }
 

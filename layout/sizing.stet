@@ -2,13 +2,18 @@
 //
 // A mark's prominence is the side of the solid square that looks as heavy as it does.
 
-import ../logowall { HeldBack, Length, Limit, Options, Percent, max_length }
+import ../logowall { Length, Limit, Options, Percent, max_length }
 import ./ink { Shape }
 import ./rules { is_in_proportion, is_within_limits }
 
-pub data Sizing { width: Length, height: Length, held_back: HeldBack? = none }
-
-pub fn Sizing.falls_short(self) -> Bool { @held_back is some(held) and held.shortfall_percent > 0 }
+pub data Sizing {
+  width: Length,
+  height: Length,
+  // This is set if the shape is as large as that limit allows.
+  limit: Limit? = none,
+  // Whether it would have been larger without the limit, before rounding.
+  is_cut: Bool = false,
+}
 
 // Returns none if a side would be longer than any frame's. A side may round to 0.
 pub fn size_for(shape: Shape, prominence: F64, options: Options) -> Sizing? {
@@ -20,11 +25,11 @@ pub fn size_for(shape: Shape, prominence: F64, options: Options) -> Sizing? {
   ideal = prominence / prominence_per_unit(shape, options.ink_percent)
 
   // A limit may bring even a mark that's far too large back into the frame.
-  wanted = ideal.round().to_int_clamped(0, 100 * max_length)
+  wanted = ideal.round().to_int_clamped(0, max_length + 1)
   if tightest_cap(shape, options) is some(cap) and cap.short_side <= wanted {
-    held_back = HeldBack { limit: cap.limit, shortfall_percent: shortfall(cap.short_side, wanted) }
+    is_cut = ideal > F64(cap.short_side)
     proof allowed_is_within_limits(shape, cap.short_side, options)
-    return Sizing { ..try scaled(shape, cap.short_side), held_back }
+    return Sizing { ..try scaled(shape, cap.short_side), limit: cap.limit, is_cut }
   }
 
   prove is_allowed(shape, wanted, options)
@@ -62,19 +67,17 @@ fn longest_short_side(shape: Shape, side: Length, most: Length) -> Int {
   ((2 * most + 1) * shape.short_side() - 1) / (2 * side)
 }
 
-fn shortfall(allowed: Length, wanted: Int) -> Percent {
-  require allowed <= wanted
-
-  if allowed == wanted { 0 } else { (100 * (wanted - allowed)).ceil_div(wanted) }
-}
-
-// The shape's prominence when its short side is one unit long.
+// The prominence of a shape that's drawn in a box of this area.
 //
 // Going by ink alone would blow up a fine outline, and going by its box alone would let a solid
 // block drown it, so the weight is a geometric mean of the two areas.
-pub fn prominence_per_unit(shape: Shape, ink_percent: Percent) -> F64 {
-  box_area = F64(shape.long_side()) / F64(shape.short_side())
+pub fn prominence_of(box_area: F64, shape: Shape, ink_percent: Percent) -> F64 {
   (box_area * shape.density.pow(F64(ink_percent) / 100.0)).sqrt()
+}
+
+// The shape's prominence when its short side is one unit long.
+pub fn prominence_per_unit(shape: Shape, ink_percent: Percent) -> F64 {
+  prominence_of(F64(shape.long_side()) / F64(shape.short_side()), shape, ink_percent)
 }
 
 // The short side is exact and the long one is rounded, since half a unit would show on a thin

@@ -34,17 +34,16 @@ test "a size that no frame could hold is none" {
 test "a mark is flagged once it reaches a limit" {
   square = shape(1, 1)
   expect size_for(square, 100.0, Options { max_height: 101 }) == Sizing { width: 100, height: 100 }
-  (limit, shortfall_percent) = each((100, 0), (99, 1), (60, 40))
-  held_back = HeldBack { limit: :max_height, shortfall_percent }
-  expect size_for(square, 100.0, Options { max_height: limit })
-    == Sizing { width: limit, height: limit, held_back }
+  (most, is_cut) = each((100, false), (99, true), (60, true))
+  expect size_for(square, 100.0, Options { max_height: most })
+    == Sizing { width: most, height: most, limit: :max_height, is_cut }
 }
 
 test "the tighter limit is the one that's named" {
   (max_width, width, limit) = each((319, 304, Limit.max_width), (336, 320, Limit.max_height))
   size =
     size_for(shape(16, 1), 100.0, Options { max_width, max_height: 20 }) else panic("it's small")
-  expect size.width == width and size.held_back?.limit == limit
+  expect size.width == width and size.limit == limit
 }
 
 test "a mark that's held back has the largest size within its limits" {

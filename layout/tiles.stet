@@ -119,7 +119,7 @@ fn bulk(mark: Measured, size: Sizing, prominence: F64, options: Options) -> Int 
   share = prominence / unit
 
   shape = mark.shape
-  short_side = if size.falls_short() {
+  short_side = if size.is_cut {
     F64(min(size.width, size.height)) / unit
   } else {
     share / sizing.prominence_per_unit(shape, options.ink_percent)

@@ -152,24 +152,59 @@ test "as drawn, a tier's marks weigh the same, and more than a lower tier's" (
   }
 }
 
+type MaxLength = Int where 16 <= it <= 400
+
+// A mark's weight is worked out here from its rectangle, so no rounding has to be allowed for.
+fn expect_true_flags(marks: [Mark], wall: [Placement], options: Options) {
+  for placed in wall {
+    peers = wall.filter(other => marks[other.mark].tier == marks[placed.mark].tier)
+    expect 2 * peers.count(other => shortfall(other) > 0) < peers.size
+
+    weights = peers.map(other => prominence(marks[other.mark].grid, other, options.ink_percent))
+    median = weights.sorted_by(weight => weight)[(peers.size - 1) / 2]
+    weight = prominence(marks[placed.mark].grid, placed, options.ink_percent)
+    if placed.held_back is some(held) {
+      lack = max(100.0 * (1.0 - weight / median), 0.0)
+      expect lack - 1e-6 <= F64(held.shortfall_percent) < lack + 1.0 - 1e-10
+    } else {
+      for at, other in peers {
+        expect weights[at] / weight < 1.0 + 1.5 * (rounding(placed) + rounding(other))
+      }
+    }
+  }
+}
+
 test "under limits, a mark that's lighter than its tier is flagged with what it lacks" (
   sponsors: List<Sponsor>,
   max_width: Extent,
   max_height: Extent,
 ) {
   marks = sponsors.map(sponsor => sponsor.mark())
-  wall = arrange(marks, poster, Options { max_width, max_height })
+  options = Options { max_width, max_height }
+  wall = arrange(marks, poster, options)
   expect_rules(marks, poster, wall)
+  expect_true_flags(marks, wall, options)
   for placed in wall {
     expect placed.rect.width <= max_width and placed.rect.height <= max_height
     peers = wall.filter(other => marks[other.mark].tier == marks[placed.mark].tier)
-    whole = peers.filter(other => shortfall(other) == 0.0)
-    expect 2 * whole.size > peers.size
-
+    whole = peers.filter(other => shortfall(other) == 0)
     full_weight = prominence(marks[whole[0].mark].grid, whole[0], 50)
     lack = 1.0 - prominence(marks[placed.mark].grid, placed, 50) / full_weight
-    expect (lack - shortfall(placed)).abs() < 0.01 + rounding(placed) + rounding(whole[0])
+    error = (lack - F64(shortfall(placed)) / 100.0).abs()
+    expect error < 0.01 + rounding(placed) + rounding(whole[0])
   }
 }
 
-fn shortfall(placed: Placement) -> F64 { F64(placed.held_back?.shortfall_percent else 0) / 100.0 }
+test "the flags are just as true of marks that are only a few units thick" (
+  sponsors: List<Sponsor>,
+  max_width: MaxLength,
+  max_height: MaxLength,
+  ink_percent: Percent,
+) {
+  marks = sponsors.map(sponsor => sponsor.mark())
+  options = Options { max_width, max_height, ink_percent }
+  wall = arrange(marks, poster, options) catch :too_thin(_) { return }
+  expect_true_flags(marks, wall, options)
+}
+
+fn shortfall(placed: Placement) -> Int { placed.held_back?.shortfall_percent else 0 }

@@ -1,0 +1,44 @@
+// Says how far each mark that's held back falls short of its tier.
+//
+// This goes by the sizes on the finished wall. The search's scale won't do, since the rest of a
+// tier may have been rounded down from it to just the size of the mark that's held back.
+
+import ../logowall { HeldBack, Options, Percent, Placement }
+import ./sizing
+import ./tiles { Measured }
+
+pub fn filled_in(wall: [Placement], marks: [Measured], options: Options) -> List<Placement> {
+  weights = wall.map(placed => weight(placed, marks[placed.mark], options))
+  medians = median_by_tier(wall.map(placed => marks[placed.mark].tier), weights)
+  List.filled_by(wall.size, at => {
+    placed = wall[at]
+    shortfall_percent = shortfall(weights[at], medians[marks[placed.mark].tier])
+    Placement {
+      ..placed,
+      held_back: placed.held_back.map(held => HeldBack { ..held, shortfall_percent }),
+    }
+  })
+}
+
+fn weight(placed: Placement, mark: Measured, options: Options) -> F64 {
+  sizing.prominence_of(F64(placed.rect.width * placed.rect.height), mark.shape, options.ink_percent)
+}
+
+// Limits cut only a minority of a tier, so they don't drag its median down.
+fn median_by_tier(tiers: [Int], weights: [F64]) -> Map<Int, F64> {
+  var by_tier = Map<Int, List<F64>>(), medians = Map<Int, F64>()
+  for at, tier in tiers { by_tier.get_or_insert(tier, []).push(weights[at]) }
+  for tier, all in by_tier {
+    medians[tier] = all.sorted_by(each => each)[(all.size - 1) / 2]
+  }
+
+  medians
+}
+
+// A float's last digits mustn't be rounded up to a whole percent.
+const noise = 1e-9
+
+fn shortfall(weight: F64, median: F64) -> Percent {
+  if weight >= median { return 0 }
+  (100.0 * (1.0 - weight / median) - noise).ceil().to_int_clamped(0, 100)
+}
