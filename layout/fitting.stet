@@ -39,7 +39,10 @@ pub fn largest_wall(marks: [Mark], frame: Frame, options: Options) -> List<Place
   kept = Dealing.keep(dealt.stack)
   larger = fit_at(dealt.step + 1, kept, measured, frame, options)
   best = if larger is some(fit) { grown(fit, kept, measured, frame, options) } else { dealt }
-  shortfalls.filled_in(best.wall, measured, options)
+  prove is_wall_of(best.wall, measured, frame, options)
+  wall = shortfalls.filled_in(best.wall, measured, options)
+  proof shortfalls_keep_rules(best.wall, wall, measured, frame, options)
+  wall
 }
 
 // Where a wall's rows come from.
@@ -54,8 +57,13 @@ fn grown(
   frame: Frame,
   options: Options,
 ) -> Fit {
+  proved require can_deal(dealing, measured), is_sound(start, measured, frame, options)
+  claim is_sound(result, measured, frame, options)
+
   var best = start, too_large = last_step
   while too_large - best.step > 1 {
+    invariant is_sound(best, measured, frame, options)
+
     step = (best.step + too_large) / 2
     if fit_at(step, dealing, measured, frame, options) is some(fit) {
       best = fit
@@ -74,7 +82,8 @@ fn fit_at(
   frame: Frame,
   options: Options,
 ) -> Fit? {
-  claim if result is some(fit) { is_wall_of(fit.wall, measured, frame, options) }
+  proved require can_deal(dealing, measured)
+  claim if result is some(fit) { is_sound(fit, measured, frame, options) }
 
   sized = try tiles.at_scale(measured, F64(step) / F64(steps_per_unit), options)
   if not is_fair(sized) { return none }
@@ -83,8 +92,9 @@ fn fit_at(
     :keep(earlier) => rows.resized(earlier, sized)
   }
 
+  prove is_stack_of(stack, measured)
   wall = try placing.place(stack, frame)
-  proof placements_match_tiles(wall, stack, sized)
+  proof placements_match_tiles(wall, stack, sized, measured)
   Fit { step, stack, wall }
 }
 

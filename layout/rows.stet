@@ -45,7 +45,16 @@ pub fn form(tiles: [Tile], width: Length, aim: Aim) -> List<Row>? {
 
 // Returns the same rows, with each mark's tile taken from `tiles`.
 pub fn resized(stack: [Row], tiles: [Tile]) -> List<Row> {
-  stack.map(row => Row { tier: row.tier, tiles: row.tiles.map(tile => tiles[tile.mark]) })
+  proved require is_ranked(stack)
+  proved require every tile in tiles_in(stack) { tiles.get(tile.mark)?.tier == tile.tier }
+  claim is_ranked(result) and tiles_in(result) == tiles_in(stack).map(tile => tiles[tile.mark])
+
+  var rows = List<Row>()
+  for row in stack {
+    rows.push(Row { tier: row.tier, tiles: row.tiles.map(tile => tiles[tile.mark]) })
+  }
+
+  rows
 }
 
 fn add_tier(edit rows: List<Row>, tier: Int, hands: [List<Tile>]) {

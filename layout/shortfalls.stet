@@ -8,6 +8,8 @@ import ./sizing
 import ./tiles { Measured }
 
 pub fn filled_in(wall: [Placement], marks: [Measured], options: Options) -> List<Placement> {
+  claim is_same_wall(wall, result)
+
   weights = wall.map(placed => weight(placed, marks[placed.mark], options))
   medians = median_by_tier(wall.map(placed => marks[placed.mark].tier), weights)
   List.filled_by(wall.size, at => {
@@ -41,4 +43,12 @@ const noise = 1e-9
 fn shortfall(weight: F64, median: F64) -> Percent {
   if weight >= median { return 0 }
   (100.0 * (1.0 - weight / median) - noise).ceil().to_int_clamped(0, 100)
+}
+
+// Only the shortfalls differ.
+pub spec fn is_same_wall(before: [Placement], after: [Placement]) -> Bool {
+  after.size == before.size and every at, placed in before {
+    after[at] == Placement { ..placed, held_back: after[at].held_back }
+      and after[at].held_back?.limit == placed.held_back?.limit
+  }
 }

@@ -2,6 +2,26 @@
 
 part of fitting
 
+spec fn is_sound(fit: Fit, measured: [Measured], frame: Frame, options: Options) -> Bool {
+  is_stack_of(fit.stack, measured) and is_wall_of(fit.wall, measured, frame, options)
+}
+
+spec fn can_deal(dealing: Dealing, measured: [Measured]) -> Bool {
+  (every at, each in measured { each.mark == at })
+    and (if dealing is :keep(stack) { is_stack_of(stack, measured) })
+}
+
+// The rows have one tile for each mark, in its own tier.
+spec fn is_stack_of(stack: [Row], measured: [Measured]) -> Bool {
+  all = rows.tiles_in(stack)
+  rows.is_ranked(stack)
+    and all.size == measured.size
+    and (every at in 0..measured.size {
+      any tile in all { tile.mark == at }
+    })
+    and every tile in all { measured.get(tile.mark)?.tier == tile.tier }
+}
+
 // The rules, in terms of the measured marks.
 spec fn is_wall_of(
   wall: [Placement],
@@ -43,9 +63,15 @@ spec fn are_consistent(a: Placement, b: Placement, measured: [Measured]) -> Bool
 }
 
 // However the rows shuffled the tiles, a placement's `mark` leads back to its own.
-proof fn placements_match_tiles(wall: [Placement], stack: [Row], sized: [Tile]) {
-  require every at, tile in sized { tile.mark == at }
-  require is_permutation(rows.tiles_in(stack), sized), placing.shows_rows(wall, stack)
+proof fn placements_match_tiles(
+  wall: [Placement],
+  stack: [Row],
+  sized: [Tile],
+  measured: [Measured],
+) {
+  require is_stack_of(stack, measured), placing.shows_rows(wall, stack)
+  require sized.size == measured.size
+  require every tile in rows.tiles_in(stack) { sized.get(tile.mark) == tile }
   claim wall.size == sized.size
   claim every at in 0..sized.size {
     any placed in wall { placed.mark == at }
@@ -56,4 +82,15 @@ proof fn placements_match_tiles(wall: [Placement], stack: [Row], sized: [Tile]) 
       and placing.shows(placed, tile)
       and stack.get(placed.row)?.tier == tile.tier
   }
+}
+
+proof fn shortfalls_keep_rules(
+  before: [Placement],
+  after: [Placement],
+  measured: [Measured],
+  frame: Frame,
+  options: Options,
+) {
+  require is_wall_of(before, measured, frame, options), shortfalls.is_same_wall(before, after)
+  claim is_wall_of(after, measured, frame, options)
 }
