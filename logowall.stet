@@ -112,6 +112,7 @@ export fn arrange(marks: [Mark], frame: Frame, options: Options = Options {}) ->
   claim if succeeds { rules.sizes_twins_alike(result, marks) }
   claim if succeeds { rules.keeps_tiers_in_order(result, marks) }
   claim if succeeds { rules.is_in_rows(result) }
+  claim if succeeds { rules.has_true_centers(result, marks) }
   claim if succeeds { rules.keeps_limits(result, options) }
 
   wall = fitting.largest_wall(marks, frame, options)

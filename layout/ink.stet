@@ -12,10 +12,13 @@ pub data Shape {
   height: Length,
   // The share of the box that ink covers, from 0 to 1.
   density: F64,
-  // The center of ink, as shares of the width and the height.
-  center_x: F64,
-  center_y: F64,
-} where width > 0 and height > 0
+  // The total of the cells' coverage.
+  ink: i128,
+  // The same, with each cell counted once for every half cell from the left or the top to its
+  // middle. They're whole numbers so that the center of ink is exact.
+  moment_x: i128,
+  moment_y: i128,
+} where width > 0 and height > 0 and ink > 0 and moment_x >= 0 and moment_y >= 0
 
 pub fn Shape.short_side(self) -> Length { min(@width, @height) }
 pub fn Shape.long_side(self) -> Length { max(@width, @height) }
@@ -76,23 +79,54 @@ pub fn cropped(grid: Grid, crop: Rect) -> Grid {
 // Measures artwork that has been cropped to its ink.
 pub fn measure(artwork: Grid) -> Shape {
   require is_complete(artwork), artwork.width > 0, artwork.height > 0
+  spec cells = artwork.coverage
 
-  var ink = 0.0, moment_x = 0.0, moment_y = 0.0
+  claim result.width == artwork.width and result.height == artwork.height
+  claim result.ink == rules.ink_in(cells, artwork.width, artwork.height)
+  claim result.moment_x == rules.moment_x(cells, artwork.width, artwork.height)
+  claim result.moment_y == rules.moment_y(cells, artwork.width, artwork.height)
+
+  var ink: i128 = 0, moment_x: i128 = 0, moment_y: i128 = 0
   for y in 0..artwork.height {
+    invariant ink == rules.ink_in(cells, artwork.width, y)
+    invariant moment_x == rules.moment_x(cells, artwork.width, y)
+    invariant moment_y == rules.moment_y(cells, artwork.width, y)
+
+    var row_ink = 0, row_moment: i128 = 0
     for x in 0..artwork.width {
-      amount = F64(cell(artwork, x, y))
-      ink += amount
-      moment_x += amount * (F64(x) + 0.5)
-      moment_y += amount * (F64(y) + 0.5)
+      invariant row_ink == rules.row_ink(cells, y * artwork.width, x)
+      invariant row_moment == rules.row_moment(cells, y * artwork.width, x)
+
+      amount = Int(cell(artwork, x, y))
+      moment = amount * (2 * x + 1)
+      row_ink += amount
+      row_moment += moment
     }
+
+    ink += row_ink
+    moment_x += row_moment
+    moment_y += i128(row_ink) * (2 * y + 1)
   }
 
   Shape {
     width: artwork.width,
     height: artwork.height,
     // A single division rounds the same way at any resolution.
-    density: ink / F64(solid * artwork.coverage.size),
-    center_x: moment_x / ink / F64(artwork.width),
-    center_y: moment_y / ink / F64(artwork.height),
+    density: F64(Int(ink)) / F64(solid * artwork.coverage.size),
+    ink,
+    moment_x,
+    moment_y,
   }
+}
+
+// Returns the center of ink, from the top left corner, when the shape is drawn at this size.
+pub fn Shape.center(self, width: Length, height: Length) -> (Length, Length) {
+  claim rules.is_center(result.0, width, @width, @ink, @moment_x)
+  claim rules.is_center(result.1, height, @height, @ink, @moment_y)
+
+  (center_along(width, @width, @ink, @moment_x), center_along(height, @height, @ink, @moment_y))
+}
+
+fn center_along(length: Length, cells: Length, ink: i128, moment: i128) -> Length {
+  Int((length * moment + cells * ink) / (2 * cells * ink))
 }

@@ -11,13 +11,14 @@ test "a grid with no ink has no bounds" { expect bounds(block(each(0, 3), each(0
 
 test "a solid block is fully dense, and centered" {
   expect measure(block(4, 2))
-    == Shape { width: 4, height: 2, density: 1.0, center_x: 0.5, center_y: 0.5 }
+    == Shape { width: 4, height: 2, density: 1.0, ink: 2_040, moment_x: 8_160, moment_y: 4_080 }
+  expect measure(block(4, 2)).center(400, 200) == (200, 100)
 }
 
 test "the center of ink leans toward the heavier side" {
   shape = measure(sketch(["++", "#+"]))
   expect shape.density == 0.4
-  expect shape.center_x == 0.375 and shape.center_y == 0.625
+  expect shape.center(1_000, 1_000) == (375, 625)
 }
 
 test "a border moves the crop, and leaves the artwork alone" (doodle: Doodle, border: Border) {

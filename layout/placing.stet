@@ -95,6 +95,8 @@ pub spec fn shows(placed: Placement, tile: Tile) -> Bool {
     and placed.clear_space == tile.clear_space
     and placed.rect.width == tile.size.width
     and placed.rect.height == tile.size.height
+    and placed.ink_center.x == placed.rect.x + tile.center_x
+    and placed.ink_center.y == placed.rect.y + tile.center_y
 }
 
 pub spec fn shows_rows(wall: [Placement], stack: [Row]) -> Bool {

@@ -50,6 +50,36 @@ pub spec fn is_same_artwork(a: Grid, a_crop: Rect, b: Grid, b_crop: Rect) -> Boo
     and cells_in(a, a_crop, a_crop.height) == cells_in(b, b_crop, b_crop.height)
 }
 
+// The ink in `count` cells of one row, from the cell at `start`.
+pub spec fn row_ink(cells: [u8], start: Int, count: Int) -> Int {
+  range_list(0, count).sum(x => Int(cells.get(start + x) else 0))
+}
+
+// A moment is a total of ink times its distance from an edge. The middle of cell x is 2x + 1 half
+// cells from there.
+pub spec fn row_moment(cells: [u8], start: Int, count: Int) -> Int {
+  range_list(0, count).sum(x => Int(cells.get(start + x) else 0) * (2 * x + 1))
+}
+
+pub spec fn ink_in(cells: [u8], width: Int, rows: Int) -> Int {
+  range_list(0, rows).sum(y => row_ink(cells, y * width, width))
+}
+
+pub spec fn moment_x(cells: [u8], width: Int, rows: Int) -> Int {
+  range_list(0, rows).sum(y => row_moment(cells, y * width, width))
+}
+
+pub spec fn moment_y(cells: [u8], width: Int, rows: Int) -> Int {
+  range_list(0, rows).sum(y => row_ink(cells, y * width, width) * (2 * y + 1))
+}
+
+// The ink balances at moment / ink half cells. When `cells` are drawn `length` long, `offset` is
+// within half a unit of that point.
+pub spec fn is_center(offset: Int, length: Int, cells: Int, ink: Int, moment: Int) -> Bool {
+  error = 2 * cells * ink * offset - length * moment
+  cells > 0 and ink > 0 and error <= cells * ink and -error <= cells * ink
+}
+
 // The long side is within half a unit of what the short side calls for.
 pub spec fn is_in_proportion(width: Int, height: Int, ink_width: Int, ink_height: Int) -> Bool {
   tolerance = min(ink_width, ink_height)
@@ -120,6 +150,23 @@ pub spec fn keeps_artwork(wall: [Placement], marks: [Mark]) -> Bool {
   }
 }
 
+pub spec fn has_true_center(placed: Placement, grid: Grid) -> Bool {
+  rect = placed.rect
+  crop = placed.crop
+  cells = cells_in(grid, crop, crop.height)
+  ink = ink_in(cells, crop.width, crop.height)
+  across = moment_x(cells, crop.width, crop.height)
+  down = moment_y(cells, crop.width, crop.height)
+  is_center(placed.ink_center.x - rect.x, rect.width, crop.width, ink, across)
+    and is_center(placed.ink_center.y - rect.y, rect.height, crop.height, ink, down)
+}
+
+pub spec fn has_true_centers(wall: [Placement], marks: [Mark]) -> Bool {
+  every placed in wall {
+    marks.get(placed.mark) is some(mark) and has_true_center(placed, mark.grid)
+  }
+}
+
 pub spec fn keeps_clear_spaces(wall: [Placement], marks: [Mark], frame: Frame) -> Bool {
   every j, placed in wall {
     marks.get(placed.mark) is some(mark)
@@ -163,6 +210,7 @@ pub spec fn keeps_limits(wall: [Placement], options: Options) -> Bool {
 pub spec fn all_hold(wall: [Placement], marks: [Mark], frame: Frame, options: Options) -> Bool {
   has_each_mark_once(wall, marks)
     and keeps_artwork(wall, marks)
+    and has_true_centers(wall, marks)
     and keeps_clear_spaces(wall, marks, frame)
     and sizes_twins_alike(wall, marks)
     and keeps_tiers_in_order(wall, marks)

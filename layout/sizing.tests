@@ -1,5 +1,5 @@
 fn shape(width: Int, height: Int, density: F64 = 1.0) -> Shape {
-  Shape { width, height, density, center_x: 0.5, center_y: 0.5 }
+  Shape { width, height, density, ink: 1, moment_x: width, moment_y: height }
 }
 
 fn sides(of: Shape, options: Options = Options {}) -> (Int, Int)? {

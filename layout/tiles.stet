@@ -100,13 +100,14 @@ fn tile_for(mark: Measured, prominence: F64, options: Options) -> Tile? {
   size = try sizing.size_for(mark.shape, prominence, options)
   clear_space = try in_units(mark.clear_space, size.height)
   half_gap = try (prominence * F64(options.gap_percent) / 200.0).round().to_int(0, max_length)
+  (center_x, center_y) = mark.shape.center(size.width, size.height)
   Tile {
     mark: mark.mark,
     tier: mark.tier,
     crop: mark.crop,
     size,
-    center_x: part_of(size.width, mark.shape.center_x),
-    center_y: part_of(size.height, mark.shape.center_y),
+    center_x,
+    center_y,
     clear_space,
     margin: max(clear_space, half_gap),
     bulk: bulk(mark, size, prominence, options),
@@ -143,10 +144,6 @@ fn in_units(clear_space: ClearSpace, height: Length) -> Length? {
   }
 }
 
-fn part_of(length: Length, share: F64) -> Length {
-  (F64(length) * share).round().to_int(0, length) else panic("a center of ink is inside its box")
-}
-
 spec fn is_measure_of(measured: Measured, mark: Mark, at: Int) -> Bool {
   measured.mark == at
     and measured.tier == mark.tier
@@ -154,6 +151,18 @@ spec fn is_measure_of(measured: Measured, mark: Mark, at: Int) -> Bool {
     and is_trimmed(mark.grid, measured.crop)
     and measured.shape.width == measured.crop.width
     and measured.shape.height == measured.crop.height
+    and has_moments(measured.shape, rules.cells_in(mark.grid, measured.crop, measured.crop.height))
+}
+
+spec fn has_moments(shape: Shape, cells: [u8]) -> Bool {
+  shape.ink == rules.ink_in(cells, shape.width, shape.height)
+    and shape.moment_x == rules.moment_x(cells, shape.width, shape.height)
+    and shape.moment_y == rules.moment_y(cells, shape.width, shape.height)
+}
+
+pub spec fn is_center_of(x: Int, y: Int, width: Int, height: Int, shape: Shape) -> Bool {
+  rules.is_center(x, width, shape.width, shape.ink, shape.moment_x)
+    and rules.is_center(y, height, shape.height, shape.ink, shape.moment_y)
 }
 
 pub spec fn are_measures_of(measured: [Measured], marks: [Mark]) -> Bool {
@@ -173,6 +182,7 @@ spec fn is_tile_of(tile: Tile, mark: Measured, options: Options) -> Bool {
     and is_in_proportion(tile.size.width, tile.size.height, mark.shape.width, mark.shape.height)
     and is_within_limits(tile.size.width, tile.size.height, options)
     and is_enough(tile.clear_space, mark.clear_space, tile.size.height)
+    and is_center_of(tile.center_x, tile.center_y, tile.size.width, tile.size.height, mark.shape)
 }
 
 pub spec fn are_tiles_of(tiles: [Tile], marks: [Measured], options: Options) -> Bool {

@@ -50,6 +50,13 @@ spec fn suits(placed: Placement, mark: Measured) -> Bool {
   placed.crop == mark.crop
     and rules.is_in_proportion(rect.width, rect.height, mark.shape.width, mark.shape.height)
     and rules.is_enough(placed.clear_space, mark.clear_space, rect.height)
+    and tiles.is_center_of(
+      placed.ink_center.x - rect.x,
+      placed.ink_center.y - rect.y,
+      rect.width,
+      rect.height,
+      mark.shape,
+    )
 }
 
 spec fn are_consistent(a: Placement, b: Placement, measured: [Measured]) -> Bool {
