@@ -114,6 +114,7 @@ export fn arrange(marks: [Mark], frame: Frame, options: Options = Options {}) ->
   claim if succeeds { rules.is_in_rows(result) }
   claim if succeeds { rules.has_true_centers(result, marks) }
   claim if succeeds { rules.keeps_limits(result, options) }
+  claim if succeeds { rules.has_true_flags(result, options) }
 
   wall = fitting.largest_wall(marks, frame, options)
   if wall.first_where(each => each.rect.width == 0 or each.rect.height == 0) is some(thin) {

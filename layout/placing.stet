@@ -95,6 +95,7 @@ pub spec fn shows(placed: Placement, tile: Tile) -> Bool {
     and placed.clear_space == tile.clear_space
     and placed.rect.width == tile.size.width
     and placed.rect.height == tile.size.height
+    and placed.held_back?.limit == tile.size.limit
     and placed.ink_center.x == placed.rect.x + tile.center_x
     and placed.ink_center.y == placed.rect.y + tile.center_y
 }

@@ -1,6 +1,6 @@
 // The terms that the package's claims are written in. They call none of the code that they judge.
 
-import ../logowall { ClearSpace, Frame, Grid, Mark, Options, Placement, Rect }
+import ../logowall { ClearSpace, Frame, Grid, Limit, Mark, Options, Placement, Rect }
 
 pub spec fn coverage_at(grid: Grid, x: Int, y: Int) -> u8 {
   grid.coverage.get(y * grid.width + x) else 0
@@ -90,6 +90,47 @@ pub spec fn is_in_proportion(width: Int, height: Int, ink_width: Int, ink_height
 pub spec fn is_within_limits(width: Int, height: Int, options: Options) -> Bool {
   (if options.max_width is some(most) { width <= most })
     and (if options.max_height is some(most) { height <= most })
+}
+
+// Whether ink would round to more than a limit, if it were drawn with its short side this long.
+pub spec fn would_exceed(
+  limit: Limit,
+  thickness: Int,
+  ink_width: Int,
+  ink_height: Int,
+  options: Options,
+) -> Bool {
+  (cells, most) = match limit {
+    :max_width => (ink_width, options.max_width)
+    :max_height => (ink_height, options.max_height)
+  }
+
+  most is some(units) and 2 * thickness * cells >= (2 * units + 1) * min(ink_width, ink_height)
+}
+
+pub spec fn would_exceed_any(
+  thickness: Int,
+  ink_width: Int,
+  ink_height: Int,
+  options: Options,
+) -> Bool {
+  would_exceed(:max_width, thickness, ink_width, ink_height, options)
+    or would_exceed(:max_height, thickness, ink_width, ink_height, options)
+}
+
+// A flag names a limit that keeps the mark from being one unit thicker. With no flag, neither does.
+pub spec fn is_true_flag(
+  flag: Limit?,
+  thickness: Int,
+  ink_width: Int,
+  ink_height: Int,
+  options: Options,
+) -> Bool {
+  if flag is some(limit) {
+    would_exceed(limit, thickness + 1, ink_width, ink_height, options)
+  } else {
+    not would_exceed_any(thickness + 1, ink_width, ink_height, options)
+  }
 }
 
 pub spec fn is_enough(units: Int, asked: ClearSpace, height: Int) -> Bool {
@@ -207,6 +248,13 @@ pub spec fn keeps_limits(wall: [Placement], options: Options) -> Bool {
   }
 }
 
+pub spec fn has_true_flags(wall: [Placement], options: Options) -> Bool {
+  every placed in wall {
+    thickness = min(placed.rect.width, placed.rect.height)
+    is_true_flag(placed.held_back?.limit, thickness, placed.crop.width, placed.crop.height, options)
+  }
+}
+
 pub spec fn all_hold(wall: [Placement], marks: [Mark], frame: Frame, options: Options) -> Bool {
   has_each_mark_once(wall, marks)
     and keeps_artwork(wall, marks)
@@ -216,4 +264,5 @@ pub spec fn all_hold(wall: [Placement], marks: [Mark], frame: Frame, options: Op
     and keeps_tiers_in_order(wall, marks)
     and is_in_rows(wall)
     and keeps_limits(wall, options)
+    and has_true_flags(wall, options)
 }

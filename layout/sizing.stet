@@ -20,6 +20,7 @@ pub fn size_for(shape: Shape, prominence: F64, options: Options) -> Sizing? {
   claim if result is some(size) {
     is_in_proportion(size.width, size.height, shape.width, shape.height)
       and is_within_limits(size.width, size.height, options)
+      and is_flagged_right(size, shape, options)
   }
 
   ideal = prominence / prominence_per_unit(shape, options.ink_percent)
@@ -47,6 +48,9 @@ data Cap { limit: Limit, short_side: Int }
 fn tightest_cap(shape: Shape, options: Options) -> Cap? {
   claim (result is none) == (options.max_width is none and options.max_height is none)
   claim if result is some(cap) { is_allowed(shape, cap.short_side, options) }
+  claim if result is some(cap) {
+    rules.would_exceed(cap.limit, cap.short_side + 1, shape.width, shape.height, options)
+  }
 
   by_width = options.max_width.map(most => Cap {
     limit: :max_width,
@@ -85,6 +89,7 @@ pub fn prominence_per_unit(shape: Shape, ink_percent: Percent) -> F64 {
 fn scaled(shape: Shape, short: Length) -> Sizing? {
   claim if result is some(size) {
     is_in_proportion(size.width, size.height, shape.width, shape.height)
+      and min(size.width, size.height) == short
   }
 
   rounded = (2 * short * shape.long_side() + shape.short_side()) / (2 * shape.short_side())
@@ -93,6 +98,19 @@ fn scaled(shape: Shape, short: Length) -> Sizing? {
     Sizing { width: long, height: short }
   } else {
     Sizing { width: short, height: long }
+  }
+}
+
+pub spec fn is_flagged_right(size: Sizing, shape: Shape, options: Options) -> Bool {
+  rules.is_true_flag(size.limit, min(size.width, size.height), shape.width, shape.height, options)
+}
+
+// At a given prominence, limits change nothing about a shape that they don't flag.
+pub proof fn only_flagged_shapes_shrink(shape: Shape, prominence: F64, options: Options) {
+  spec unlimited = Options { ..options, max_width: none, max_height: none }
+
+  claim if size_for(shape, prominence, options) is some(size) and size.limit is none {
+    size_for(shape, prominence, unlimited) == size
   }
 }
 

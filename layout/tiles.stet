@@ -181,6 +181,7 @@ spec fn is_tile_of(tile: Tile, mark: Measured, options: Options) -> Bool {
     and tile.crop == mark.crop
     and is_in_proportion(tile.size.width, tile.size.height, mark.shape.width, mark.shape.height)
     and is_within_limits(tile.size.width, tile.size.height, options)
+    and sizing.is_flagged_right(tile.size, mark.shape, options)
     and is_enough(tile.clear_space, mark.clear_space, tile.size.height)
     and is_center_of(tile.center_x, tile.center_y, tile.size.width, tile.size.height, mark.shape)
 }

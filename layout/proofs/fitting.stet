@@ -37,7 +37,7 @@ spec fn is_wall_of(
     })
     and (every placed in wall {
       measured.get(placed.mark) is some(mark)
-        and suits(placed, mark)
+        and suits(placed, mark, options)
         and rules.is_inside(placed, frame)
     })
     and every a in wall {
@@ -45,11 +45,18 @@ spec fn is_wall_of(
     }
 }
 
-spec fn suits(placed: Placement, mark: Measured) -> Bool {
+spec fn suits(placed: Placement, mark: Measured, options: Options) -> Bool {
   rect = placed.rect
   placed.crop == mark.crop
     and rules.is_in_proportion(rect.width, rect.height, mark.shape.width, mark.shape.height)
     and rules.is_enough(placed.clear_space, mark.clear_space, rect.height)
+    and rules.is_true_flag(
+      placed.held_back?.limit,
+      min(rect.width, rect.height),
+      mark.shape.width,
+      mark.shape.height,
+      options,
+    )
     and tiles.is_center_of(
       placed.ink_center.x - rect.x,
       placed.ink_center.y - rect.y,
