@@ -116,6 +116,15 @@ export fn arrange(marks: [Mark], frame: Frame, options: Options = Options {}) ->
   claim if succeeds { rules.keeps_limits(result, options) }
   claim if succeeds { rules.has_true_flags(result, options) }
 
+  claim if fails :wrong_cell_count(at) { rules.is_first_ragged(marks, at) }
+  claim if fails :no_ink(at) { rules.is_first_blank(marks, at) }
+  claim (fails :wrong_cell_count(_) or fails :no_ink(_)) == not rules.are_drawable(marks)
+  claim if fails :too_thin(at) { rules.blames_limits_first(marks, at, options) }
+  claim if fails :too_thin(at) {
+    rules.is_ruled_out(marks[at].grid, options)
+      or rules.is_too_thin(fitting.largest_wall(marks, frame, options), at)
+  }
+
   wall = fitting.largest_wall(marks, frame, options)
   if wall.first_where(each => each.rect.width == 0 or each.rect.height == 0) is some(thin) {
     fail :too_thin(thin.mark)

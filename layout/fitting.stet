@@ -22,6 +22,16 @@ data Fit { step: Int, stack: List<Row>, wall: List<Placement> }
 // left with a side of 0.
 pub fn largest_wall(marks: [Mark], frame: Frame, options: Options) -> List<Placement> {
   claim if succeeds { rules.all_hold(result, marks, frame, options) }
+  claim if succeeds {
+    every mark in marks { not rules.is_ruled_out(mark.grid, options) }
+  }
+
+  claim if fails :wrong_cell_count(at) { rules.is_first_ragged(marks, at) }
+  claim if fails :no_ink(at) { rules.is_first_blank(marks, at) }
+  claim (fails :wrong_cell_count(_) or fails :no_ink(_)) == not rules.are_drawable(marks)
+  claim if fails :too_thin(at) {
+    marks.get(at) is some(mark) and rules.is_ruled_out(mark.grid, options)
+  }
 
   measured = tiles.measure_all(marks)
 

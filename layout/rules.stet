@@ -266,3 +266,47 @@ pub spec fn all_hold(wall: [Placement], marks: [Mark], frame: Frame, options: Op
     and keeps_limits(wall, options)
     and has_true_flags(wall, options)
 }
+
+// These are about refusals.
+
+pub spec fn has_all_cells(grid: Grid) -> Bool { grid.coverage.size == grid.width * grid.height }
+
+pub spec fn has_ink(grid: Grid) -> Bool {
+  any y in 0..grid.height { row_has_ink(grid, y) }
+}
+
+pub spec fn are_drawable(marks: [Mark]) -> Bool {
+  every mark in marks { has_all_cells(mark.grid) and has_ink(mark.grid) }
+}
+
+pub spec fn is_first_ragged(marks: [Mark], at: Int) -> Bool {
+  marks.get(at) is some(mark) and not has_all_cells(mark.grid) and are_drawable(marks[..at])
+}
+
+pub spec fn is_first_blank(marks: [Mark], at: Int) -> Bool {
+  marks.get(at) is some(mark)
+    and has_all_cells(mark.grid)
+    and not has_ink(mark.grid)
+    and are_drawable(marks[..at])
+}
+
+// Even at one unit thick, the ink would exceed a limit.
+pub spec fn is_ruled_out(grid: Grid, options: Options) -> Bool {
+  any crop: Rect {
+    is_trimmed(grid, crop) and would_exceed_any(1, crop.width, crop.height, options)
+  }
+}
+
+// `too_thin` names a mark, and if the limits rule out any, it's one of those.
+pub spec fn blames_limits_first(marks: [Mark], at: Int, options: Options) -> Bool {
+  marks.get(at) is some(named)
+    and if any mark in marks { is_ruled_out(mark.grid, options) } {
+      is_ruled_out(named.grid, options)
+    }
+}
+
+pub spec fn is_too_thin(wall: [Placement], mark: Int) -> Bool {
+  any placed in wall {
+    placed.mark == mark and min(placed.rect.width, placed.rect.height) == 0
+  }
+}

@@ -39,6 +39,8 @@ pub fn size_for(shape: Shape, prominence: F64, options: Options) -> Sizing? {
 
 // Whether the limits leave a shape less than one unit thick, in any frame.
 pub fn is_ruled_out(shape: Shape, options: Options) -> Bool {
+  claim result == rules.would_exceed_any(1, shape.width, shape.height, options)
+
   tightest_cap(shape, options) is some(cap) and cap.short_side == 0
 }
 

@@ -33,10 +33,14 @@ pub fn Tile.descent(self) -> Int { @size.height - @center_y + @margin }
 
 pub fn measure_all(marks: [Mark]) -> List<Measured> {
   claim if succeeds { are_measures_of(result, marks) }
+  claim succeeds == rules.are_drawable(marks)
+  claim if fails :wrong_cell_count(at) { rules.is_first_ragged(marks, at) }
+  claim if fails :no_ink(at) { rules.is_first_blank(marks, at) }
+  claim if fails { fails :wrong_cell_count(_) or fails :no_ink(_) }
 
   var measured = List<Measured>()
   for at, mark in marks {
-    invariant measured.size == at
+    invariant measured.size == at and rules.are_drawable(marks[..at])
     invariant every i in 0..at { is_measure_of(measured[i], marks[i], i) }
     invariant every i in 0..at {
       shape_in(marks[i].grid, measured[i].crop) returns _
