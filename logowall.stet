@@ -119,6 +119,7 @@ export fn arrange(marks: [Mark], frame: Frame, options: Options = Options {}) ->
   claim if fails :wrong_cell_count(at) { rules.is_first_ragged(marks, at) }
   claim if fails :no_ink(at) { rules.is_first_blank(marks, at) }
   claim (fails :wrong_cell_count(_) or fails :no_ink(_)) == not rules.are_drawable(marks)
+  claim if fails :no_room { not rules.fit_in_a_column(marks, frame) }
   claim if fails :too_thin(at) { rules.blames_limits_first(marks, at, options) }
   claim if fails :too_thin(at) {
     rules.is_ruled_out(marks[at].grid, options)

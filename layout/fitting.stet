@@ -29,6 +29,7 @@ pub fn largest_wall(marks: [Mark], frame: Frame, options: Options) -> List<Place
   claim if fails :wrong_cell_count(at) { rules.is_first_ragged(marks, at) }
   claim if fails :no_ink(at) { rules.is_first_blank(marks, at) }
   claim (fails :wrong_cell_count(_) or fails :no_ink(_)) == not rules.are_drawable(marks)
+  claim if fails :no_room { not rules.fit_in_a_column(marks, frame) }
   claim if fails :too_thin(at) {
     marks.get(at) is some(mark) and rules.is_ruled_out(mark.grid, options)
   }
@@ -40,6 +41,7 @@ pub fn largest_wall(marks: [Mark], frame: Frame, options: Options) -> List<Place
     fail Problem.too_thin(at)
   }
 
+  proof columns_match(marks, measured)
   smallest = fit_at(0, :afresh(:shortest), measured, frame, options) else fail Problem.no_room
   largest = grown(smallest, :afresh(:shortest), measured, frame, options)
   dealt = fit_at(largest.step, :afresh(:fewest), measured, frame, options) else largest
@@ -94,8 +96,12 @@ fn fit_at(
 ) -> Fit? {
   proved require can_deal(dealing, measured)
   claim if result is some(fit) { is_sound(fit, measured, frame, options) }
+  claim if step == 0 and dealing is :afresh(_) and fit_in_a_column(measured, frame) {
+    result is not none
+  }
 
   sized = try tiles.at_scale(measured, F64(step) / F64(steps_per_unit), options)
+  proof if step == 0 { bare_tiles_fit(sized, measured) }
   if not is_fair(sized) { return none }
   stack = match dealing {
     :afresh(aim) => try rows.form(sized, frame.width, aim)
@@ -103,6 +109,7 @@ fn fit_at(
   }
 
   prove is_stack_of(stack, measured)
+  proof rows.is_no_taller_than_a_column(stack)
   wall = try placing.place(stack, frame)
   proof placements_match_tiles(wall, stack, sized, measured)
   Fit { step, stack, wall }
@@ -111,8 +118,14 @@ fn fit_at(
 // Limits may leave only a minority of each tier too small. Otherwise a roomy frame would push every
 // mark up to its limit, and a square would be as tall as a wordmark.
 fn is_fair(sized: [Tile]) -> Bool {
+  claim if sized.all(tile => not tile.size.is_cut) { result }
+
   var lead_by_tier = Map<Int, Int>()
   for tile in sized {
+    invariant if sized.all(each => not each.size.is_cut) {
+      every _, lead in lead_by_tier { lead > 0 }
+    }
+
     lead_by_tier.get_or_insert(tile.tier, 0) += if tile.size.is_cut { -1 } else { 1 }
   }
 

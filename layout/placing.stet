@@ -14,6 +14,10 @@ pub fn place(stack: [Row], frame: Frame) -> List<Placement>? {
       and every placed in wall { is_inside(placed, frame) }
   }
 
+  claim if rows.all_fit(stack, frame.width) and rows.total_height(stack) <= frame.height {
+    result is not none
+  }
+
   spare = frame.height - stack.sum(row => height(row.tiles))
   if spare < 0 { return none }
 
@@ -36,6 +40,8 @@ fn place_row(row: [Tile], number: Size, line: Int, width: Length) -> List<Placem
       and is_in_rows(placed)
       and every i, tile in row { is_on_line(placed[i], tile, number, line, width) }
   }
+
+  claim (result is not none) == (rows.width_of(row) <= width)
 
   spare = width - row.sum(tile => tile.outer_width())
   if spare < 0 { return none }

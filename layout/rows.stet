@@ -8,17 +8,23 @@ pub data Row { tier: Int, tiles: List<Tile> }
 // How far a row's tiles reach above and below their centers of ink.
 pub fn ascent(row: [Tile]) -> Size {
   claim every tile in row { tile.ascent() <= result }
+  claim result <= row.sum(tile => tile.ascent())
 
   row.map(tile => tile.ascent()).max() else 0
 }
 
 fn descent(row: [Tile]) -> Size {
   claim every tile in row { tile.descent() <= result }
+  claim result <= row.sum(tile => tile.descent())
 
   row.map(tile => tile.descent()).max() else 0
 }
 
-pub fn height(row: [Tile]) -> Int { ascent(row) + descent(row) }
+pub fn height(row: [Tile]) -> Int {
+  claim result <= column_height(row)
+
+  ascent(row) + descent(row)
+}
 
 // Fewer rows mix the marks better. But more rows can be shorter, if tall marks then share one.
 pub type Aim = fewest | shortest
@@ -26,11 +32,13 @@ pub type Aim = fewest | shortest
 // Returns the rows from top to bottom, or none if some tile is wider than a row may be.
 pub fn form(tiles: [Tile], width: Length, aim: Aim) -> List<Row>? {
   claim if result is some(stack) { is_permutation(tiles_in(stack), tiles) and is_ranked(stack) }
+  claim if each_fits(tiles, width) { result is some(stack) and all_fit(stack, width) }
 
   ranked = tiles.sorted_by(tile => tile.tier)
   var rows = List<Row>(), start = 0
   while start < ranked.size {
     invariant is_permutation(tiles_in(rows), ranked[..start]) and is_ranked(rows)
+    invariant all_fit(rows, width)
 
     decreases ranked.size - start
 
@@ -65,15 +73,22 @@ fn add_tier(edit rows: List<Row>, tier: Int, hands: [List<Tile>]) {
 
   claim is_ranked(rows) and every row in rows { row.tier <= tier }
   claim is_permutation(tiles_in(rows), tiles_in(old rows) + gathered(hands))
+  claim every width: Int {
+    if all_fit(old rows, width) and hands_fit(hands, width) { all_fit(rows, width) }
+  }
 
   for at, hand in hands {
     invariant is_ranked(rows) and every row in rows { row.tier <= tier }
     invariant is_permutation(tiles_in(rows), tiles_in(old rows) + gathered(hands[..at]))
+    invariant every width: Int {
+      if all_fit(old rows, width) and hands_fit(hands, width) { all_fit(rows, width) }
+    }
 
     // Every other row is mirrored, so that the wide marks don't line up on one side.
     var mixed = interleaved(hand)
     if rows.size % 2 == 1 { mixed.reverse() }
     prove is_permutation(mixed, hand)
+    prove width_of(mixed) == width_of(hand)
     rows.push(Row { tier, tiles: mixed })
   }
 }
@@ -87,7 +102,8 @@ const most_to_compare = 32
 // The wide tiles are dealt first, so that each row gets its share of them, and the narrowest last,
 // to even the rows out.
 fn deal_tier(tiles: [Tile], width: Length, aim: Aim) -> List<List<Tile>>? {
-  claim if result is some(hands) { is_dealt(hands, tiles) }
+  claim if result is some(hands) { is_dealt(hands, tiles) and hands_fit(hands, width) }
+  claim if each_fits(tiles, width) and tiles.size > 0 { result is not none }
 
   deck = tiles.sorted_by(tile => (not is_wide(tile), -tile.bulk))
   if aim is :shortest and deck.size <= most_to_compare { return shortest_deal(deck, width) }
@@ -98,11 +114,15 @@ fn deal_tier(tiles: [Tile], width: Length, aim: Aim) -> List<List<Tile>>? {
 
 // Tries every number of rows, and keeps the fewest if there's a tie.
 fn shortest_deal(deck: [Tile], width: Length) -> List<List<Tile>>? {
-  claim if result is some(hands) { is_dealt(hands, deck) }
+  claim if result is some(hands) { is_dealt(hands, deck) and hands_fit(hands, width) }
+  claim if each_fits(deck, width) and deck.size > 0 { result is not none }
 
   least_row = deck.map(tile => tile.outer_height()).min() else 0
   var best: List<List<Tile>>? = none, best_height = 0
   for count in 1..deck.size + 1 {
+    invariant if best is some(hands) { is_dealt(hands, deck) and hands_fit(hands, width) }
+    invariant if each_fits(deck, width) and count > deck.size > 0 { best is not none }
+
     if best is not none and count * least_row >= best_height { break }
     hands = deal(deck, count, width) else continue
     total = hands.sum(hand => height(hand))
@@ -116,10 +136,10 @@ fn shortest_deal(deck: [Tile], width: Length) -> List<List<Tile>>? {
 }
 
 // What has been dealt to a row so far.
-data Load { row: Size, count: Size, bulk: Int, width: Int }
+data Load { row: Size, count: Size, bulk: Int }
 
 fn Load.plus(self, tile: Tile) -> Load {
-  Load { row: @row, count: @count + 1, bulk: @bulk + tile.bulk, width: @width + tile.outer_width() }
+  Load { row: @row, count: @count + 1, bulk: @bulk + tile.bulk }
 }
 
 // A tie goes to the row with more tiles. That keeps narrow ones together, and as they tend to be
@@ -130,20 +150,26 @@ fn is_emptier(a: Load, b: Load) -> Bool { (a.bulk, -a.count, a.row) < (b.bulk, -
 // tile doesn't fit there.
 fn deal(deck: [Tile], row_count: Size, width: Length) -> List<List<Tile>>? {
   require row_count <= deck.size
-  claim if result is some(dealt) { is_dealt(dealt, deck) }
+  claim if result is some(dealt) { is_dealt(dealt, deck) and hands_fit(dealt, width) }
+  claim if each_fits(deck, width) and row_count == deck.size { result is not none }
 
   var hands = List.filled(row_count, List<Tile>()), loads = Heap<Load>()
+  var widths = List.filled(row_count, 0)
   for at, tile in deck {
     invariant is_permutation(gathered(hands), deck[..at])
+    invariant hands_fit(hands, width) and hands.size == row_count and widths.size == row_count
+    invariant every row in 0..row_count { widths[row] == width_of(hands[row]) }
+    invariant every row in at..row_count { widths[row] == 0 }
 
     emptiest = if at < row_count {
-      Load { row: at, count: 0, bulk: 0, width: 0 }
+      Load { row: at, count: 0, bulk: 0 }
     } else {
       try loads.pop(is_emptier)
     }
 
     load = emptiest.plus(tile)
-    if load.width > width { return none }
+    widths[load.row] += tile.outer_width()
+    if widths[load.row] > width { return none }
     proof dealing_adds_one(hands, load.row, tile)
     hands[load.row].push(tile)
     loads.push(load, is_emptier)
@@ -211,5 +237,34 @@ proof fn dealing_adds_one(hands: [List<Tile>], row: Size, tile: Tile) {
     } else {
       prove after[..last] == hands[..last]
     }
+  }
+}
+
+pub spec fn width_of(row: [Tile]) -> Int { row.sum(tile => tile.outer_width()) }
+
+pub spec fn all_fit(stack: [Row], width: Int) -> Bool {
+  every row in stack { width_of(row.tiles) <= width }
+}
+
+pub spec fn total_height(stack: [Row]) -> Int { stack.sum(row => height(row.tiles)) }
+
+// The height of the tiles if each had a row of its own.
+pub spec fn column_height(tiles: [Tile]) -> Int { tiles.sum(tile => tile.outer_height()) }
+
+pub spec fn each_fits(tiles: [Tile], width: Int) -> Bool {
+  every tile in tiles { tile.outer_width() <= width }
+}
+
+spec fn hands_fit(hands: [List<Tile>], width: Int) -> Bool {
+  every hand in hands { width_of(hand) <= width }
+}
+
+pub proof fn is_no_taller_than_a_column(stack: [Row]) {
+  decreases stack.size
+  claim total_height(stack) <= column_height(tiles_in(stack))
+
+  if stack.last() is some(row) {
+    is_no_taller_than_a_column(stack[..stack.size - 1])
+    prove tiles_in(stack) == tiles_in(stack[..stack.size - 1]) + row.tiles
   }
 }

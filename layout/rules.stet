@@ -310,3 +310,16 @@ pub spec fn is_too_thin(wall: [Placement], mark: Int) -> Bool {
     placed.mark == mark and min(placed.rect.width, placed.rect.height) == 0
   }
 }
+
+// The width and height of a mark that has shrunk to nothing, with its clear space.
+pub spec fn least_extent(clear_space: ClearSpace) -> Int {
+  claim result >= 0
+
+  if clear_space is :units(units) { 2 * units } else { 0 }
+}
+
+// The clear spaces that were given in units would fit in the frame, one above another.
+pub spec fn fit_in_a_column(marks: [Mark], frame: Frame) -> Bool {
+  (every mark in marks { least_extent(mark.clear_space) <= frame.width })
+    and marks.sum(mark => least_extent(mark.clear_space)) <= frame.height
+}

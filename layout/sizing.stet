@@ -23,10 +23,16 @@ pub fn size_for(shape: Shape, prominence: F64, options: Options) -> Sizing? {
       and is_flagged_right(size, shape, options)
   }
 
+  claim if prominence == 0.0 {
+    result is some(size) and size.width == 0 and size.height == 0 and not size.is_cut
+  }
+
   ideal = prominence / prominence_per_unit(shape, options.ink_percent)
 
   // A limit may bring even a mark that's far too large back into the frame.
   wanted = ideal.round().to_int_clamped(0, max_length + 1)
+  prove if prominence == 0.0 { ideal == 0.0 or ideal.is_nan() }
+  prove if prominence == 0.0 { wanted == 0 }
   if tightest_cap(shape, options) is some(cap) and cap.short_side <= wanted {
     is_cut = ideal > F64(cap.short_side)
     proof allowed_is_within_limits(shape, cap.short_side, options)

@@ -68,11 +68,18 @@ fn shape_in(grid: Grid, crop: Rect) -> Shape { ink.measure(ink.cropped(grid, cro
 // `scale` is the prominence of the highest tier. Returns none if a tile is too large for any frame.
 pub fn at_scale(marks: [Measured], scale: F64, options: Options) -> List<Tile>? {
   claim if result is some(sized) { are_tiles_of(sized, marks, options) }
+  claim if scale == 0.0 {
+    result is some(sized) and every i, mark in marks { is_bare(sized[i], mark) }
+  }
 
   prominences = prominence_by_tier(marks, scale, options)
   var tiles = List<Tile>()
   for at, mark in marks {
     invariant tiles.size == at
+    invariant if scale == 0.0 {
+      every i in 0..at { is_bare(tiles[i], marks[i]) }
+    }
+
     invariant every i in 0..at {
       is_tile_of(tiles[i], marks[i], options)
         and prominences.get(marks[i].tier) is some(prominence)
@@ -86,8 +93,16 @@ pub fn at_scale(marks: [Measured], scale: F64, options: Options) -> List<Tile>? 
 }
 
 fn prominence_by_tier(marks: [Measured], scale: F64, options: Options) -> Map<Int, F64> {
+  claim if scale == 0.0 {
+    every _, each in result { each == 0.0 }
+  }
+
   var prominences = Map<Int, F64>(), prominence = scale
   for tier in Set.of(marks.map(mark => mark.tier)).keys().sorted() {
+    invariant if scale == 0.0 {
+      prominence == 0.0 and every _, each in prominences { each == 0.0 }
+    }
+
     prominences[tier] = prominence
     prominence *= F64(options.tier_percent) / 100.0
   }
@@ -100,6 +115,8 @@ fn tile_for(mark: Measured, prominence: F64, options: Options) -> Tile? {
     is_tile_of(tile, mark, options)
       and sizing.size_for(mark.shape, prominence, options) == tile.size
   }
+
+  claim if prominence == 0.0 { result is some(tile) and is_bare(tile, mark) }
 
   size = try sizing.size_for(mark.shape, prominence, options)
   clear_space = try in_units(mark.clear_space, size.height)
@@ -196,4 +213,12 @@ pub spec fn are_tiles_of(tiles: [Tile], marks: [Measured], options: Options) -> 
       if a.tier == b.tier and identical(a.shape, b.shape) { tiles[i].size == tiles[j].size }
     }
   }
+}
+
+// The mark has shrunk to nothing, and only its clear space is left.
+pub spec fn is_bare(tile: Tile, mark: Measured) -> Bool {
+  tile.size.width == 0
+    and tile.size.height == 0
+    and not tile.size.is_cut
+    and 2 * tile.margin == rules.least_extent(mark.clear_space)
 }

@@ -108,3 +108,20 @@ proof fn shortfalls_keep_rules(
   require is_wall_of(before, measured, frame, options), shortfalls.is_same_wall(before, after)
   claim is_wall_of(after, measured, frame, options)
 }
+
+spec fn fit_in_a_column(measured: [Measured], frame: Frame) -> Bool {
+  (every mark in measured { rules.least_extent(mark.clear_space) <= frame.width })
+    and measured.sum(mark => rules.least_extent(mark.clear_space)) <= frame.height
+}
+
+proof fn columns_match(marks: [Mark], measured: [Measured]) {
+  require tiles.are_measures_of(measured, marks)
+  claim measured.sum(mark => rules.least_extent(mark.clear_space))
+    == marks.sum(mark => rules.least_extent(mark.clear_space))
+}
+
+proof fn bare_tiles_fit(sized: [Tile], measured: [Measured]) {
+  require sized.size == measured.size, every i, mark in measured { tiles.is_bare(sized[i], mark) }
+  claim sized.sum(tile => tile.outer_height())
+    == measured.sum(mark => rules.least_extent(mark.clear_space))
+}
