@@ -106,6 +106,33 @@ test "extreme frames, tiers and options are refused or keep the rules" (
   if options.max_height is some(most) { expect wall.all(placed => placed.rect.height <= most) }
 }
 
+fn is_wide(placed: Placement) -> Bool { placed.crop.width >= 2 * placed.crop.height }
+
+test "a tier's rows are within one mark of each other, and share and spread its wide marks" (
+  doodles: List<Doodle>,
+  width: Extent,
+  height: Extent,
+) {
+  marks = doodles.map(doodle => Mark { grid: doodle.grid() })
+  wall = arrange(
+    marks,
+    Frame { width: 1_000 * width, height: 1_000 * height },
+    Options { gap_percent: 0 },
+  )
+  widest = wall.map(placed => placed.rect.width).max() else return
+  rows = wall.chunks_by(placed => placed.row)
+  widths = rows.map(row => row.sum(placed => placed.rect.width))
+
+  // Marks are dealt by thousandths of a solid square, and none here is under a quarter as wide.
+  slack = wall.size * widest / 250
+  expect widths.all(a => widths.all(b => a - b <= widest + slack))
+  expect rows.count(row => row.any(is_wide)) == min(rows.size, wall.count(is_wide))
+  for row in rows {
+    runs = row.chunks_by(is_wide).size
+    expect runs >= 2 * min(row.count(is_wide), row.count(placed => not is_wide(placed)))
+  }
+}
+
 const poster = Frame { width: 900_000, height: 600_000 }
 
 test "a twin with another border and clear space gets the same size" (
