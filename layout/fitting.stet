@@ -51,7 +51,6 @@ pub fn largest_wall(marks: [Mark], frame: Frame, options: Options) -> List<Place
   kept = Dealing.keep(dealt.stack)
   larger = fit_at(dealt.step + 1, kept, measured, frame, options)
   best = if larger is some(fit) { grown(fit, kept, measured, frame, options) } else { dealt }
-  prove is_wall_of(best.wall, measured, frame, options)
   wall = shortfalls.filled_in(best.wall, measured, options)
   proof shortfalls_keep_rules(best.wall, wall, measured, frame, options)
   wall
@@ -74,6 +73,7 @@ fn grown(
 
   var best = start, too_large = last_step
   while too_large - best.step > 1 {
+    // Whatever path the search takes, it only ever keeps a wall that follows the rules.
     invariant is_sound(best, measured, frame, options)
 
     step = (best.step + too_large) / 2

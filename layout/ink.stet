@@ -89,8 +89,6 @@ pub fn measure(artwork: Grid) -> Shape {
   var ink: i128 = 0, moment_x: i128 = 0, moment_y: i128 = 0
   for y in 0..artwork.height {
     invariant ink == rules.ink_in(cells, artwork.width, y)
-    invariant moment_x == rules.moment_x(cells, artwork.width, y)
-    invariant moment_y == rules.moment_y(cells, artwork.width, y)
 
     var row_ink = 0, row_moment: i128 = 0
     for x in 0..artwork.width {

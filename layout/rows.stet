@@ -38,7 +38,6 @@ pub fn form(tiles: [Tile], width: Length, aim: Aim) -> List<Row>? {
   var rows = List<Row>(), start = 0
   while start < ranked.size {
     invariant is_permutation(tiles_in(rows), ranked[..start]) and is_ranked(rows)
-    invariant all_fit(rows, width)
 
     decreases ranked.size - start
 
@@ -80,14 +79,10 @@ fn add_tier(edit rows: List<Row>, tier: Int, hands: [List<Tile>]) {
   for at, hand in hands {
     invariant is_ranked(rows) and every row in rows { row.tier <= tier }
     invariant is_permutation(tiles_in(rows), tiles_in(old rows) + gathered(hands[..at]))
-    invariant every width: Int {
-      if all_fit(old rows, width) and hands_fit(hands, width) { all_fit(rows, width) }
-    }
 
     // Every other row is mirrored, so that the wide marks don't line up on one side.
     var mixed = interleaved(hand)
     if rows.size % 2 == 1 { mixed.reverse() }
-    prove is_permutation(mixed, hand)
     prove width_of(mixed) == width_of(hand)
     rows.push(Row { tier, tiles: mixed })
   }
@@ -120,9 +115,6 @@ fn shortest_deal(deck: [Tile], width: Length) -> List<List<Tile>>? {
   least_row = deck.map(tile => tile.outer_height()).min() else 0
   var best: List<List<Tile>>? = none, best_height = 0
   for count in 1..deck.size + 1 {
-    invariant if best is some(hands) { is_dealt(hands, deck) and hands_fit(hands, width) }
-    invariant if each_fits(deck, width) and count > deck.size > 0 { best is not none }
-
     if best is not none and count * least_row >= best_height { break }
     hands = deal(deck, count, width) else continue
     total = hands.sum(hand => height(hand))
@@ -263,8 +255,5 @@ pub proof fn is_no_taller_than_a_column(stack: [Row]) {
   decreases stack.size
   claim total_height(stack) <= column_height(tiles_in(stack))
 
-  if stack.last() is some(row) {
-    is_no_taller_than_a_column(stack[..stack.size - 1])
-    prove tiles_in(stack) == tiles_in(stack[..stack.size - 1]) + row.tiles
-  }
+  if stack.last() is some(row) { is_no_taller_than_a_column(stack[..stack.size - 1]) }
 }

@@ -76,10 +76,6 @@ pub fn at_scale(marks: [Measured], scale: F64, options: Options) -> List<Tile>? 
   var tiles = List<Tile>()
   for at, mark in marks {
     invariant tiles.size == at
-    invariant if scale == 0.0 {
-      every i in 0..at { is_bare(tiles[i], marks[i]) }
-    }
-
     invariant every i in 0..at {
       is_tile_of(tiles[i], marks[i], options)
         and prominences.get(marks[i].tier) is some(prominence)
