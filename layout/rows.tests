@@ -57,3 +57,9 @@ test "no number of rows is shorter than the one that's chosen" (sides: List<(Sid
     expect chosen <= rows_of(tiles, narrower).sum(row => height(row.tiles))
   }
 }
+
+test "more rows aren't taken if they're no shorter" {
+  tiles =
+    [(40, 10), (40, 10), (10, 20), (10, 20)].map(((width, height)) => samples.tile(width, height))
+  expect rows_of(tiles, 50, :shortest).size == 2
+}

@@ -34,9 +34,10 @@ test "bulk doesn't change with the scale, or with rounding" {
   expect tiles_of(marks, each(1.0, 4.4, 100.0, 222.2)).map(tile => tile.bulk) == [3_500, 4_000]
 }
 
-test "bulk counts clear spaces in units, and what a limit takes off" {
+test "bulk counts the gap, clear spaces in units, and what a limit takes off" {
   marks = [Mark { grid: block(4, 1), clear_space: :units(40) }]
   expect tiles_of(marks)[0].bulk == 2_800
   expect tiles_of(marks, options: Options { max_width: 100 })[0].bulk == 1_800
+  expect tiles_of(marks, options: Options { gap_percent: 200 })[0].bulk == 4_000
   expect tiles_of(marks, 0.0)[0].bulk == 80_000
 }

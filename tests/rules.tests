@@ -179,6 +179,35 @@ test "as drawn, a tier's marks weigh the same, and more than a lower tier's" (
   }
 }
 
+type TierPercent = Int where 30 <= it <= 100
+type GapPercent = u16 where it <= 300
+
+test "tiers step down by tier_percent, and their marks are gap_percent apart" (
+  sponsors: List<Sponsor>,
+  tier_percent: TierPercent,
+  gap_percent: GapPercent,
+) {
+  marks = sponsors.map(sponsor => sponsor.mark())
+  wall = arrange(marks, poster, Options { tier_percent, gap_percent })
+  top = wall.first() else return
+  tiers = Set.of(marks.map(mark => mark.tier))
+  for placed in wall {
+    tier = marks[placed.mark].tier
+    step = (F64(tier_percent) / 100.0).pow(F64(tiers.count(other => other < tier)))
+    weight = prominence(marks[placed.mark].grid, placed, 50)
+    ratio = weight / prominence(marks[top.mark].grid, top, 50)
+    expect (ratio / step - 1.0).abs() < rounding(placed) + rounding(top)
+
+    // Each of two margins may be rounded down by half a unit.
+    gap = weight * (1.0 - rounding(placed)) * F64(gap_percent) / 100.0 - 1.0
+    for other in wall {
+      if other.mark != placed.mark and marks[other.mark].tier == tier {
+        expect F64(distance(placed.rect, other.rect)) >= gap
+      }
+    }
+  }
+}
+
 type MaxLength = Int where 16 <= it <= 400
 
 // A mark's weight is worked out here from its rectangle, so no rounding has to be allowed for.
