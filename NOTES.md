@@ -14,11 +14,12 @@
 5. Tiers never share a row, and a higher tier is always above a lower one.
 6. The marks in a row have their centers of ink on one line.
 7. No mark exceeds a size limit, and none looks smaller than the rest of its tier without being flagged.
+8. A refusal is true, and names a mark that's at fault.
 
 ## Other rules
 - Only a cell of 0 is empty. Faint ink counts, so a caller has to clear any haze around a scan.
 - Tiers step down by rank: 1, 2, 3 and 1, 10, 50 give the same wall.
-- The wall grows until it fills the frame, or until a size limit would leave half or more of some tier too small. So in a tier of one or two marks, none falls short, and the one that stopped the wall is flagged with a shortfall of 0.
+- The wall grows until it fills the frame, across or down, or until a size limit would leave half or more of some tier too small. So in a tier of one or two marks, none falls short, and the one that stopped the wall is flagged with a shortfall of 0.
 - A shortfall is measured against the tier's median mark, at the sizes on the wall. Of two middle marks, that's the lighter.
 - A mark that falls short may look smaller than those of a lower tier.
 - A mark is wide if its ink is at least twice as wide as it's tall. Any other is compact.

@@ -62,11 +62,26 @@ For every wall that `arrange` returns, in the terms of layout/rules.stet:
 - It has the clear space that it asked for, inside the frame and apart from every other mark's.
 - Marks in one tier whose crops have the same cells get the same size.
 - Tiers never share a row, and each mark is wholly above those of lower tiers.
+- `ink_center` is where the mark's ink balances when its crop fills its rectangle, to half a unit each way.
 - The placements are in reading order, and those in a row have the same `ink_center.y`.
+- `held_back` is set exactly when the mark couldn't be one unit thicker within the limits, and it names a limit that's in the way. The proof stops short of `shortfall_percent`.
+
+For every refusal:
+- `:wrong_cell_count` and `:no_ink` are given exactly when some grid is bad. They name the first such mark, and what's wrong with it.
+- If the limits leave any mark under one unit thick, `:too_thin` names one of those. Otherwise it names a mark that rounds to nothing on the wall that the search found. That isn't a proof that no other wall could show it.
+- `:no_room` is never given if the clear spaces in units would fit in the frame in one column. The proof says nothing of those that need several columns.
+
+These are about calls that come to an end. It isn't proved that `arrange` never panics, and the indexes and arithmetic that aren't proved are checked at run time.
 
 ## What's only tested
 
-- That `ink_center` really is the center of the ink, to half a unit.
-- That a tier's marks weigh the same, apart from rounding, and that the `held_back` flags are right. The weight is an estimate, which knows nothing of color.
-- That rows are balanced and mixed, and that the wall fills its frame. The search may miss a slightly larger arrangement.
-- That a wall with enough room isn't refused, and that `arrange` doesn't panic. Indexes and arithmetic that aren't proved are checked at run time.
+- That a tier's marks weigh the same, apart from rounding, and that tiers and gaps follow the options. The weight is an estimate, which knows nothing of color.
+- That `shortfall_percent` is what a mark lacks beside its tier's median, and that only a minority of a tier falls short.
+- That a tier's rows are within about one mark's width of each other, and mix wide and compact marks.
+- That a wall with no limits fills its frame: its rows wouldn't fit if every mark were one unit thicker.
+- That no mark is smaller in a larger frame, for small walls with no limits and no clear spaces in units.
+- That a mark that's refused as too thin for its frame really is under one unit, that equal clear spaces are refused only if they can't fit, and that a roomy frame isn't refused.
+
+## What isn't promised
+
+The wall isn't always the largest possible. Marks are dealt into balanced, mixed rows, and some other grouping may allow much larger ones. With limits or clear spaces in units, the deal changes as the wall grows, so a larger frame can now and then give a smaller wall. In 30,000 random walls of four marks with large clear spaces, 16 shrank in a wider frame, the worst by a quarter.
