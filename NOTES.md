@@ -14,7 +14,7 @@
 5. Tiers never share a row, and a higher tier is always above a lower one.
 6. The marks in a row have their centers of ink on one line.
 7. No mark exceeds a size limit, and none looks smaller than the rest of its tier without being flagged.
-8. A refusal is true, and names a mark that's at fault.
+8. A mark that a refusal names is one that's at fault.
 
 ## Other rules
 - Only a cell of 0 is empty. Faint ink counts, so a caller has to clear any haze around a scan.
