@@ -1,6 +1,7 @@
 // Tries walls whose clear spaces differ widely, seeing only what a user would.
 
-import logowall { Frame, Mark, Placement, arrange }
+import logowall { Frame, Mark, Options, Placement, arrange }
+import random
 import ../layout/samples { block }
 
 fn spaced(entries: [(Int, Int, Int)]) -> List<Mark> {
@@ -28,4 +29,44 @@ test "marks that fit in one frame aren't refused by a wider one" {
   marks = spaced([(9, 1, 50), (4, 1, 50), (4, 1, 100), (9, 1, 50), (1, 1, 100)])
   wall = arrange(marks, Frame { width: each(650, 700), height: 350 })
   expect wall.all(placed => placed.rect.height >= 11)
+}
+
+// Each of these has the weight of a square of side 2.
+const shapes = [(4, 1), (2, 2), (1, 4)]
+
+// Marks, and a frame that's known to hold them with each cell `scale` units long.
+data Puzzle { marks: List<Mark>, frame: Frame, scale: Int }
+
+// Lays out rows by hand, each of one tier and one clear space, and makes the frame just that tall.
+fn drawn_puzzle(edit rng: random.Rng) -> Puzzle {
+  scale = rng.between(3, 20)
+  kinds = rng.sample(shapes, rng.between(1, 3))
+  widest = scale * (kinds.map(kind => kind.0).max() else panic("there's a kind"))
+  tallest = scale * (kinds.map(kind => kind.1).max() else panic("there's a kind"))
+
+  var marks = List<Mark>(), frame = Frame { width: rng.between(500, 1_500), height: 0 }
+  for _ in 0..rng.between(1, 5) {
+    tier = rng.below(2)
+    units = rng.below(if rng.chance(0.5) { 200 } else { 20 })
+    for _ in 0..rng.between(1, frame.width / (widest + 2 * units)) {
+      (width, height) = kinds[rng.below(kinds.size)]
+      marks.push(Mark { grid: block(width, height), tier, clear_space: :units(units) })
+    }
+
+    frame.height += tallest + 2 * units
+  }
+
+  rng.shuffle(edit marks)
+  Puzzle { marks, frame, scale }
+}
+
+test "marks that are known to fit aren't refused, or drawn at under two thirds of that size" (
+  seed: u64,
+) {
+  var rng = random.new(seed)
+  puzzle = drawn_puzzle(edit rng)
+  for placed in arrange(puzzle.marks, puzzle.frame, Options { gap_percent: 0, tier_percent: 100 }) {
+    cells = min(placed.crop.width, placed.crop.height)
+    expect min(placed.rect.width, placed.rect.height) >= 2 * puzzle.scale * cells / 3
+  }
 }
