@@ -127,9 +127,7 @@ export fn arrange(marks: [Mark], frame: Frame, options: Options = Options {}) ->
   }
 
   wall = fitting.largest_wall(marks, frame, options)
-  if wall.first_where(each => each.rect.width == 0 or each.rect.height == 0) is some(thin) {
-    fail :too_thin(thin.mark)
-  }
+  if wall.first_where(fitting.has_vanished) is some(thin) { fail :too_thin(thin.mark) }
 
   wall
 }

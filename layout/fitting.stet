@@ -42,18 +42,52 @@ pub fn largest_wall(marks: [Mark], frame: Frame, options: Options) -> List<Place
   }
 
   proof columns_match(marks, measured)
-  smallest = fit_at(0, :afresh(:shortest), measured, frame, options) else fail Problem.no_room
-  largest = grown(smallest, :afresh(:shortest), measured, frame, options)
+  best = best_fit(measured, frame, options) else fail Problem.no_room
+  wall = shortfalls.filled_in(best.wall, measured, options)
+  proof shortfalls_keep_rules(best.wall, wall, measured, frame, options)
+  wall
+}
+
+// Clear spaces in units don't shrink with their marks. So if they differ, balanced rows can use up
+// the frame on them alone, and it's worth trying packed ones.
+fn best_fit(measured: [Measured], frame: Frame, options: Options) -> Fit? {
+  proved require are_in_order(measured)
+  claim if result is some(fit) { is_sound(fit, measured, frame, options) }
+  claim if fit_in_a_column(measured, frame) { result is not none }
+
+  balanced = largest_fit(:shortest, measured, frame, options)
+  if not measured.any(mark => mark.clear_space is :units(units) and units > 0) { return balanced }
+
+  packed = largest_fit(:packed, measured, frame, options) else return balanced
+  if balanced is some(fit) and not is_worth_packing(fit, packed) { fit } else { packed }
+}
+
+// Balance is given up only to save a wall from being refused, or to make it half as large again.
+fn is_worth_packing(balanced: Fit, packed: Fit) -> Bool {
+  if balanced.wall.any(has_vanished) {
+    packed.step > balanced.step
+  } else {
+    2 * packed.step >= 3 * balanced.step
+  }
+}
+
+pub fn has_vanished(placed: Placement) -> Bool { placed.rect.width == 0 or placed.rect.height == 0 }
+
+// Grows a wall until it fills the frame. Returns none if even its clear spaces don't fit.
+fn largest_fit(aim: Aim, measured: [Measured], frame: Frame, options: Options) -> Fit? {
+  proved require are_in_order(measured)
+  claim if result is some(fit) { is_sound(fit, measured, frame, options) }
+  claim if fit_in_a_column(measured, frame) { result is not none }
+
+  smallest = try fit_at(0, :afresh(aim), measured, frame, options)
+  largest = grown(smallest, :afresh(aim), measured, frame, options)
   dealt = fit_at(largest.step, :afresh(:fewest), measured, frame, options) else largest
 
   // With limits or clear spaces in units, the deal changes with the scale. So the next one may be
   // far too tall, while the rows of this one still have room to grow.
   kept = Dealing.keep(dealt.stack)
-  larger = fit_at(dealt.step + 1, kept, measured, frame, options)
-  best = if larger is some(fit) { grown(fit, kept, measured, frame, options) } else { dealt }
-  wall = shortfalls.filled_in(best.wall, measured, options)
-  proof shortfalls_keep_rules(best.wall, wall, measured, frame, options)
-  wall
+  larger = fit_at(dealt.step + 1, kept, measured, frame, options) else return dealt
+  grown(larger, kept, measured, frame, options)
 }
 
 // Where a wall's rows come from.

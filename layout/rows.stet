@@ -27,7 +27,8 @@ pub fn height(row: [Tile]) -> Int {
 }
 
 // Fewer rows mix the marks better. But more rows can be shorter, if tall marks then share one.
-pub type Aim = fewest | shortest
+// Packed rows may be shorter still, since they give up balance to keep large margins together.
+pub type Aim = fewest | shortest | packed
 
 // Returns the rows from top to bottom, or none if some tile is wider than a row may be.
 pub fn form(tiles: [Tile], width: Length, aim: Aim) -> List<Row>? {
@@ -43,7 +44,7 @@ pub fn form(tiles: [Tile], width: Length, aim: Aim) -> List<Row>? {
 
     tier = ranked[start].tier
     end = ranked.partition_point(tile => tile.tier <= tier)
-    add_tier(edit rows, tier, try deal_tier(ranked[start..end], width, aim))
+    add_tier(edit rows, tier, try split_tier(ranked[start..end], width, aim))
     start = end
   }
 
@@ -88,6 +89,51 @@ fn add_tier(edit rows: List<Row>, tier: Int, hands: [List<Tile>]) {
   }
 }
 
+fn split_tier(tiles: [Tile], width: Length, aim: Aim) -> List<List<Tile>>? {
+  claim if result is some(hands) { is_dealt(hands, tiles) and hands_fit(hands, width) }
+  claim if each_fits(tiles, width) { result is not none }
+
+  dealt = try deal_tier(tiles, width, aim)
+  if aim is :packed
+      and pack(tiles, width) is some(packed)
+      and height_of(packed) < height_of(dealt) {
+    return packed
+  }
+
+  dealt
+}
+
+fn height_of(hands: [List<Tile>]) -> Int { hands.sum(hand => height(hand)) }
+
+// Dealing spreads large margins over all the rows, and makes each row as tall as they are. This
+// takes the largest first, and puts each tile in the first row that has room. Tiles with the tier's
+// least margin start no row, and those that are left over are dealt as usual.
+fn pack(tiles: [Tile], width: Length) -> List<List<Tile>>? {
+  claim if result is some(hands) { is_dealt(hands, tiles) and hands_fit(hands, width) }
+
+  least_margin = try tiles.map(tile => tile.margin).min()
+  deck = tiles.sorted_by(tile => (-tile.margin, -tile.outer_height()))
+  var hands = List<List<Tile>>(), widths = List<Int>(), rest = List<Tile>()
+  for at, tile in deck {
+    invariant is_permutation(gathered(hands) + rest, deck[..at])
+    invariant hands_fit(hands, width) and widths.size == hands.size
+    invariant every row in 0..hands.size { widths[row] == width_of(hands[row]) }
+
+    if widths.find_where(used => used + tile.outer_width() <= width) is some(row) {
+      proof dealing_adds_one(hands, row, tile)
+      hands[row].push(tile)
+      widths[row] += tile.outer_width()
+    } else if tile.margin > least_margin and tile.outer_width() <= width {
+      hands.push([tile])
+      widths.push(tile.outer_width())
+    } else {
+      rest.push(tile)
+    }
+  }
+
+  hands + try deal_tier(rest, width, :shortest)
+}
+
 fn is_wide(tile: Tile) -> Bool { tile.crop.width >= 2 * tile.crop.height }
 
 // Trying every number of rows takes time in the square of a tier's size, and gains little in a
@@ -98,10 +144,11 @@ const most_to_compare = 32
 // to even the rows out.
 fn deal_tier(tiles: [Tile], width: Length, aim: Aim) -> List<List<Tile>>? {
   claim if result is some(hands) { is_dealt(hands, tiles) and hands_fit(hands, width) }
-  claim if each_fits(tiles, width) and tiles.size > 0 { result is not none }
+  claim if each_fits(tiles, width) { result is not none }
 
+  if tiles.is_empty() { return [] }
   deck = tiles.sorted_by(tile => (not is_wide(tile), -tile.bulk))
-  if aim is :shortest and deck.size <= most_to_compare { return shortest_deal(deck, width) }
+  if aim is not :fewest and deck.size <= most_to_compare { return shortest_deal(deck, width) }
 
   row_count = deck.size.partition_point(count => deal(deck, count, width) is none)
   deal(deck, row_count, width)
@@ -117,7 +164,7 @@ fn shortest_deal(deck: [Tile], width: Length) -> List<List<Tile>>? {
   for count in 1..deck.size + 1 {
     if best is not none and count * least_row >= best_height { break }
     hands = deal(deck, count, width) else continue
-    total = hands.sum(hand => height(hand))
+    total = height_of(hands)
     if best is none or total < best_height {
       best = hands
       best_height = total

@@ -24,6 +24,9 @@ fn main() {
 
   check_wall(many, Frame { width: 40_000, height: 20_000 })
 
+  spaced = List.filled_by(many.size, n => Mark { ..many[n], clear_space: :units(n % 50) })
+  check_wall(spaced, Frame { width: 40_000, height: 20_000 })
+
   detailed = List.filled_by(6, n => Mark { grid: block(4_096, 4_096 / (n + 1), 255) })
   check_wall(detailed, Frame { width: 1_920, height: 1_080 })
 }

@@ -70,3 +70,18 @@ test "marks that are known to fit aren't refused, or drawn at under two thirds o
     expect min(placed.rect.width, placed.rect.height) >= 2 * puzzle.scale * cells / 3
   }
 }
+
+test "rows stay balanced unless packing makes the marks half as large again" {
+  // One row has (width - 420) / 3 for each square, and two rows have (width - 400) / 2.
+  options = Options { gap_percent: 0 }
+  packed = arrange(squares, Frame { width: 570, height: 399 }, options)
+  expect rows_of(packed) == [[0, 1], [2]] and packed[0].rect.width == 85
+  balanced = arrange(squares, Frame { width: 600, height: 399 }, options)
+  expect rows_of(balanced) == [[0, 1, 2]] and balanced[0].rect.width == 60
+}
+
+test "marks that are left over from packed rows are still dealt evenly" {
+  marks = spaced([(1, 1, 100), (1, 1, 100)] + List.filled(15, (1, 1, 10)))
+  wall = arrange(marks, Frame { width: 420, height: 399 })
+  expect rows_of(wall).map(row => row.size) == [2, 8, 7]
+}

@@ -6,9 +6,12 @@ spec fn is_sound(fit: Fit, measured: [Measured], frame: Frame, options: Options)
   is_stack_of(fit.stack, measured) and is_wall_of(fit.wall, measured, frame, options)
 }
 
+spec fn are_in_order(measured: [Measured]) -> Bool {
+  every at, each in measured { each.mark == at }
+}
+
 spec fn can_deal(dealing: Dealing, measured: [Measured]) -> Bool {
-  (every at, each in measured { each.mark == at })
-    and (if dealing is :keep(stack) { is_stack_of(stack, measured) })
+  are_in_order(measured) and (if dealing is :keep(stack) { is_stack_of(stack, measured) })
 }
 
 // The rows have one tile for each mark, in its own tier.
