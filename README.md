@@ -1,6 +1,6 @@
 # logowall
 
-A Stet package that scales and arranges logos so that those in one tier look equally prominent. Give it a coverage grid, a tier and a clear space for each mark, and a frame. It trims empty borders, sizes the marks by visual weight, deals them into balanced rows that mix wide and compact shapes, and returns rectangles aligned by their centers of ink.
+A Stet package that scales and arranges logos so that those in one tier look equally prominent. Give it a coverage grid, a tier and a clear space for each mark, and a frame. It trims empty borders, sizes the marks by visual weight, deals them into balanced rows that mix wide and compact shapes, and returns rectangles aligned by their centers of ink. If large clear spaces would crowd out balanced rows, it keeps those marks together instead.
 
 ## Use it
 
@@ -68,20 +68,23 @@ For every wall that `arrange` returns, in the terms of layout/rules.stet:
 
 For every refusal:
 - `:wrong_cell_count` and `:no_ink` are given exactly when some grid is bad. They name the first such mark, and what's wrong with it.
-- If the limits leave any mark under one unit thick, `:too_thin` names one of those. Otherwise it names a mark that rounds to nothing on the wall that the search found. That isn't a proof that no other wall could show it.
+- If the limits leave any mark under one unit thick, `:too_thin` names one of those. Otherwise it names a mark that rounds to nothing on the wall that the search found. Another arrangement might still show it.
 - `:no_room` is never given if the clear spaces in units would fit in the frame in one column. The proof says nothing of those that need several columns.
 
-These are about calls that come to an end. It isn't proved that `arrange` never panics, and the indexes and arithmetic that aren't proved are checked at run time.
+No proof says how large the marks are, or that a wall which would fit isn't refused as too thin. These are all about calls that come to an end. It isn't proved that `arrange` never panics, and the indexes and arithmetic that aren't proved are checked at run time.
 
 ## What's only tested
 
 - That a tier's marks weigh the same, apart from rounding, and that tiers and gaps follow the options. The weight is an estimate, which knows nothing of color.
 - That `shortfall_percent` is what a mark lacks beside its tier's median, and that only a minority of a tier falls short.
-- That a tier's rows are within about one mark's width of each other, and mix wide and compact marks.
+- That a tier's rows are within about one mark's width of each other, and mix wide and compact marks. That needn't hold where marks with large clear spaces are kept together.
 - That a wall with no limits fills its frame: its rows wouldn't fit if every mark were one unit thicker.
 - That no mark is smaller in a larger frame, for small walls with no limits and no clear spaces in units.
 - That a mark that's refused as too thin for its frame really is under one unit, that equal clear spaces are refused only if they can't fit, and that a roomy frame isn't refused.
+- That marks which would fit in rows of one clear space each aren't refused, and get at least two thirds of that size.
 
 ## What isn't promised
 
-The wall isn't always the largest possible. Marks are dealt into balanced, mixed rows, and some other grouping may allow much larger ones. With limits or clear spaces in units, the deal changes as the wall grows, so a larger frame can now and then give a smaller wall. In 30,000 random walls of four marks with large clear spaces, 16 shrank in a wider frame, the worst by a quarter.
+The wall isn't always the largest possible. Marks are dealt into balanced, mixed rows, and some other grouping may allow much larger ones.
+
+With limits or clear spaces in units, a larger frame can give a smaller wall. With limits alone that's rare and slight. Where clear spaces in units differ widely, the marks drop by about a third once the frame has room for balanced rows. In tight random walls of that kind, 50 more units of width shrank the marks 3% of the time, at worst by half.

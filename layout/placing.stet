@@ -49,7 +49,7 @@ fn place_row(row: [Tile], number: Size, line: Int, width: Length) -> List<Placem
   extra = extra_gap(row, spare)
   slack = spare - extra * (row.size - 1)
 
-  // The row is centered by its ink, as far as the frame allows.
+  // The row is centered, and shifted against its marks' lean as far as the frame allows.
   var placements = List<Placement>(), left = (slack / 2 - lean(row)).clamp(0, slack)
   spec start = left
   for at, tile in row {
