@@ -81,7 +81,7 @@ No proof says how large the marks are, or that a wall which would fit isn't refu
 - That a wall with no limits fills its frame: its rows wouldn't fit if every mark were one unit thicker.
 - That no mark is smaller in a larger frame, for small walls with no limits and no clear spaces in units.
 - That a mark that's refused as too thin for its frame really is under one unit, that equal clear spaces are refused only if they can't fit, and that a roomy frame isn't refused.
-- That marks which would fit in rows of one clear space each aren't refused, and get at least two thirds of that size.
+- That marks aren't refused if they'd fit in boxes of one size, in rows of one clear space each, and that they get at least two thirds of that size.
 
 ## What isn't promised
 
