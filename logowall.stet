@@ -49,6 +49,12 @@ pub data Options {
   max_height: Length? = none,
 }
 
+// How a wall is divided into sections, one for each tier that has marks.
+pub data Plan {
+  // The space between one section's band and the next, in the frame's units.
+  spacing: Length = 0,
+}
+
 pub type Limit = max_width | max_height
 
 pub data HeldBack {
@@ -75,6 +81,15 @@ pub data Placement {
   // This is set if the mark is as large as a size limit allows.
   held_back: HeldBack?,
 }
+
+pub data Section {
+  tier: Int,
+  // A panel as wide as the frame, which holds the tier's rows and what their marks keep clear.
+  band: Rect,
+}
+
+// The placements are in reading order, and the sections go from top to bottom.
+pub data Wall { placements: List<Placement>, sections: List<Section> }
 
 // Why a wall was refused. A case's number is the position of the mark at fault.
 pub type Problem =
@@ -123,11 +138,21 @@ export fn arrange(marks: [Mark], frame: Frame, options: Options = Options {}) ->
   claim if fails :too_thin(at) { rules.blames_limits_first(marks, at, options) }
   claim if fails :too_thin(at) {
     rules.is_ruled_out(marks[at].grid, options)
-      or rules.is_too_thin(fitting.largest_wall(marks, frame, options), at)
+      or rules.is_too_thin(fitting.largest_wall(marks, frame, Plan {}, options).placements, at)
   }
 
-  wall = fitting.largest_wall(marks, frame, options)
-  if wall.first_where(fitting.has_vanished) is some(thin) { fail :too_thin(thin.mark) }
+  arrange_sections(marks, frame, Plan {}, options).placements
+}
+
+// Arranges the marks as `arrange` does, and gives each tier a section of its own.
+export fn arrange_sections(
+  marks: [Mark],
+  frame: Frame,
+  plan: Plan,
+  options: Options = Options {},
+) -> Wall fails Problem {
+  wall = fitting.largest_wall(marks, frame, plan, options)
+  if wall.placements.first_where(fitting.has_vanished) is some(thin) { fail :too_thin(thin.mark) }
 
   wall
 }

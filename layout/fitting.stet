@@ -2,7 +2,7 @@
 
 part proofs/fitting
 
-import ../logowall { Frame, Mark, Options, Placement, Problem }
+import ../logowall { Frame, Mark, Options, Placement, Plan, Problem, Wall }
 import ./placing
 import ./rows { Aim, Row }
 import ./rules
@@ -16,12 +16,12 @@ const steps_per_unit = 1 << 23
 const last_step = 1 << 53
 
 // A wall that fits the frame, with the step and the rows that it was made from.
-data Fit { step: Int, stack: List<Row>, wall: List<Placement> }
+data Fit { step: Int, stack: List<Row>, wall: Wall }
 
 // All the marks grow together, so that they stay equally prominent. In a tight frame, some may be
 // left with a side of 0.
-pub fn largest_wall(marks: [Mark], frame: Frame, options: Options) -> List<Placement> {
-  claim if succeeds { rules.all_hold(result, marks, frame, options) }
+pub fn largest_wall(marks: [Mark], frame: Frame, plan: Plan, options: Options) -> Wall {
+  claim if succeeds { rules.all_hold(result.placements, marks, frame, options) }
   claim if succeeds {
     every mark in marks { not rules.is_ruled_out(mark.grid, options) }
   }
@@ -42,29 +42,29 @@ pub fn largest_wall(marks: [Mark], frame: Frame, options: Options) -> List<Place
   }
 
   proof columns_match(marks, measured)
-  best = best_fit(measured, frame, options) else fail Problem.no_room
-  wall = shortfalls.filled_in(best.wall, measured, options)
-  proof shortfalls_keep_rules(best.wall, wall, measured, frame, options)
-  wall
+  best = best_fit(measured, frame, plan, options) else fail Problem.no_room
+  placements = shortfalls.filled_in(best.wall.placements, measured, options)
+  proof shortfalls_keep_rules(best.wall.placements, placements, measured, frame, options)
+  Wall { ..best.wall, placements }
 }
 
 // Clear spaces in units don't shrink with their marks. So if they differ, balanced rows can use up
 // the frame on them alone, and it's worth trying packed ones.
-fn best_fit(measured: [Measured], frame: Frame, options: Options) -> Fit? {
+fn best_fit(measured: [Measured], frame: Frame, plan: Plan, options: Options) -> Fit? {
   proved require are_in_order(measured)
   claim if result is some(fit) { is_sound(fit, measured, frame, options) }
   claim if fit_in_a_column(measured, frame) { result is not none }
 
-  balanced = largest_fit(:shortest, measured, frame, options)
+  balanced = largest_fit(:shortest, measured, frame, plan, options)
   if not measured.any(mark => mark.clear_space is :units(units) and units > 0) { return balanced }
 
-  packed = largest_fit(:packed, measured, frame, options) else return balanced
+  packed = largest_fit(:packed, measured, frame, plan, options) else return balanced
   if balanced is some(fit) and not is_worth_packing(fit, packed) { fit } else { packed }
 }
 
 // Balance is given up only to save a wall from being refused, or to make it half as large again.
 fn is_worth_packing(balanced: Fit, packed: Fit) -> Bool {
-  if balanced.wall.any(has_vanished) {
+  if balanced.wall.placements.any(has_vanished) {
     packed.step > balanced.step
   } else {
     2 * packed.step >= 3 * balanced.step
@@ -74,20 +74,20 @@ fn is_worth_packing(balanced: Fit, packed: Fit) -> Bool {
 pub fn has_vanished(placed: Placement) -> Bool { placed.rect.width == 0 or placed.rect.height == 0 }
 
 // Grows a wall until it fills the frame. Returns none if even its clear spaces don't fit.
-fn largest_fit(aim: Aim, measured: [Measured], frame: Frame, options: Options) -> Fit? {
+fn largest_fit(aim: Aim, measured: [Measured], frame: Frame, plan: Plan, options: Options) -> Fit? {
   proved require are_in_order(measured)
   claim if result is some(fit) { is_sound(fit, measured, frame, options) }
   claim if fit_in_a_column(measured, frame) { result is not none }
 
-  smallest = try fit_at(0, :afresh(aim), measured, frame, options)
-  largest = grown(smallest, :afresh(aim), measured, frame, options)
-  dealt = fit_at(largest.step, :afresh(:fewest), measured, frame, options) else largest
+  smallest = try fit_at(0, :afresh(aim), measured, frame, plan, options)
+  largest = grown(smallest, :afresh(aim), measured, frame, plan, options)
+  dealt = fit_at(largest.step, :afresh(:fewest), measured, frame, plan, options) else largest
 
   // With limits or clear spaces in units, the deal changes with the scale. So the next one may be
   // far too tall, while the rows of this one still have room to grow.
   kept = Dealing.keep(dealt.stack)
-  larger = fit_at(dealt.step + 1, kept, measured, frame, options) else return dealt
-  grown(larger, kept, measured, frame, options)
+  larger = fit_at(dealt.step + 1, kept, measured, frame, plan, options) else return dealt
+  grown(larger, kept, measured, frame, plan, options)
 }
 
 // Where a wall's rows come from.
@@ -100,6 +100,7 @@ fn grown(
   dealing: Dealing,
   measured: [Measured],
   frame: Frame,
+  plan: Plan,
   options: Options,
 ) -> Fit {
   proved require can_deal(dealing, measured), is_sound(start, measured, frame, options)
@@ -111,7 +112,7 @@ fn grown(
     invariant is_sound(best, measured, frame, options)
 
     step = (best.step + too_large) / 2
-    if fit_at(step, dealing, measured, frame, options) is some(fit) {
+    if fit_at(step, dealing, measured, frame, plan, options) is some(fit) {
       best = fit
     } else {
       too_large = step
@@ -126,6 +127,7 @@ fn fit_at(
   dealing: Dealing,
   measured: [Measured],
   frame: Frame,
+  plan: Plan,
   options: Options,
 ) -> Fit? {
   proved require can_deal(dealing, measured)
@@ -144,8 +146,8 @@ fn fit_at(
 
   prove is_stack_of(stack, measured)
   proof rows.is_no_taller_than_a_column(stack)
-  wall = try placing.place(stack, frame)
-  proof placements_match_tiles(wall, stack, sized, measured)
+  wall = try placing.place(stack, frame, plan)
+  proof placements_match_tiles(wall.placements, stack, sized, measured)
   Fit { step, stack, wall }
 }
 

@@ -1,36 +1,49 @@
-// Gives each tile in the rows a position in the frame.
+// Gives each tile in the rows a position in the frame, and each tier a section.
 
-import ../logowall { Frame, HeldBack, Length, Placement, Point, Rect }
+import ../logowall { Frame, HeldBack, Length, Placement, Plan, Point, Rect, Section, Wall }
 import ./rows { Row, ascent, height, is_ranked, tiles_in }
 import ./rules { is_in_rows, is_inside }
 import ./tiles { Tile }
 
 // Stacks the rows in the middle of the frame. Returns none if they don't fit.
-pub fn place(stack: [Row], frame: Frame) -> List<Placement>? {
+pub fn place(stack: [Row], frame: Frame, plan: Plan) -> Wall? {
   proved require is_ranked(stack)
   claim if result is some(wall) {
-    shows_rows(wall, stack)
-      and is_in_rows(wall)
-      and every placed in wall { is_inside(placed, frame) }
+    shows_rows(wall.placements, stack)
+      and is_in_rows(wall.placements)
+      and every placed in wall.placements { is_inside(placed, frame) }
   }
 
-  claim if rows.all_fit(stack, frame.width) and rows.total_height(stack) <= frame.height {
+  claim if rows.all_fit(stack, frame.width) and spare_height(stack, frame, plan) >= 0 {
     result is not none
   }
 
-  spare = frame.height - stack.sum(row => height(row.tiles))
+  spare = spare_height(stack, frame, plan)
   if spare < 0 { return none }
 
-  var placements = List<Placement>(), top = spare / 2
+  var placements = List<Placement>(), sections = List<Section>(), top = spare / 2
   for number, row in stack {
-    invariant top == spare / 2 + stack[..number].sum(each => height(each.tiles)) and top >= 0
     invariant every placed in placements { is_in_band(placed, 0, top, frame.width) }
+
+    if sections.last()?.tier != row.tier {
+      if number > 0 { top += plan.spacing }
+      band = Rect { x: 0, y: top, width: frame.width, height: 0 }
+      sections.push(Section { tier: row.tier, band })
+    }
 
     placements.append(try place_row(row.tiles, number, top + ascent(row.tiles), frame.width))
     top += height(row.tiles)
+    sections[sections.size - 1].band.height += height(row.tiles)
   }
 
-  placements
+  Wall { placements, sections }
+}
+
+// What the rows and the spaces between sections leave of the frame's height. It may be negative.
+fn spare_height(stack: [Row], frame: Frame, plan: Plan) -> Int {
+  var tiers = stack.map(row => row.tier)
+  tiers.dedup()
+  frame.height - plan.spacing * max(tiers.size - 1, 0) - stack.sum(row => height(row.tiles))
 }
 
 // Sets tiles side by side, with their centers of ink at the height `line`.

@@ -3,8 +3,8 @@ import ./samples
 const square = samples.tile(20, 20)
 
 fn corners(stack: [List<Tile>], width: Length, height: Length) -> List<(Int, Int)>? {
-  placed = try place(stack.map(row => Row { tier: 1, tiles: row }), Frame { width, height })
-  placed.map(placement => (placement.rect.x, placement.rect.y))
+  wall = try place(stack.map(row => Row { tier: 1, tiles: row }), Frame { width, height }, Plan {})
+  wall.placements.map(placement => (placement.rect.x, placement.rect.y))
 }
 
 test "rows are centered, with each tile inside its margin" {

@@ -3,7 +3,7 @@
 part of fitting
 
 spec fn is_sound(fit: Fit, measured: [Measured], frame: Frame, options: Options) -> Bool {
-  is_stack_of(fit.stack, measured) and is_wall_of(fit.wall, measured, frame, options)
+  is_stack_of(fit.stack, measured) and is_wall_of(fit.wall.placements, measured, frame, options)
 }
 
 spec fn are_in_order(measured: [Measured]) -> Bool {
