@@ -49,11 +49,20 @@ pub data Options {
   max_height: Length? = none,
 }
 
+// A box that's kept free for a tier's title, in the frame's units. It's never scaled.
+pub data Heading { width: Length, height: Length }
+
+pub data TierOptions { heading: Heading? = none }
+
 // How a wall is divided into sections, one for each tier that has marks.
 pub data Plan {
+  // By the tier's number. Those for a tier that has no marks are ignored.
+  tiers: Map<Int, TierOptions> = Map(),
   // The space between one section's band and the next, in the frame's units.
   spacing: Length = 0,
 }
+
+pub fn Plan.for_tier(self, tier: Int) -> TierOptions { @tiers.get(tier) else TierOptions {} }
 
 pub type Limit = max_width | max_height
 
@@ -84,8 +93,10 @@ pub data Placement {
 
 pub data Section {
   tier: Int,
-  // A panel as wide as the frame, which holds the tier's rows and what their marks keep clear.
+  // A panel as wide as the frame, from the top of the heading to the bottom of the last row. A row
+  // includes what its marks keep clear.
   band: Rect,
+  heading: Rect?,
 }
 
 // The placements are in reading order, and the sections go from top to bottom.
@@ -109,6 +120,30 @@ Problem is Shown {
       :no_ink(mark) => "mark {mark} has no ink"
       :too_thin(mark) => "mark {mark} would be less than one unit thick"
       :no_room => "the frame has no room for the marks' clear spaces"
+    }
+  }
+}
+
+// Why a wall with sections was refused. The first three cases are as in Problem, which can't gain a
+// case without breaking the programs that match on it.
+pub type SectionProblem =
+  | wrong_cell_count(Size)
+  | no_ink(Size)
+  | too_thin(Size)
+  // This tier's heading is wider than the frame. If several are, it's the highest.
+  | heading_too_wide(Int)
+  // No arrangement was found that fits even the headings, the spaces between sections and the clear
+  // spaces that were given in units.
+  | no_room
+
+SectionProblem is Shown {
+  fn text(self) -> Text {
+    match self {
+      :wrong_cell_count(mark) => "{Problem.wrong_cell_count(mark)}"
+      :no_ink(mark) => "{Problem.no_ink(mark)}"
+      :too_thin(mark) => "{Problem.too_thin(mark)}"
+      :heading_too_wide(tier) => "the heading of tier {tier} is wider than the frame"
+      :no_room => "the frame has no room for the headings, spaces and clear spaces"
     }
   }
 }
@@ -141,7 +176,17 @@ export fn arrange(marks: [Mark], frame: Frame, options: Options = Options {}) ->
       or rules.is_too_thin(fitting.largest_wall(marks, frame, Plan {}, options).placements, at)
   }
 
-  arrange_sections(marks, frame, Plan {}, options).placements
+  wall = arrange_sections(marks, frame, Plan {}, options) catch problem {
+    match problem {
+      :wrong_cell_count(at) => fail :wrong_cell_count(at)
+      :no_ink(at) => fail :no_ink(at)
+      :too_thin(at) => fail :too_thin(at)
+      :heading_too_wide(_) => panic("an empty plan has no headings")
+      :no_room => fail :no_room
+    }
+  }
+
+  wall.placements
 }
 
 // Arranges the marks as `arrange` does, and gives each tier a section of its own.
@@ -150,7 +195,7 @@ export fn arrange_sections(
   frame: Frame,
   plan: Plan,
   options: Options = Options {},
-) -> Wall fails Problem {
+) -> Wall fails SectionProblem {
   wall = fitting.largest_wall(marks, frame, plan, options)
   if wall.placements.first_where(fitting.has_vanished) is some(thin) { fail :too_thin(thin.mark) }
 

@@ -114,3 +114,21 @@ test "a problem names the mark at fault" {
   expect "{Problem.no_ink(2)}" == "mark 2 has no ink"
   expect "{Problem.too_thin(3)}" == "mark 3 would be less than one unit thick"
 }
+
+// This stops compiling if `arrange` gains a way to fail, as its callers' code would.
+test "a caller can match every problem with four arms" {
+  ragged = Mark { grid: Grid { ..square.grid, width: 9 } }
+  (mark, expected) = each((ragged, "ragged 1"), (Mark { grid: block(1, 1, 0) }, "blank 1"))
+  _ = arrange([square, mark], roomy) catch problem {
+    expect expected == match problem {
+      :wrong_cell_count(at) => "ragged {at}"
+      :no_ink(at) => "blank {at}"
+      :too_thin(at) => "thin {at}"
+      :no_room => "full"
+    }
+
+    return
+  }
+
+  panic("a bad grid was accepted")
+}

@@ -2,7 +2,7 @@
 
 part proofs/fitting
 
-import ../logowall { Frame, Mark, Options, Placement, Plan, Problem, Wall }
+import ../logowall { Frame, Mark, Options, Placement, Plan, SectionProblem, Wall }
 import ./placing
 import ./rows { Aim, Row }
 import ./rules
@@ -38,14 +38,23 @@ pub fn largest_wall(marks: [Mark], frame: Frame, plan: Plan, options: Options) -
 
   // Such a mark can keep the wall so small that others are too thin, through no fault of theirs.
   if measured.find_where(each => sizing.is_ruled_out(each.shape, options)) is some(at) {
-    fail Problem.too_thin(at)
+    fail SectionProblem.too_thin(at)
+  }
+
+  if measured.map(mark => mark.tier).filter(tier => has_wide_heading(tier, frame, plan)).min()
+      is some(tier) {
+    fail SectionProblem.heading_too_wide(tier)
   }
 
   proof columns_match(marks, measured)
-  best = best_fit(measured, frame, plan, options) else fail Problem.no_room
+  best = best_fit(measured, frame, plan, options) else fail SectionProblem.no_room
   placements = shortfalls.filled_in(best.wall.placements, measured, options)
   proof shortfalls_keep_rules(best.wall.placements, placements, measured, frame, options)
   Wall { ..best.wall, placements }
+}
+
+fn has_wide_heading(tier: Int, frame: Frame, plan: Plan) -> Bool {
+  plan.for_tier(tier).heading is some(heading) and heading.width > frame.width
 }
 
 // Clear spaces in units don't shrink with their marks. So if they differ, balanced rows can use up

@@ -27,8 +27,8 @@ pub fn place(stack: [Row], frame: Frame, plan: Plan) -> Wall? {
 
     if sections.last()?.tier != row.tier {
       if number > 0 { top += plan.spacing }
-      band = Rect { x: 0, y: top, width: frame.width, height: 0 }
-      sections.push(Section { tier: row.tier, band })
+      sections.push(empty_section(row.tier, top, frame.width, plan))
+      top += heading_height(row.tier, plan)
     }
 
     placements.append(try place_row(row.tiles, number, top + ascent(row.tiles), frame.width))
@@ -39,11 +39,28 @@ pub fn place(stack: [Row], frame: Frame, plan: Plan) -> Wall? {
   Wall { placements, sections }
 }
 
-// What the rows and the spaces between sections leave of the frame's height. It may be negative.
+// A section that holds only its heading so far.
+fn empty_section(tier: Int, top: Int, width: Length, plan: Plan) -> Section {
+  Section {
+    tier,
+    band: Rect { x: 0, y: top, width, height: heading_height(tier, plan) },
+    heading: plan.for_tier(tier).heading.map(box => Rect {
+      x: (width - box.width) / 2,
+      y: top,
+      width: box.width,
+      height: box.height,
+    }),
+  }
+}
+
+fn heading_height(tier: Int, plan: Plan) -> Length { plan.for_tier(tier).heading?.height else 0 }
+
+// What the headings, spaces and rows leave of the frame's height. It may be negative.
 fn spare_height(stack: [Row], frame: Frame, plan: Plan) -> Int {
   var tiers = stack.map(row => row.tier)
   tiers.dedup()
-  frame.height - plan.spacing * max(tiers.size - 1, 0) - stack.sum(row => height(row.tiles))
+  reserved = tiers.sum(tier => heading_height(tier, plan)) + plan.spacing * max(tiers.size - 1, 0)
+  frame.height - reserved - stack.sum(row => height(row.tiles))
 }
 
 // Sets tiles side by side, with their centers of ink at the height `line`.

@@ -1,6 +1,6 @@
 // Turns marks into tiles, which are marks that have a size and a margin but no position yet.
 
-import ../logowall { ClearSpace, Grid, Length, Mark, Options, Problem, Rect, max_length }
+import ../logowall { ClearSpace, Grid, Length, Mark, Options, Rect, SectionProblem, max_length }
 import ./ink { Shape }
 import ./rules { is_enough, is_in_proportion, is_same_artwork, is_trimmed, is_within_limits }
 import ./sizing { Sizing }
@@ -47,8 +47,8 @@ pub fn measure_all(marks: [Mark]) -> List<Measured> {
         and identical(measured[i].shape, shape_in(marks[i].grid, measured[i].crop))
     }
 
-    if not ink.is_complete(mark.grid) { fail Problem.wrong_cell_count(at) }
-    crop = ink.bounds(mark.grid) else fail Problem.no_ink(at)
+    if not ink.is_complete(mark.grid) { fail SectionProblem.wrong_cell_count(at) }
+    crop = ink.bounds(mark.grid) else fail SectionProblem.no_ink(at)
     shape = shape_in(mark.grid, crop)
     measured.push(Measured {
       mark: at,
