@@ -52,7 +52,12 @@ pub data Options {
 // A box that's kept free for a tier's title, in the frame's units. It's never scaled.
 pub data Heading { width: Length, height: Length }
 
-pub data TierOptions { heading: Heading? = none }
+pub data TierOptions {
+  heading: Heading? = none,
+  // How large the tier looks, as a percent of the one above it on the wall, in place of
+  // `tier_percent`. Lower tiers step down from it. It means nothing for the top tier.
+  size_percent: Percent? = none,
+}
 
 // How a wall is divided into sections, one for each tier that has marks.
 pub data Plan {

@@ -145,7 +145,7 @@ fn fit_at(
     result is not none
   }
 
-  sized = try tiles.at_scale(measured, F64(step) / F64(steps_per_unit), options)
+  sized = try tiles.at_scale(measured, F64(step) / F64(steps_per_unit), plan, options)
   proof if step == 0 { bare_tiles_fit(sized, measured) }
   if not is_fair(sized) { return none }
   stack = match dealing {

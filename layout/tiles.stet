@@ -1,6 +1,8 @@
 // Turns marks into tiles, which are marks that have a size and a margin but no position yet.
 
-import ../logowall { ClearSpace, Grid, Length, Mark, Options, Rect, SectionProblem, max_length }
+import ../logowall {
+  ClearSpace, Grid, Length, Mark, Options, Plan, Rect, SectionProblem, max_length,
+}
 import ./ink { Shape }
 import ./rules { is_enough, is_in_proportion, is_same_artwork, is_trimmed, is_within_limits }
 import ./sizing { Sizing }
@@ -66,13 +68,13 @@ pub fn measure_all(marks: [Mark]) -> List<Measured> {
 fn shape_in(grid: Grid, crop: Rect) -> Shape { ink.measure(ink.cropped(grid, crop)) }
 
 // `scale` is the prominence of the highest tier. Returns none if a tile is too large for any frame.
-pub fn at_scale(marks: [Measured], scale: F64, options: Options) -> List<Tile>? {
+pub fn at_scale(marks: [Measured], scale: F64, plan: Plan, options: Options) -> List<Tile>? {
   claim if result is some(sized) { are_tiles_of(sized, marks, options) }
   claim if scale == 0.0 {
     result is some(sized) and every i, mark in marks { is_bare(sized[i], mark) }
   }
 
-  prominences = prominence_by_tier(marks, scale, options)
+  prominences = prominence_by_tier(marks, scale, plan, options)
   var tiles = List<Tile>()
   for at, mark in marks {
     invariant tiles.size == at
@@ -88,19 +90,25 @@ pub fn at_scale(marks: [Measured], scale: F64, options: Options) -> List<Tile>? 
   tiles
 }
 
-fn prominence_by_tier(marks: [Measured], scale: F64, options: Options) -> Map<Int, F64> {
+fn prominence_by_tier(
+  marks: [Measured],
+  scale: F64,
+  plan: Plan,
+  options: Options,
+) -> Map<Int, F64> {
   claim if scale == 0.0 {
     every _, each in result { each == 0.0 }
   }
 
   var prominences = Map<Int, F64>(), prominence = scale
-  for tier in Set.of(marks.map(mark => mark.tier)).keys().sorted() {
+  for rank, tier in Set.of(marks.map(mark => mark.tier)).keys().sorted() {
     invariant if scale == 0.0 {
       prominence == 0.0 and every _, each in prominences { each == 0.0 }
     }
 
+    percent = plan.for_tier(tier).size_percent else options.tier_percent
+    if rank > 0 { prominence *= F64(percent) / 100.0 }
     prominences[tier] = prominence
-    prominence *= F64(options.tier_percent) / 100.0
   }
 
   prominences

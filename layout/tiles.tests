@@ -2,7 +2,7 @@ import ../logowall { Grid }
 import ./samples { block, sketch }
 
 fn tiles_of(marks: [Mark], scale: F64 = 100.0, options: Options = Options {}) -> List<Tile> {
-  at_scale(measure_all(marks), scale, options) else panic("the scale is small")
+  at_scale(measure_all(marks), scale, Plan {}, options) else panic("the scale is small")
 }
 
 test "a bad grid is refused by its position" {

@@ -77,6 +77,27 @@ test "in centering a heading or the stack, an odd unit goes to the right or the 
   expect wall.placements[0].held_back == HeldBack { limit: :max_height, shortfall_percent: 0 }
 }
 
+test "a tier's size is a percent of the tier above it on the wall, and lower ones step down from it" {
+  unused = TierOptions { size_percent: 20, heading: Heading { width: 5_000, height: 5_000 } }
+  tiers = Map.of_pairs([
+    (1, TierOptions { size_percent: 10 }),
+    (3, unused),
+    (5, TierOptions { size_percent: 50 }),
+  ])
+
+  frame = Frame { width: 1_000, height: 370 }
+  wall = arrange_sections(squares_in([1, 5, 9]), frame, Plan { tiers }, gapless)
+  expect rects(wall).map(each => (each.width, each.height)) == [(200, 200), (100, 100), (70, 70)]
+  expect bands(wall).map(band => band.y) == [0, 200, 300]
+  expect headings(wall) == [none, none, none]
+}
+
+test "a size of 0 leaves a tier too thin, unless it's the top one" {
+  plan = Plan { tiers: Map.of_pairs([(2, TierOptions { size_percent: 0 })]) }
+  expect arrange_sections(squares_in([1, 2]), card, plan) fails :too_thin(1)
+  expect rects(arrange_sections(squares_in([2]), card, plan, gapless)) == [rect(300, 300, 50, 0)]
+}
+
 test "the highest tier whose heading is wider than the frame is named" {
   marks = squares_in([1, 2])
   expect arrange_sections(marks, card, headed([2], 401, 10), gapless) fails :heading_too_wide(2)
