@@ -57,6 +57,8 @@ pub data TierOptions {
   // How large the tier looks, as a percent of the one above it on the wall, in place of
   // `tier_percent`. Lower tiers step down from it. It means nothing for the top tier.
   size_percent: Percent? = none,
+  // Whether the tier reads as its marks were listed, left to right and row by row.
+  keeps_order: Bool = false,
 }
 
 // How a wall is divided into sections, one for each tier that has marks.

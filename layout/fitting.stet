@@ -149,7 +149,7 @@ fn fit_at(
   proof if step == 0 { bare_tiles_fit(sized, measured) }
   if not is_fair(sized) { return none }
   stack = match dealing {
-    :afresh(aim) => try rows.form(sized, frame.width, aim)
+    :afresh(aim) => try rows.form(sized, frame.width, aim, plan)
     :keep(earlier) => rows.resized(earlier, sized)
   }
 

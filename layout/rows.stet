@@ -1,6 +1,7 @@
 // Decides which tiles share a row, and in what order.
 
-import ../logowall { Length }
+import ../logowall { Length, Plan }
+import ./splitting
 import ./tiles { Tile }
 
 pub data Row { tier: Int, tiles: List<Tile> }
@@ -31,7 +32,7 @@ pub fn height(row: [Tile]) -> Int {
 pub type Aim = fewest | shortest | packed
 
 // Returns the rows from top to bottom, or none if some tile is wider than a row may be.
-pub fn form(tiles: [Tile], width: Length, aim: Aim) -> List<Row>? {
+pub fn form(tiles: [Tile], width: Length, aim: Aim, plan: Plan) -> List<Row>? {
   claim if result is some(stack) { is_permutation(tiles_in(stack), tiles) and is_ranked(stack) }
   claim if each_fits(tiles, width) { result is some(stack) and all_fit(stack, width) }
 
@@ -44,7 +45,12 @@ pub fn form(tiles: [Tile], width: Length, aim: Aim) -> List<Row>? {
 
     tier = ranked[start].tier
     end = ranked.partition_point(tile => tile.tier <= tier)
-    add_tier(edit rows, tier, try split_tier(ranked[start..end], width, aim))
+    if plan.for_tier(tier).keeps_order {
+      rows.append(rows_in_order(tier, try splitting.split(ranked[start..end], width)))
+    } else {
+      add_tier(edit rows, tier, try split_tier(ranked[start..end], width, aim))
+    }
+
     start = end
   }
 
@@ -63,6 +69,10 @@ pub fn resized(stack: [Row], tiles: [Tile]) -> List<Row> {
   }
 
   rows
+}
+
+fn rows_in_order(tier: Int, hands: [List<Tile>]) -> List<Row> {
+  hands.map(hand => Row { tier, tiles: hand })
 }
 
 fn add_tier(edit rows: List<Row>, tier: Int, hands: [List<Tile>]) {

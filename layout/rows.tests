@@ -10,7 +10,7 @@ fn spelled(letters: Str) -> List<Tile> {
 }
 
 fn rows_of(tiles: [Tile], width: Length, aim: Aim = :fewest) -> List<Row> {
-  form(tiles, width, aim) else panic("each tile fits")
+  form(tiles, width, aim, Plan {}) else panic("each tile fits")
 }
 
 fn pattern(letters: Str, width: Length) -> Text {
@@ -36,7 +36,7 @@ test "tiers get their own rows in order, even if one row has room for all" {
 }
 
 test "a tile that's wider than the frame has no row" {
-  expect form([samples.tile(10, 10, margin: 5)], 19, each(Aim.all)) is none
+  expect form([samples.tile(10, 10, margin: 5)], 19, each(Aim.all), Plan {}) is none
 }
 
 test "rows fit, are within one tile of each other, and share the wide tiles" (
