@@ -2,6 +2,7 @@
 
 ## Open questions
 - **What makes one split of an ordered tier more even than another?** Here it's the sum of the squares of the rows' widths, so every row counts. Going by the widest row alone would allow 3, 3 and 1 squares, and going by the widest and the narrowest would let the rows between them be ragged.
+- **Which comes first for an ordered tier, even rows or a full frame?** Here even rows do, since the ticket makes no exception to them. So the wall stops growing where the most even split would become one that's too tall, though its present rows have room. That left the frame not quite full in about 1 of 500 random walls. A wall is also refused if only an uneven split would fit its clear spaces.
 - **May a tier look larger than the one above it?** Here it may not. A tier's size stands in for the wall's usual percent, so it has the same range, from 0 to 100.
 
 ## Rules that always hold
@@ -32,6 +33,7 @@
 - A wall with clear spaces in units is packed if dealt rows would be refused, or if packing makes its marks half as large again. Then, in each dealt tier that it makes shorter, marks go in the first row with room, largest clear space first, and those left over with the least are dealt as usual.
 - A tier that keeps its order reads as the caller listed it, left to right and row by row. It's never mixed or packed. It takes as few rows as it can, unless more give a larger wall.
 - Its rows are as even in width as the order allows, counting what its marks keep clear. Of equally even splits, the wider rows come first.
+- It tries one more row at a time, and gives up once a thousand more have saved no height, so that a huge tier takes seconds. If more rows in either of two such tiers would do, the higher tier takes them.
 - None of these is an exhaustive search, so a wall may be refused though some tighter arrangement exists.
 - Each tier that has marks gets a section, whose band is as wide as the frame. It runs from the top of the heading, or else of the first row, to the bottom of the last row. A row's height includes what its marks keep clear.
 - A heading is never scaled. It's at the top of its band, centered across the frame, and the first row starts right below it.

@@ -9,6 +9,7 @@ import ./rules
 import ./shortfalls
 import ./sizing
 import ./tiles { Measured, Tile }
+import ./wrapping
 
 // The search counts scales in steps, as finely as an F64 can. At the last step, a solid square is
 // larger than any frame.
@@ -148,11 +149,13 @@ fn fit_at(
   sized = try tiles.at_scale(measured, F64(step) / F64(steps_per_unit), plan, options)
   proof if step == 0 { bare_tiles_fit(sized, measured) }
   if not is_fair(sized) { return none }
-  stack = match dealing {
+  dealt = match dealing {
     :afresh(aim) => try rows.form(sized, frame.width, aim, plan)
     :keep(earlier) => rows.resized(earlier, sized)
   }
 
+  // A tier that keeps its order never keeps its rows, which might no longer be the most even.
+  stack = try wrapping.wrapped(dealt, frame, plan, may_add_rows: dealing is not :afresh(:fewest))
   prove is_stack_of(stack, measured)
   proof rows.is_no_taller_than_a_column(stack)
   wall = try placing.place(stack, frame, plan)

@@ -56,7 +56,7 @@ fn empty_section(tier: Int, top: Int, width: Length, plan: Plan) -> Section {
 fn heading_height(tier: Int, plan: Plan) -> Length { plan.for_tier(tier).heading?.height else 0 }
 
 // What the headings, spaces and rows leave of the frame's height. It may be negative.
-fn spare_height(stack: [Row], frame: Frame, plan: Plan) -> Int {
+pub fn spare_height(stack: [Row], frame: Frame, plan: Plan) -> Int {
   var tiers = stack.map(row => row.tier)
   tiers.dedup()
   reserved = tiers.sum(tier => heading_height(tier, plan)) + plan.spacing * max(tiers.size - 1, 0)

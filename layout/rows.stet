@@ -1,7 +1,6 @@
 // Decides which tiles share a row, and in what order.
 
 import ../logowall { Length, Plan }
-import ./splitting
 import ./tiles { Tile }
 
 pub data Row { tier: Int, tiles: List<Tile> }
@@ -31,7 +30,8 @@ pub fn height(row: [Tile]) -> Int {
 // Packed rows may be shorter still, since they give up balance to keep large margins together.
 pub type Aim = fewest | shortest | packed
 
-// Returns the rows from top to bottom, or none if some tile is wider than a row may be.
+// Returns the rows from top to bottom, or none if some tile is wider than a row may be. A tier
+// that keeps its order is left in one row, however wide, for `wrapping` to split.
 pub fn form(tiles: [Tile], width: Length, aim: Aim, plan: Plan) -> List<Row>? {
   claim if result is some(stack) { is_permutation(tiles_in(stack), tiles) and is_ranked(stack) }
   claim if each_fits(tiles, width) { result is some(stack) and all_fit(stack, width) }
@@ -46,7 +46,7 @@ pub fn form(tiles: [Tile], width: Length, aim: Aim, plan: Plan) -> List<Row>? {
     tier = ranked[start].tier
     end = ranked.partition_point(tile => tile.tier <= tier)
     if plan.for_tier(tier).keeps_order {
-      rows.append(rows_in_order(tier, try splitting.split(ranked[start..end], width)))
+      rows.push(Row { tier, tiles: copy ranked[start..end] })
     } else {
       add_tier(edit rows, tier, try split_tier(ranked[start..end], width, aim))
     }
@@ -69,10 +69,6 @@ pub fn resized(stack: [Row], tiles: [Tile]) -> List<Row> {
   }
 
   rows
-}
-
-fn rows_in_order(tier: Int, hands: [List<Tile>]) -> List<Row> {
-  hands.map(hand => Row { tier, tiles: hand })
 }
 
 fn add_tier(edit rows: List<Row>, tier: Int, hands: [List<Tile>]) {

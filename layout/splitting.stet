@@ -6,12 +6,14 @@
 import ../logowall { Length }
 import ./tiles { Tile }
 
-// Takes as few rows as it can. Returns none if some tile is wider than a row may be.
-pub fn split(tiles: [Tile], width: Length) -> List<List<Tile>>? {
+// Takes the fewest rows that are within `room` of height, or else the number that's shortest.
+// Returns none if some tile is wider than a row may be.
+pub fn split(tiles: [Tile], width: Length, room: Int? = none) -> List<List<Tile>>? {
   if tiles.any(tile => tile.outer_width() > width) { return none }
 
   line = Line(tiles, width)
-  cut_up(tiles, line.most_even(line.earliest_cuts(), line.latest_cuts()))
+  fewest = line.most_even(line.earliest_cuts(), line.latest_cuts())
+  cut_up(tiles, if room is some(most) { line.shortened(fewest, most) } else { fewest })
 }
 
 fn cut_up(tiles: [Tile], cuts: [Int]) -> List<List<Tile>> {
@@ -19,16 +21,60 @@ fn cut_up(tiles: [Tile], cuts: [Int]) -> List<List<Tile>> {
 }
 
 // The tiles side by side, to be cut into rows of at most `width`. Tile i starts at `edges[i]`.
-type Line { edges: List<Int>, width: Length }
+type Line { edges: List<Int>, ascents: List<Int>, descents: List<Int>, width: Length }
 
 fn Line.new(tiles: [Tile], width: Length) -> Line {
   var edges: List<Int> = [0]
   for at, tile in tiles { edges.push(edges[at] + tile.outer_width()) }
-  Line { edges, width }
+  ascents = tiles.map(tile => tile.ascent())
+  descents = tiles.map(tile => tile.descent())
+  Line { edges, ascents, descents, width }
 }
 
 fn Line.end(self) -> Int { @edges.size - 1 }
 fn Line.span(self, start: Int, end: Int) -> Int { @edges[end] - @edges[start] }
+
+// This is the total of `rows.height`, which is too slow to call for thousands of splits.
+fn Line.height(self, cuts: [Int]) -> Int {
+  var total = 0
+  for row in 1..cuts.size {
+    (start, end) = (cuts[row - 1], cuts[row])
+    total += (@ascents[start..end].max() else 0) + (@descents[start..end].max() else 0)
+  }
+
+  total
+}
+
+// Trying every number of rows takes time in the square of a tier's size. So the search ends when
+// this many more have saved no height, which can only happen to a tier with more marks than that.
+const most_in_vain = 1_000
+
+// Adds a row at a time until the split is within `room`. If none is, returns the shortest.
+fn Line.shortened(self, fewest: [Int], room: Int) -> List<Int> {
+  var cuts = copy fewest, best = copy fewest, best_height = @height(fewest)
+
+  // Every row has a tile of its own, so n rows are at least as tall as the n shortest tiles.
+  heights = List.filled_by(@end(), at => @ascents[at] + @descents[at]).sorted()
+  var least_height = heights[..fewest.size - 1].sum()
+  for next in heights[fewest.size - 1..] {
+    least_height += next
+    if best_height <= room or best_height <= least_height { break }
+    if cuts.size - best.size >= most_in_vain { break }
+
+    // With one more row, each cut is between two neighbors in the last split.
+    var earliest: List<Int> = [0]
+    earliest.extend(cuts)
+    cuts.push(@end())
+    cuts = @most_even(earliest, cuts)
+    height = @height(cuts)
+    if height < best_height {
+      best = cuts
+      best_height = height
+    }
+  }
+
+  best
+}
 
 // Filling each row in turn, from either end, takes the fewest rows. Any other split with that many
 // has its cuts between these two's.
@@ -72,32 +118,27 @@ fn Line.most_even(self, earliest: [Int], latest: [Int]) -> List<Int> {
 }
 
 // A row that ends later never does best to start earlier. So the route to the middle of `ends`
-// divides the starts that are worth trying for the rest.
+// divides the starts that are worth trying for the rest. A row from the last start always fits.
 fn Line.find_routes(self, edit routes: List<Route>, cut: Int, starts: Range, ends: Range) {
-  if ends.first > ends.last { return }
+  decreases ends.last - ends.first
 
   end = (ends.first + ends.last) / 2
-  var best: Route? = none
+  var best = Route { cost: i128.max_value(), start: starts.last }
   for start in reverse starts.first..starts.last + 1 {
     span = @span(start, end)
     if span > @width { break }
     cost = routes[cut - 1 + start].cost + span * span
-    if best is some(route) and route.cost <= cost { continue }
-    best = Route { cost, start }
+    if cost < best.cost { best = Route { cost, start } }
   }
 
-  route = best else panic("a row from the latest start always fits")
-  routes[cut + end] = route
-  @find_routes(
-    edit routes,
-    cut,
-    Range { ..starts, last: route.start },
-    Range { ..ends, last: end - 1 },
-  )
-  @find_routes(
-    edit routes,
-    cut,
-    Range { ..starts, first: route.start },
-    Range { ..ends, first: end + 1 },
-  )
+  routes[cut + end] = best
+  if ends.first < end {
+    earlier = Range { ..ends, last: end - 1 }
+    @find_routes(edit routes, cut, Range { ..starts, last: best.start }, earlier)
+  }
+
+  if end < ends.last {
+    later = Range { ..ends, first: end + 1 }
+    @find_routes(edit routes, cut, Range { ..starts, first: best.start }, later)
+  }
 }

@@ -1,4 +1,5 @@
 import random
+import ./rows
 import ./samples
 
 fn tiles_of(widths: [Int]) -> List<Tile> { widths.map(width => samples.tile(width, 10)) }
@@ -50,5 +51,27 @@ test "a split is the one that trying them all would choose" (seed: u64) {
     width = rng.between(3, 20)
     expect split(tiles, width)
       == all_splits(tiles, width).min_by(each => (each.size, unevenness(each)))
+  }
+}
+
+fn total_height(split: [List<Tile>]) -> Int { split.sum(row => rows.height(row)) }
+
+test "more rows are taken just as far as the height calls for" (seed: u64) {
+  var rng = random.new(seed)
+  for _ in 0..5 {
+    tiles = drawn_tiles(edit rng)
+    width = rng.between(9, 20)
+    splits = all_splits(tiles, width)
+    evenest = List
+      .filled_by(tiles.size, at => at + 1)
+      .filter_map(
+        count => splits.filter(each => each.size == count).min_by(each => unevenness(each))
+      )
+
+    for room in [-1] + evenest.map(each => total_height(each)) {
+      expected = evenest.first_where(each => total_height(each) <= room)
+        else evenest.min_by(each => total_height(each))
+      expect split(tiles, width, room) == expected
+    }
   }
 }

@@ -1,19 +1,22 @@
 // Arranges far more marks, and far larger pictures, than a real wall has.
 
-import logowall { Frame, Grid, Mark, arrange }
+import logowall { Frame, Grid, Mark, Plan, TierOptions, arrange_sections }
 
 fn block(width: Int, height: Int, coverage: u8) -> Grid {
   Grid { width, height, coverage: List.filled(width * height, coverage) }
 }
 
 // The rectangles can't cover the whole frame, because of the gaps between them.
-fn check_wall(marks: [Mark], frame: Frame) {
-  wall = arrange(marks, frame)
+fn check_wall(marks: [Mark], frame: Frame, plan: Plan = Plan {}) {
+  wall = arrange_sections(marks, frame, plan).placements
   percent =
     100 * wall.sum(each => each.rect.width * each.rect.height) / (frame.width * frame.height)
   Console.print("{wall.size} marks cover {percent}% of the frame")
   if wall.size != marks.size { panic("a mark is missing") }
   if percent < 20 { panic("the frame is mostly empty") }
+
+  ordered = wall.map(each => each.mark).filter(at => plan.for_tier(marks[at].tier).keeps_order)
+  if not ordered.is_sorted() { panic("a mark is out of order") }
 }
 
 fn main() {
@@ -26,6 +29,12 @@ fn main() {
 
   spaced = List.filled_by(many.size, n => Mark { ..many[n], clear_space: :units(n % 50) })
   check_wall(spaced, Frame { width: 40_000, height: 20_000 })
+
+  // A poster has few rows to choose among, and a page that scrolls has thousands.
+  one_tier = many.map(mark => Mark { ..mark, tier: 1 })
+  in_order = Plan { tiers: Map.of_pairs([(1, TierOptions { keeps_order: true })]) }
+  check_wall(one_tier, Frame { width: 40_000, height: 20_000 }, in_order)
+  check_wall(one_tier, Frame { width: 1_200, height: 200_000 }, in_order)
 
   detailed = List.filled_by(6, n => Mark { grid: block(4_096, 4_096 / (n + 1), 255) })
   check_wall(detailed, Frame { width: 1_920, height: 1_080 })

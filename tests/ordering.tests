@@ -50,3 +50,30 @@ test "the other tiers are still dealt" {
 
   expect rows_of(wall) == [[0, 2, 1, 3], [4, 5, 6, 7]]
 }
+
+test "more rows are taken only if they give a larger wall" {
+  marks = blocks([(9, 1), (1, 9), (1, 9), (9, 1)])
+  frame = Frame { width: 1_000, height: 990 }
+  wall = arrange_sections(marks, frame, in_order, gapless)
+  expect rows_of(wall) == [[0], [1, 2], [3]] and sizes(wall)[0] == (810, 90)
+
+  limited = arrange_sections(marks, frame, in_order, Options { ..gapless, max_width: 495 })
+  expect rows_of(limited) == [[0, 1], [2, 3]] and sizes(limited)[0] == (495, 55)
+}
+
+test "a long tier takes more rows too, however many that is" {
+  marks = blocks(List.filled(100, [(9, 1), (1, 9), (1, 9), (9, 1)]).flat_map(four => copy four))
+  wall = arrange_sections(marks, Frame { width: 1_000, height: 99_000 }, in_order, gapless)
+  expect rows_of(wall).size == 300 and sizes(wall)[0] == (810, 90)
+}
+
+test "a tier doesn't take more rows if another tier's are enough" {
+  // Three rows save the upper tier 2 units of height for each 1 of a wordmark's, and the lower 7.
+  upper = blocks([(9, 1), (9, 16), (9, 16), (9, 1)])
+  lower = blocks([(9, 1), (1, 9), (1, 9), (9, 1)], tier: 2)
+  plan = Plan { tiers: Map.of([1, 2], tier => (tier, TierOptions { keeps_order: true })) }
+  options = Options { ..gapless, tier_percent: 100, max_width: 324 }
+  (height, counts) = each((936, (2, 2)), (935, (3, 2)), (863, (2, 3)), (683, (3, 3)))
+  wall = arrange_sections(upper + lower, Frame { width: 410, height }, plan, options)
+  expect (rows_of(wall).count(row => row[0] < 4), rows_of(wall).count(row => row[0] >= 4)) == counts
+}
