@@ -1,6 +1,7 @@
 // Tries tiers that keep the caller's order, seeing only what a user would.
 
 import logowall { Frame, Mark, Options, Plan, TierOptions, Wall, arrange, arrange_sections }
+import random
 import ../layout/samples { block }
 
 const gapless = Options { gap_percent: 0 }
@@ -76,4 +77,41 @@ test "a tier doesn't take more rows if another tier's are enough" {
   (height, counts) = each((936, (2, 2)), (935, (3, 2)), (863, (2, 3)), (683, (3, 3)))
   wall = arrange_sections(upper + lower, Frame { width: 410, height }, plan, options)
   expect (rows_of(wall).count(row => row[0] < 4), rows_of(wall).count(row => row[0] >= 4)) == counts
+}
+
+// The rows' widths, for every way to split `widths` into `count` rows that fit. Wider first rows
+// come first.
+fn splits(widths: [Int], count: Int, most: Int) -> List<List<Int>> {
+  if count == 0 {
+    return if widths.is_empty() { [[]] } else { [] }
+  }
+
+  var found = List<List<Int>>()
+  for end in reverse 1..widths.size + 1 {
+    first = widths[..end].sum()
+    if first > most { continue }
+    for rest in splits(widths[end..], count - 1, most) { found.push([first] + rest) }
+  }
+
+  found
+}
+
+test "as drawn, no split in as many rows is more even, whatever the clear spaces and limits" (
+  seed: u64,
+) {
+  var rng = random.new(seed)
+  for _ in 0..5 {
+    marks = List.filled_by(rng.between(1, 10), _ => Mark {
+      grid: block(rng.between(1, 9), rng.between(1, 4)),
+      clear_space: :units(if rng.chance(0.5) { rng.below(40) } else { 0 }),
+    })
+
+    frame = Frame { width: rng.between(400, 1_500), height: rng.between(900, 1_500) }
+    options = Options { ..gapless, max_height: rng.between(100, 900) }
+    wall = arrange_sections(marks, frame, in_order, options)
+    widths = wall.placements.map(placed => placed.rect.width + 2 * placed.clear_space)
+    drawn = rows_of(wall).map(row => row.sum(mark => widths[mark]))
+    expect drawn
+      == splits(widths, drawn.size, frame.width).min_by(rows => rows.sum(row => row * row))
+  }
 }

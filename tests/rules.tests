@@ -1,6 +1,9 @@
 // Tries the rules in NOTES.md on generated walls, seeing only what a user of the package would.
 
-import logowall { ClearSpace, Frame, Grid, Mark, Options, Percent, Placement, Rect, arrange }
+import logowall {
+  ClearSpace, Frame, Grid, Heading, Mark, Options, Percent, Placement, Plan, Rect, TierOptions,
+  Wall, arrange, arrange_sections,
+}
 import ../layout/samples { Border, Doodle, bordered }
 
 type Tier = Int where 1 <= it <= 3
@@ -264,3 +267,120 @@ test "the flags are just as true of marks that are only a few units thick" (
 }
 
 fn shortfall(placed: Placement) -> Int { placed.held_back?.shortfall_percent else 0 }
+
+fn expect_sections(marks: [Mark], frame: Frame, plan: Plan, wall: Wall) {
+  expect wall.sections.map(section => section.tier)
+    == Set.of(marks.map(mark => mark.tier)).keys().sorted()
+
+  var bottom = wall.sections.first()?.band.y else return
+  for at, section in wall.sections {
+    asked = plan.tiers.get(section.tier) else TierOptions {}
+    band = section.band
+    expect band.x == 0 and band.width == frame.width
+    expect band.y == bottom + if at == 0 { 0 } else { plan.spacing }
+    bottom = band.y + band.height
+
+    expect section.heading?.width == asked.heading?.width
+    expect section.heading?.height == asked.heading?.height
+    if section.heading is some(box) {
+      expect box.y == band.y and box.x >= 0 and frame.width - box.width - 2 * box.x is 0..=1
+    }
+
+    own = wall.placements.filter(placed => marks[placed.mark].tier == section.tier)
+    if asked.keeps_order { expect own.map(placed => placed.mark).is_sorted() }
+    for placed in own {
+      rect = placed.rect
+      above = rect.y - band.y - (asked.heading?.height else 0)
+      expect is_enough(min(above, bottom - rect.y - rect.height), marks[placed.mark], rect)
+    }
+  }
+
+  top = wall.sections[0].band.y
+  expect top >= 0 and frame.height - bottom - top is 0..=1
+}
+
+data Setting { heading: (Space, Space)?, size_percent: TierPercent?, keeps_order: Bool }
+
+fn plan_of(settings: [Setting], spacing: Space) -> Plan {
+  var plan = Plan { spacing }
+  for at, setting in settings {
+    plan.tiers[at + 1] = TierOptions {
+      heading: setting.heading.map(((width, height)) => Heading { width, height }),
+      size_percent: setting.size_percent.map(percent => percent),
+      keeps_order: setting.keeps_order,
+    }
+  }
+
+  plan
+}
+
+test "with any plan, a roomy frame gets a wall that keeps the rules, and true flags" (
+  sponsors: List<Sponsor>,
+  settings: [Setting; 3],
+  spacing: Space,
+  max_height: Extent?,
+) {
+  marks = sponsors.map(sponsor => sponsor.mark())
+  plan = plan_of(settings, spacing)
+  options = Options { max_height: max_height.map(most => most) }
+  wall = arrange_sections(marks, poster, plan, options)
+  expect_rules(marks, poster, wall.placements)
+  expect_sections(marks, poster, plan, wall)
+  expect_true_flags(marks, wall.placements, options)
+}
+
+test "extreme plans are refused or keep the rules" (
+  sponsors: List<Sponsor>,
+  settings: [TierOptions; 3],
+  spacing: logowall.Length,
+  frame: Frame,
+  options: Options,
+) {
+  marks = sponsors.map(sponsor => sponsor.mark())
+  plan = Plan { tiers: Map.of([1, 2, 3], tier => (tier, settings[tier - 1])), spacing }
+  wall = arrange_sections(marks, frame, plan, options) catch :no_room
+      | :too_thin(_)
+      | :heading_too_wide(_) {
+    return
+  }
+
+  expect_rules(marks, frame, wall.placements)
+  expect_sections(marks, frame, plan, wall)
+}
+
+test "each tier steps down by its own size, or else by the usual percent" (
+  sponsors: List<Sponsor>,
+  settings: [Setting; 3],
+) {
+  marks = sponsors.map(sponsor => sponsor.mark())
+  wall = arrange_sections(marks, poster, plan_of(settings, 0))
+  top = wall.placements.first() else return
+  for placed in wall.placements {
+    var step = 1.0
+    for section in wall.sections[1..] {
+      percent: Int = settings[section.tier - 1].size_percent else 70
+      if section.tier <= marks[placed.mark].tier { step *= F64(percent) / 100.0 }
+    }
+
+    weight = prominence(marks[placed.mark].grid, placed, 50)
+    ratio = weight / prominence(marks[top.mark].grid, top, 50)
+    expect (ratio / step - 1.0).abs() < rounding(placed) + rounding(top)
+  }
+}
+
+test "headings and spaces leave the marks as large as in a frame that's that much shorter" (
+  sponsors: List<Sponsor>,
+  heights: [Extent; 3],
+  spacing: Extent,
+) {
+  marks = sponsors.map(sponsor => sponsor.mark())
+  tiers = Map.of(
+    [1, 2, 3],
+    tier => (tier, TierOptions { heading: Heading { width: 9, height: heights[tier - 1] } }),
+  )
+  wall = arrange_sections(marks, poster, Plan { tiers, spacing })
+  taken = wall.sections.sum(section => heights[section.tier - 1] + spacing) - spacing
+  plain = arrange(marks, Frame { ..poster, height: poster.height - taken })
+  expect wall.placements.map(placed => (placed.mark, placed.row, placed.rect.x, placed.rect.width))
+    == plain.map(placed => (placed.mark, placed.row, placed.rect.x, placed.rect.width))
+}
