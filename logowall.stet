@@ -183,6 +183,7 @@ export fn arrange(marks: [Mark], frame: Frame, options: Options = Options {}) ->
       or rules.is_too_thin(fitting.largest_wall(marks, frame, Plan {}, options).placements, at)
   }
 
+  prove rules.reserved_height(rules.tiers_of(marks), Plan {}) == 0
   wall = arrange_sections(marks, frame, Plan {}, options) catch problem {
     match problem {
       :wrong_cell_count(at) => fail :wrong_cell_count(at)
@@ -203,6 +204,33 @@ export fn arrange_sections(
   plan: Plan,
   options: Options = Options {},
 ) -> Wall fails SectionProblem {
+  // These are the rules that `arrange` lists one by one.
+  claim if succeeds { rules.all_hold(result.placements, marks, frame, options) }
+  claim if succeeds {
+    result.placements.all(each => each.rect.width > 0 and each.rect.height > 0)
+  }
+
+  claim if succeeds {
+    result.sections.map(section => section.tier) == rules.tiers_of(marks)
+  }
+
+  claim if succeeds { rules.are_laid_out(result.sections, frame, plan) }
+  claim if succeeds { rules.keeps_to_sections(result, marks) }
+  claim if succeeds { rules.keeps_orders(result.placements, marks, plan) }
+  claim if succeeds or fails :no_room { rules.headings_fit(marks, frame, plan) }
+
+  claim if fails :wrong_cell_count(at) { rules.is_first_ragged(marks, at) }
+  claim if fails :no_ink(at) { rules.is_first_blank(marks, at) }
+  claim (fails :wrong_cell_count(_) or fails :no_ink(_)) == not rules.are_drawable(marks)
+  claim if fails :heading_too_wide(tier) { rules.is_first_too_wide(marks, tier, frame, plan) }
+  claim if fails :heading_too_wide(_) or fails :no_room { rules.none_is_ruled_out(marks, options) }
+  claim if fails :no_room { not rules.fit_with_sections(marks, frame, plan) }
+  claim if fails :too_thin(at) { rules.blames_limits_first(marks, at, options) }
+  claim if fails :too_thin(at) {
+    rules.is_ruled_out(marks[at].grid, options)
+      or rules.is_too_thin(fitting.largest_wall(marks, frame, plan, options).placements, at)
+  }
+
   wall = fitting.largest_wall(marks, frame, plan, options)
   if wall.placements.first_where(fitting.has_vanished) is some(thin) { fail :too_thin(thin.mark) }
 

@@ -23,14 +23,17 @@ data Fit { step: Int, stack: List<Row>, wall: Wall }
 // left with a side of 0.
 pub fn largest_wall(marks: [Mark], frame: Frame, plan: Plan, options: Options) -> Wall {
   claim if succeeds { rules.all_hold(result.placements, marks, frame, options) }
-  claim if succeeds {
-    every mark in marks { not rules.is_ruled_out(mark.grid, options) }
+  claim if succeeds { rules.follows_plan(result, marks, frame, plan) }
+  claim if succeeds or fails :no_room { rules.headings_fit(marks, frame, plan) }
+  claim if succeeds or fails :heading_too_wide(_) or fails :no_room {
+    rules.none_is_ruled_out(marks, options)
   }
 
   claim if fails :wrong_cell_count(at) { rules.is_first_ragged(marks, at) }
   claim if fails :no_ink(at) { rules.is_first_blank(marks, at) }
   claim (fails :wrong_cell_count(_) or fails :no_ink(_)) == not rules.are_drawable(marks)
-  claim if fails :no_room { not rules.fit_in_a_column(marks, frame) }
+  claim if fails :heading_too_wide(tier) { rules.is_first_too_wide(marks, tier, frame, plan) }
+  claim if fails :no_room { not rules.fit_with_sections(marks, frame, plan) }
   claim if fails :too_thin(at) {
     marks.get(at) is some(mark) and rules.is_ruled_out(mark.grid, options)
   }
@@ -51,6 +54,7 @@ pub fn largest_wall(marks: [Mark], frame: Frame, plan: Plan, options: Options) -
   best = best_fit(measured, frame, plan, options) else fail SectionProblem.no_room
   placements = shortfalls.filled_in(best.wall.placements, measured, options)
   proof shortfalls_keep_rules(best.wall.placements, placements, measured, frame, options)
+  proof shortfalls_keep_plan(best.wall, placements, marks, measured, frame, plan)
   Wall { ..best.wall, placements }
 }
 
@@ -62,8 +66,8 @@ fn has_wide_heading(tier: Int, frame: Frame, plan: Plan) -> Bool {
 // the frame on them alone, and it's worth trying packed ones.
 fn best_fit(measured: [Measured], frame: Frame, plan: Plan, options: Options) -> Fit? {
   proved require are_in_order(measured)
-  claim if result is some(fit) { is_sound(fit, measured, frame, options) }
-  claim if fit_in_a_column(measured, frame) { result is not none }
+  claim if result is some(fit) { is_sound(fit, measured, frame, plan, options) }
+  claim if fit_in_a_column(measured, frame, plan) { result is not none }
 
   balanced = largest_fit(:shortest, measured, frame, plan, options)
   if not measured.any(mark => mark.clear_space is :units(units) and units > 0) { return balanced }
@@ -86,8 +90,8 @@ pub fn has_vanished(placed: Placement) -> Bool { placed.rect.width == 0 or place
 // Grows a wall until it fills the frame. Returns none if even its clear spaces don't fit.
 fn largest_fit(aim: Aim, measured: [Measured], frame: Frame, plan: Plan, options: Options) -> Fit? {
   proved require are_in_order(measured)
-  claim if result is some(fit) { is_sound(fit, measured, frame, options) }
-  claim if fit_in_a_column(measured, frame) { result is not none }
+  claim if result is some(fit) { is_sound(fit, measured, frame, plan, options) }
+  claim if fit_in_a_column(measured, frame, plan) { result is not none }
 
   smallest = try fit_at(0, :afresh(aim), measured, frame, plan, options)
   largest = grown(smallest, :afresh(aim), measured, frame, plan, options)
@@ -113,13 +117,13 @@ fn grown(
   plan: Plan,
   options: Options,
 ) -> Fit {
-  proved require can_deal(dealing, measured), is_sound(start, measured, frame, options)
-  claim is_sound(result, measured, frame, options)
+  proved require can_deal(dealing, measured, plan), is_sound(start, measured, frame, plan, options)
+  claim is_sound(result, measured, frame, plan, options)
 
   var best = start, too_large = last_step
   while too_large - best.step > 1 {
     // Whatever path the search takes, it only ever keeps a wall that follows the rules.
-    invariant is_sound(best, measured, frame, options)
+    invariant is_sound(best, measured, frame, plan, options)
 
     step = (best.step + too_large) / 2
     if fit_at(step, dealing, measured, frame, plan, options) is some(fit) {
@@ -140,9 +144,9 @@ fn fit_at(
   plan: Plan,
   options: Options,
 ) -> Fit? {
-  proved require can_deal(dealing, measured)
-  claim if result is some(fit) { is_sound(fit, measured, frame, options) }
-  claim if step == 0 and dealing is :afresh(_) and fit_in_a_column(measured, frame) {
+  proved require can_deal(dealing, measured, plan)
+  claim if result is some(fit) { is_sound(fit, measured, frame, plan, options) }
+  claim if step == 0 and dealing is :afresh(_) and fit_in_a_column(measured, frame, plan) {
     result is not none
   }
 
@@ -157,9 +161,12 @@ fn fit_at(
   // A tier that keeps its order never keeps its rows, which might no longer be the most even.
   stack = try wrapping.wrapped(dealt, frame, plan, may_add_rows: dealing is not :afresh(:fewest))
   prove is_stack_of(stack, measured)
+  prove rows.is_in_order(rows.tiles_in(stack), plan)
+  proof tiers_match(stack, measured)
   proof rows.is_no_taller_than_a_column(stack)
   wall = try placing.place(stack, frame, plan)
   proof placements_match_tiles(wall.placements, stack, sized, measured)
+  proof placements_follow_plan(wall, stack, measured, plan)
   Fit { step, stack, wall }
 }
 

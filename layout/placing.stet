@@ -1,7 +1,7 @@
 // Gives each tile in the rows a position in the frame, and each tier a section.
 
 import ../logowall { Frame, HeldBack, Length, Placement, Plan, Point, Rect, Section, Wall }
-import ./rows { Row, ascent, height, is_ranked, tiles_in }
+import ./rows { Row, ascent, height, is_ranked, tiers_in, tiles_in, total_height }
 import ./rules { is_in_rows, is_inside }
 import ./tiles { Tile }
 
@@ -14,7 +14,13 @@ pub fn place(stack: [Row], frame: Frame, plan: Plan) -> Wall? {
       and every placed in wall.placements { is_inside(placed, frame) }
   }
 
-  claim if rows.all_fit(stack, frame.width) and spare_height(stack, frame, plan) >= 0 {
+  claim if result is some(wall) {
+    wall.sections.map(section => section.tier) == tiers_in(stack)
+      and rules.are_laid_out(wall.sections, frame, plan)
+      and are_in_sections(wall.placements, wall.sections, stack)
+  }
+
+  claim if rows.all_fit(stack, frame.width) and stack_height(stack, plan) <= frame.height {
     result is not none
   }
 
@@ -23,7 +29,28 @@ pub fn place(stack: [Row], frame: Frame, plan: Plan) -> Wall? {
 
   var placements = List<Placement>(), sections = List<Section>(), top = spare / 2
   for number, row in stack {
+    invariant top == spare / 2 + stack_height(stack[..number], plan) and top >= 0
     invariant every placed in placements { is_in_band(placed, 0, top, frame.width) }
+    invariant shows_rows(placements, stack[..number]) and is_in_rows(placements)
+    invariant sections.map(section => section.tier) == tiers_in(stack[..number])
+    invariant (sections.size == 0) == (number == 0)
+    invariant if number > 0 {
+      sections[0].band.y == spare / 2
+        and sections[sections.size - 1].tier == stack[number - 1].tier
+        and rules.bottom_of(sections[sections.size - 1].band) == top
+    }
+
+    invariant every j, section in sections {
+      every i in 0..j { sections[i].tier < section.tier }
+    }
+
+    invariant every section in sections { rules.bottom_of(section.band) <= top }
+    invariant rules.are_stacked(sections, frame, plan)
+    invariant every section in sections { rules.has_true_heading(section, frame, plan) }
+    invariant are_in_sections(placements, sections, stack)
+
+    proof one_more_row(stack, number, plan)
+    proof rows_add_height(stack, number + 1, plan)
 
     if sections.last()?.tier != row.tier {
       if number > 0 { top += plan.spacing }
@@ -57,9 +84,13 @@ fn heading_height(tier: Int, plan: Plan) -> Length { plan.for_tier(tier).heading
 
 // What the headings, spaces and rows leave of the frame's height. It may be negative.
 pub fn spare_height(stack: [Row], frame: Frame, plan: Plan) -> Int {
+  claim result == frame.height - stack_height(stack, plan)
+
   var tiers = stack.map(row => row.tier)
   tiers.dedup()
-  reserved = tiers.sum(tier => heading_height(tier, plan)) + plan.spacing * max(tiers.size - 1, 0)
+  if tiers.is_empty() { return frame.height }
+
+  reserved = tiers.sum(tier => heading_height(tier, plan) + plan.spacing) - plan.spacing
   frame.height - reserved - stack.sum(row => height(row.tiles))
 }
 
@@ -158,4 +189,43 @@ spec fn is_on_line(placed: Placement, tile: Tile, row: Size, line: Int, right: I
     and placed.row == row
     and placed.ink_center.y == line
     and is_in_band(placed, line - tile.ascent(), line + tile.descent(), right)
+}
+
+pub spec fn stack_height(stack: [Row], plan: Plan) -> Int {
+  rules.reserved_height(tiers_in(stack), plan) + total_height(stack)
+}
+
+pub spec fn are_in_sections(wall: [Placement], sections: [Section], stack: [Row]) -> Bool {
+  every placed in wall {
+    every section in sections {
+      if stack.get(placed.row)?.tier == section.tier { rules.is_in_section(placed, section) }
+    }
+  }
+}
+
+// A row that starts a tier brings that tier's heading, and the space above it.
+proof fn one_more_row(stack: [Row], at: Int, plan: Plan) {
+  require 0 <= at < stack.size
+
+  spec tier = stack[at].tier
+  spec is_new = at == 0 or stack[at - 1].tier != tier
+  spec space = if at == 0 { 0 } else { plan.spacing }
+
+  claim tiers_in(stack[..at + 1])
+    == if is_new { tiers_in(stack[..at]) + [tier] } else { tiers_in(stack[..at]) }
+  claim stack_height(stack[..at + 1], plan)
+    == stack_height(stack[..at], plan)
+      + height(stack[at].tiles)
+      + if is_new { space + rules.heading_height(tier, plan) } else { 0 }
+}
+
+proof fn rows_add_height(stack: [Row], count: Int, plan: Plan) {
+  require 0 <= count <= stack.size
+  decreases stack.size - count
+  claim stack_height(stack[..count], plan) <= stack_height(stack, plan)
+
+  if count < stack.size {
+    one_more_row(stack, count, plan)
+    rows_add_height(stack, count + 1, plan)
+  }
 }

@@ -1,6 +1,7 @@
 // Decides which tiles share a row, and in what order.
 
 import ../logowall { Length, Plan }
+import ./rules
 import ./tiles { Tile }
 
 pub data Row { tier: Int, tiles: List<Tile> }
@@ -34,12 +35,18 @@ pub type Aim = fewest | shortest | packed
 // that keeps its order is left in one row, however wide, for `wrapping` to split.
 pub fn form(tiles: [Tile], width: Length, aim: Aim, plan: Plan) -> List<Row>? {
   claim if result is some(stack) { is_permutation(tiles_in(stack), tiles) and is_ranked(stack) }
-  claim if each_fits(tiles, width) { result is some(stack) and all_fit(stack, width) }
+  claim if result is some(stack) and is_listed(tiles) { is_in_order(tiles_in(stack), plan) }
+  claim if each_fits(tiles, width) { result is some(stack) and dealt_rows_fit(stack, width, plan) }
 
   ranked = tiles.sorted_by(tile => tile.tier)
   var rows = List<Row>(), start = 0
   while start < ranked.size {
     invariant is_permutation(tiles_in(rows), ranked[..start]) and is_ranked(rows)
+    invariant if is_listed(tiles) { is_in_order(tiles_in(rows), plan) }
+    invariant dealt_rows_fit(rows, width, plan)
+    invariant every row in rows {
+      every later in start..ranked.size { row.tier < ranked[later].tier }
+    }
 
     decreases ranked.size - start
 
@@ -74,13 +81,23 @@ pub fn resized(stack: [Row], tiles: [Tile]) -> List<Row> {
 fn add_tier(edit rows: List<Row>, tier: Int, hands: [List<Tile>]) {
   proved require is_ranked(rows) and every row in rows { row.tier <= tier }
   proved require every hand in hands {
-    every tile in hand { tile.tier == tier }
+    hand.size > 0 and every tile in hand { tile.tier == tier }
   }
 
   claim is_ranked(rows) and every row in rows { row.tier <= tier }
   claim is_permutation(tiles_in(rows), tiles_in(old rows) + gathered(hands))
   claim every width: Int {
-    if all_fit(old rows, width) and hands_fit(hands, width) { all_fit(rows, width) }
+    every plan: Plan {
+      if dealt_rows_fit(old rows, width, plan) and hands_fit(hands, width) {
+        dealt_rows_fit(rows, width, plan)
+      }
+    }
+  }
+
+  claim every plan: Plan {
+    if is_in_order(tiles_in(old rows), plan) and not rules.is_ordered(tier, plan) {
+      is_in_order(tiles_in(rows), plan)
+    }
   }
 
   for at, hand in hands {
@@ -205,6 +222,7 @@ fn deal(deck: [Tile], row_count: Size, width: Length) -> List<List<Tile>>? {
     invariant hands_fit(hands, width) and hands.size == row_count and widths.size == row_count
     invariant every row in 0..row_count { widths[row] == width_of(hands[row]) }
     invariant every row in at..row_count { widths[row] == 0 }
+    invariant every row in 0..min(at, row_count) { hands[row].size > 0 }
 
     emptiest = if at < row_count {
       Load { row: at, count: 0, bulk: 0 }
@@ -251,19 +269,38 @@ fn interleaved(tiles: [Tile]) -> List<Tile> {
 
 pub spec fn tiles_in(rows: [Row]) -> [Tile] { rows.flat_map(row => row.tiles) }
 
-// Each row holds one tier, and none is above a row of a higher tier.
+// The tiers that have rows, from the top down.
+pub spec fn tiers_in(rows: [Row]) -> [Int] { rows.map(row => row.tier).deduped() }
+
+pub spec fn is_listed(tiles: [Tile]) -> Bool {
+  every at, tile in tiles { tile.mark == at }
+}
+
+// Each tier that keeps its order has its tiles in the order of their marks.
+pub spec fn is_in_order(tiles: [Tile], plan: Plan) -> Bool {
+  every j, tile in tiles {
+    every i in 0..j {
+      if tiles[i].tier == tile.tier and rules.is_ordered(tile.tier, plan) {
+        tiles[i].mark < tile.mark
+      }
+    }
+  }
+}
+
+// Each row holds some tiles of one tier, and none is above a row of a higher tier.
 pub spec fn is_ranked(rows: [Row]) -> Bool {
   every j, row in rows {
-    (every tile in row.tiles { tile.tier == row.tier })
+    row.tiles.size > 0
+      and (every tile in row.tiles { tile.tier == row.tier })
       and every i in 0..j { rows[i].tier <= row.tier }
   }
 }
 
-spec fn gathered(hands: [List<Tile>]) -> [Tile] { hands.flat_map(hand => hand) }
+pub spec fn gathered(hands: [List<Tile>]) -> [Tile] { hands.flat_map(hand => hand) }
 
 spec fn is_dealt(hands: [List<Tile>], deck: [Tile]) -> Bool {
   is_permutation(gathered(hands), deck) and every hand in hands {
-    every tile in hand { deck.has(tile) }
+    hand.size > 0 and every tile in hand { deck.has(tile) }
   }
 }
 
@@ -291,6 +328,12 @@ pub spec fn all_fit(stack: [Row], width: Int) -> Bool {
   every row in stack { width_of(row.tiles) <= width }
 }
 
+pub spec fn dealt_rows_fit(stack: [Row], width: Int, plan: Plan) -> Bool {
+  every row in stack {
+    rules.is_ordered(row.tier, plan) or width_of(row.tiles) <= width
+  }
+}
+
 pub spec fn total_height(stack: [Row]) -> Int { stack.sum(row => height(row.tiles)) }
 
 // The height of the tiles if each had a row of its own.
@@ -300,7 +343,7 @@ pub spec fn each_fits(tiles: [Tile], width: Int) -> Bool {
   every tile in tiles { tile.outer_width() <= width }
 }
 
-spec fn hands_fit(hands: [List<Tile>], width: Int) -> Bool {
+pub spec fn hands_fit(hands: [List<Tile>], width: Int) -> Bool {
   every hand in hands { width_of(hand) <= width }
 }
 

@@ -1,6 +1,8 @@
 // The terms that the package's claims are written in. They call none of the code that they judge.
 
-import ../logowall { ClearSpace, Frame, Grid, Limit, Mark, Options, Placement, Rect }
+import ../logowall {
+  ClearSpace, Frame, Grid, Heading, Limit, Mark, Options, Placement, Plan, Rect, Section, Wall,
+}
 
 pub spec fn coverage_at(grid: Grid, x: Int, y: Int) -> u8 {
   grid.coverage.get(y * grid.width + x) else 0
@@ -267,6 +269,98 @@ pub spec fn all_hold(wall: [Placement], marks: [Mark], frame: Frame, options: Op
     and has_true_flags(wall, options)
 }
 
+// These are about sections.
+
+// The tiers that have marks, from the highest down.
+pub spec fn tiers_of(marks: [Mark]) -> [Int] { marks.map(mark => mark.tier).sorted().deduped() }
+
+pub spec fn heading_of(tier: Int, plan: Plan) -> Heading? {
+  if plan.tiers.get(tier) is some(asked) { asked.heading } else { none }
+}
+
+pub spec fn heading_height(tier: Int, plan: Plan) -> Int {
+  if heading_of(tier, plan) is some(heading) { heading.height } else { 0 }
+}
+
+pub spec fn is_ordered(tier: Int, plan: Plan) -> Bool {
+  plan.tiers.get(tier) is some(asked) and asked.keeps_order
+}
+
+pub spec fn bottom_of(rect: Rect) -> Int { rect.y + rect.height }
+
+// The heading has the size that was asked for, and is centered at the top of its band.
+pub spec fn has_true_heading(section: Section, frame: Frame, plan: Plan) -> Bool {
+  asked = heading_of(section.tier, plan) else return section.heading is none
+  section.heading is some(box)
+    and box.width == asked.width
+    and box.height == asked.height
+    and box.x == (frame.width - box.width) / 2
+    and box.y == section.band.y
+    and box.height <= section.band.height
+}
+
+// The bands are as wide as the frame and inside it. None overlaps another, and each is the plan's
+// space below the last.
+pub spec fn are_stacked(sections: [Section], frame: Frame, plan: Plan) -> Bool {
+  every j, section in sections {
+    band = section.band
+    band.x == 0
+      and band.width == frame.width
+      and 0 <= band.y
+      and bottom_of(band) <= frame.height
+      and (every i in 0..j { bottom_of(sections[i].band) <= band.y })
+      and (if j > 0 { band.y == bottom_of(sections[j - 1].band) + plan.spacing })
+  }
+}
+
+// There's as much room below the bands as above them, or one unit more.
+pub spec fn are_centered(sections: [Section], frame: Frame) -> Bool {
+  if sections.size > 0 {
+    0 <= frame.height - bottom_of(sections[sections.size - 1].band) - sections[0].band.y <= 1
+  }
+}
+
+pub spec fn are_laid_out(sections: [Section], frame: Frame, plan: Plan) -> Bool {
+  are_stacked(sections, frame, plan)
+    and are_centered(sections, frame)
+    and every section in sections { has_true_heading(section, frame, plan) }
+}
+
+// The mark and its clear space are below the section's heading, and above the bottom of its band.
+pub spec fn is_in_section(placed: Placement, section: Section) -> Bool {
+  top = if section.heading is some(box) { bottom_of(box) } else { section.band.y }
+  top + placed.clear_space <= placed.rect.y
+    and bottom_of(placed.rect) + placed.clear_space <= bottom_of(section.band)
+}
+
+pub spec fn keeps_to_sections(wall: Wall, marks: [Mark]) -> Bool {
+  every placed in wall.placements {
+    every section in wall.sections {
+      if marks.get(placed.mark)?.tier == section.tier { is_in_section(placed, section) }
+    }
+  }
+}
+
+// In a tier that keeps its order, a mark that's read earlier was listed earlier.
+pub spec fn keeps_orders(wall: [Placement], marks: [Mark], plan: Plan) -> Bool {
+  every j, b in wall {
+    every i in 0..j {
+      if marks.get(wall[i].mark) is some(first)
+          and marks.get(b.mark)?.tier == first.tier
+          and is_ordered(first.tier, plan) {
+        wall[i].mark < b.mark
+      }
+    }
+  }
+}
+
+pub spec fn follows_plan(wall: Wall, marks: [Mark], frame: Frame, plan: Plan) -> Bool {
+  wall.sections.map(section => section.tier) == tiers_of(marks)
+    and are_laid_out(wall.sections, frame, plan)
+    and keeps_to_sections(wall, marks)
+    and keeps_orders(wall.placements, marks, plan)
+}
+
 // These are about refusals.
 
 pub spec fn has_all_cells(grid: Grid) -> Bool { grid.coverage.size == grid.width * grid.height }
@@ -322,4 +416,38 @@ pub spec fn least_extent(clear_space: ClearSpace) -> Int {
 pub spec fn fit_in_a_column(marks: [Mark], frame: Frame) -> Bool {
   (every mark in marks { least_extent(mark.clear_space) <= frame.width })
     and marks.sum(mark => least_extent(mark.clear_space)) <= frame.height
+}
+
+// The height of these tiers' headings, and of the spaces between their sections.
+pub spec fn reserved_height(tiers: [Int], plan: Plan) -> Int {
+  if tiers.size == 0 { return 0 }
+  tiers.sum(tier => heading_height(tier, plan) + plan.spacing) - plan.spacing
+}
+
+// They'd fit that way along with the headings and the spaces.
+pub spec fn fit_with_sections(marks: [Mark], frame: Frame, plan: Plan) -> Bool {
+  (every mark in marks { least_extent(mark.clear_space) <= frame.width })
+    and marks.sum(mark => least_extent(mark.clear_space)) + reserved_height(tiers_of(marks), plan)
+      <= frame.height
+}
+
+pub spec fn has_wide_heading(tier: Int, frame: Frame, plan: Plan) -> Bool {
+  heading_of(tier, plan) is some(heading) and heading.width > frame.width
+}
+
+pub spec fn headings_fit(marks: [Mark], frame: Frame, plan: Plan) -> Bool {
+  every mark in marks { not has_wide_heading(mark.tier, frame, plan) }
+}
+
+// Of the tiers that have marks, this is the highest whose heading is wider than the frame.
+pub spec fn is_first_too_wide(marks: [Mark], tier: Int, frame: Frame, plan: Plan) -> Bool {
+  has_wide_heading(tier, frame, plan)
+    and (any mark in marks { mark.tier == tier })
+    and every mark in marks {
+      if mark.tier < tier { not has_wide_heading(mark.tier, frame, plan) }
+    }
+}
+
+pub spec fn none_is_ruled_out(marks: [Mark], options: Options) -> Bool {
+  every mark in marks { not is_ruled_out(mark.grid, options) }
 }

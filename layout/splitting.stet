@@ -4,20 +4,41 @@
 // cuts, from 0 to the number of tiles, with a row between each cut and the next.
 
 import ../logowall { Length }
+import ./rows { each_fits, gathered, hands_fit }
 import ./tiles { Tile }
 
 // Takes the fewest rows that are within `room` of height, or else the number that's shortest.
 // Returns none if some tile is wider than a row may be.
 pub fn split(tiles: [Tile], width: Length, room: Int? = none) -> List<List<Tile>>? {
+  claim if result is some(hands) { is_split_of(hands, tiles, width) }
+  claim (result is not none) == each_fits(tiles, width)
+
   if tiles.any(tile => tile.outer_width() > width) { return none }
 
   line = Line(tiles, width)
   fewest = line.most_even(line.earliest_cuts(), line.latest_cuts())
-  cut_up(tiles, if room is some(most) { line.shortened(fewest, most) } else { fewest })
+  cut_up(tiles, width, if room is some(most) { line.shortened(fewest, most) } else { fewest })
 }
 
-fn cut_up(tiles: [Tile], cuts: [Int]) -> List<List<Tile>> {
-  List.filled_by(cuts.size - 1, row => copy tiles[cuts[row]..cuts[row + 1]])
+// The search for the cuts isn't proved, so its rows are checked here.
+fn cut_up(tiles: [Tile], width: Length, cuts: [Int]) -> List<List<Tile>> {
+  claim is_split_of(result, tiles, width)
+
+  var hands = List<List<Tile>>(), start = 0
+  while start < tiles.size {
+    invariant 0 <= start <= tiles.size and is_split_of(hands, tiles[..start], width)
+
+    end = cuts[hands.size + 1]
+    hand = tiles[start..end]
+    if hand.is_empty() or hand.sum(tile => tile.outer_width()) > width {
+      panic("each row of a split has tiles, and fits")
+    }
+
+    hands.push(copy hand)
+    start = end
+  }
+
+  hands
 }
 
 // The tiles side by side, to be cut into rows of at most `width`. Tile i starts at `edges[i]`.
@@ -141,4 +162,8 @@ fn Line.find_routes(self, edit routes: List<Route>, cut: Int, starts: Range, end
     later = Range { ..ends, first: end + 1 }
     @find_routes(edit routes, cut, Range { ..starts, first: best.start }, later)
   }
+}
+
+pub spec fn is_split_of(hands: [List<Tile>], tiles: [Tile], width: Int) -> Bool {
+  gathered(hands) == tiles and hands_fit(hands, width) and every hand in hands { hand.size > 0 }
 }

@@ -1,5 +1,4 @@
 import random
-import ./rows
 import ./samples
 
 fn tiles_of(widths: [Int]) -> List<Tile> { widths.map(width => samples.tile(width, 10)) }

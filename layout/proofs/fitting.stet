@@ -2,16 +2,29 @@
 
 part of fitting
 
-spec fn is_sound(fit: Fit, measured: [Measured], frame: Frame, options: Options) -> Bool {
-  is_stack_of(fit.stack, measured) and is_wall_of(fit.wall.placements, measured, frame, options)
+spec fn is_sound(
+  fit: Fit,
+  measured: [Measured],
+  frame: Frame,
+  plan: Plan,
+  options: Options,
+) -> Bool {
+  is_stack_of(fit.stack, measured)
+    and rows.is_in_order(rows.tiles_in(fit.stack), plan)
+    and is_wall_of(fit.wall.placements, measured, frame, options)
+    and has_sections(fit.wall, measured, frame, plan)
+    and keeps_to_plan(fit.wall, measured, plan)
 }
 
 spec fn are_in_order(measured: [Measured]) -> Bool {
   every at, each in measured { each.mark == at }
 }
 
-spec fn can_deal(dealing: Dealing, measured: [Measured]) -> Bool {
-  are_in_order(measured) and (if dealing is :keep(stack) { is_stack_of(stack, measured) })
+spec fn can_deal(dealing: Dealing, measured: [Measured], plan: Plan) -> Bool {
+  are_in_order(measured)
+    and (if dealing is :keep(stack) {
+      is_stack_of(stack, measured) and rows.is_in_order(rows.tiles_in(stack), plan)
+    })
 }
 
 // The rows have one tile for each mark, in its own tier.
@@ -112,13 +125,15 @@ proof fn shortfalls_keep_rules(
   claim is_wall_of(after, measured, frame, options)
 }
 
-spec fn fit_in_a_column(measured: [Measured], frame: Frame) -> Bool {
+spec fn fit_in_a_column(measured: [Measured], frame: Frame, plan: Plan) -> Bool {
+  reserved = rules.reserved_height(tiers_of(measured), plan)
   (every mark in measured { rules.least_extent(mark.clear_space) <= frame.width })
-    and measured.sum(mark => rules.least_extent(mark.clear_space)) <= frame.height
+    and measured.sum(mark => rules.least_extent(mark.clear_space)) + reserved <= frame.height
 }
 
 proof fn columns_match(marks: [Mark], measured: [Measured]) {
   require tiles.are_measures_of(measured, marks)
+  claim measured.map(mark => mark.tier) == marks.map(mark => mark.tier)
   claim measured.sum(mark => rules.least_extent(mark.clear_space))
     == marks.sum(mark => rules.least_extent(mark.clear_space))
 }
@@ -127,4 +142,66 @@ proof fn bare_tiles_fit(sized: [Tile], measured: [Measured]) {
   require sized.size == measured.size, every i, mark in measured { tiles.is_bare(sized[i], mark) }
   claim sized.sum(tile => tile.outer_height())
     == measured.sum(mark => rules.least_extent(mark.clear_space))
+}
+
+spec fn tiers_of(measured: [Measured]) -> [Int] {
+  measured.map(mark => mark.tier).sorted().deduped()
+}
+
+proof fn tiers_match(stack: [Row], measured: [Measured]) {
+  require is_stack_of(stack, measured)
+  claim rows.tiers_in(stack) == tiers_of(measured)
+
+  of_rows = stack.map(row => row.tier)
+  of_marks = measured.map(mark => mark.tier)
+  prove every row in stack { of_marks.has(row.tier) } by {
+    prove rows.tiles_in(stack).has(row.tiles[0])
+  }
+
+  prove every mark in measured { of_rows.has(mark.tier) }
+  same_members_sorted(rows.tiers_in(stack), tiers_of(measured), (a, b) => a < b)
+}
+
+spec fn has_sections(wall: Wall, measured: [Measured], frame: Frame, plan: Plan) -> Bool {
+  wall.sections.map(section => section.tier) == tiers_of(measured)
+    and rules.are_laid_out(wall.sections, frame, plan)
+}
+
+// Each mark is in its tier's section, and in order if that was asked for.
+spec fn keeps_to_plan(wall: Wall, measured: [Measured], plan: Plan) -> Bool {
+  every j, placed in wall.placements {
+    measured.get(placed.mark) is some(mark)
+      and (every section in wall.sections {
+        if section.tier == mark.tier { rules.is_in_section(placed, section) }
+      })
+      and every i in 0..j {
+        earlier = wall.placements[i].mark
+        if measured.get(earlier)?.tier == mark.tier and rules.is_ordered(mark.tier, plan) {
+          earlier < placed.mark
+        }
+      }
+  }
+}
+
+proof fn placements_follow_plan(wall: Wall, stack: [Row], measured: [Measured], plan: Plan) {
+  require is_stack_of(stack, measured), rows.is_in_order(rows.tiles_in(stack), plan)
+  require placing.shows_rows(wall.placements, stack)
+  require placing.are_in_sections(wall.placements, wall.sections, stack)
+  claim keeps_to_plan(wall, measured, plan)
+}
+
+proof fn shortfalls_keep_plan(
+  before: Wall,
+  placements: List<Placement>,
+  marks: [Mark],
+  measured: [Measured],
+  frame: Frame,
+  plan: Plan,
+) {
+  require tiles.are_measures_of(measured, marks)
+  require has_sections(before, measured, frame, plan), keeps_to_plan(before, measured, plan)
+  require shortfalls.is_same_wall(before.placements, placements)
+  claim rules.follows_plan(Wall { ..before, placements }, marks, frame, plan)
+
+  columns_match(marks, measured)
 }
