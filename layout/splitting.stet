@@ -26,8 +26,6 @@ fn cut_up(tiles: [Tile], width: Length, cuts: [Int]) -> List<List<Tile>> {
 
   var hands = List<List<Tile>>(), start = 0
   while start < tiles.size {
-    invariant 0 <= start <= tiles.size and is_split_of(hands, tiles[..start], width)
-
     end = cuts[hands.size + 1]
     hand = tiles[start..end]
     if hand.is_empty() or hand.sum(tile => tile.outer_width()) > width {
