@@ -1,6 +1,7 @@
-// Prints a sponsor wall of three tiers as an SVG picture, and logs the marks that were held back.
+// Prints a sponsor wall of three titled tiers as an SVG picture, and logs the marks that were held
+// back.
 
-import logowall { Frame, Grid, Mark, Options, Placement }
+import logowall { Frame, Grid, Heading, Mark, Options, Placement, Plan, Section, TierOptions }
 import markup
 import ./artwork { emblem, wordmark }
 
@@ -9,6 +10,8 @@ data Sponsor { name: Text, color: Text, mark: Mark }
 fn sponsor(name: Str, tier: Int, color: Str, take grid: Grid) -> Sponsor {
   Sponsor { name, color, mark: Mark { grid, tier, clear_space: :percent_of_height(20) } }
 }
+
+const titles: List<Text> = ["Gold", "Silver", "Bronze"]
 
 fn main() {
   sponsors = [
@@ -28,13 +31,24 @@ fn main() {
     sponsor("Rally", 3, "#1d3557", emblem(:checkers)),
     sponsor("Halo", 3, "#a35a00", emblem(:ring)),
     sponsor("Ridge", 3, "#1b6b5a", emblem(:peak)),
-  ]
+  ].sorted_by(each => each.name)
 
-  frame = Frame { width: 1200, height: 675 }
-  wall = logowall.arrange(sponsors.map(each => each.mark), frame, Options { max_height: 160 })
+  // The bronze sponsors were promised alphabetical order, and a size of their own.
+  heading = Heading { width: 200, height: 44 }
+  tiers = Map.of_pairs([
+    (1, TierOptions { heading }),
+    (2, TierOptions { heading }),
+    (3, TierOptions { heading, size_percent: 60, keeps_order: true }),
+  ])
+
+  frame = Frame { width: 1200, height: 800 }
+  marks = sponsors.map(each => each.mark)
+  plan = Plan { tiers, spacing: 16 }
+  wall = logowall.arrange_sections(marks, frame, plan, Options { max_height: 160 })
+  panels = wall.sections.map(panel)
 
   var logos = List<Html>()
-  for placed in wall {
+  for placed in wall.placements {
     owner = sponsors[placed.mark]
     logos.push(logo(owner, placed))
     if placed.held_back is some(held) {
@@ -43,9 +57,20 @@ fn main() {
   }
 
   picture: Html = """
-    <svg xmlns="http://www.w3.org/2000/svg" width="{frame.width}" height="{frame.height}">{logos}</svg>
+    <svg xmlns="http://www.w3.org/2000/svg" width="{frame.width}" height="{frame.height}">{panels}{logos}</svg>
     """
   Console.print(picture.text())
+}
+
+// The package only keeps a heading's box free, so the words are drawn here.
+fn panel(section: Section) -> Html {
+  band = section.band
+  box = section.heading else panic("every tier has a heading")
+  """
+    <rect x="{band.x}" y="{band.y}" width="{band.width}" height="{band.height}" fill="#f4f1ea"/>
+    <text x="{box.x + box.width / 2}" y="{box.y + box.height - 8}" text-anchor="middle"
+      font-family="sans-serif" font-size="26" fill="#444444">{titles[section.tier - 1]}</text>
+    """
 }
 
 // The viewBox scales the cropped part of the artwork to fill its rectangle.
