@@ -2,7 +2,7 @@
 
 ## Open questions
 - **What makes one split of an ordered tier more even than another?** Here it's the sum of the squares of the rows' widths, so every row counts. Going by the widest row alone would allow 3, 3 and 1 squares, and going by the widest and the narrowest would let the rows between them be ragged.
-- **Which comes first for an ordered tier, even rows or a full frame?** Here even rows do, since the ticket makes no exception to them. So the wall stops growing where the most even split would become one that's too tall, though its present rows have room. That left the frame not quite full in about 1 of 500 random walls. A wall is also refused if only an uneven split would fit its clear spaces.
+- **Which comes first for an ordered tier, even rows or a full frame?** Here even rows do, since the ticket makes no exception to them. So the wall stops growing where the most even split would become one that's too tall, though its present rows have room. That left the frame not quite full in about 1 of 500 random walls. A wall is also refused if only an uneven split would fit its clear spaces: three squares in order that ask for 100, 100 and 10 have no room in 418 x 399, though the first two could share a row.
 - **May a tier look larger than the one above it?** Here it may not. A tier's size stands in for the wall's usual percent, so it has the same range, from 0 to 100.
 
 ## Rules that always hold
@@ -31,7 +31,7 @@
 - A tier is dealt unless it keeps its order, and takes as few rows as dealing allows. A larger wall comes before mixed rows, so if the wall is then too tall, each dealt tier of up to 32 marks takes the number of rows that makes it shortest.
 - Wide marks are dealt first, each mark to the emptiest row. That goes by their widths before rounding, and of two rows that are equally full, the one with more marks gets the next. The caller's order only breaks ties between marks.
 - A wall with clear spaces in units is packed if dealt rows would be refused, or if packing makes its marks half as large again. Then, in each dealt tier that it makes shorter, marks go in the first row with room, largest clear space first, and those left over with the least are dealt as usual.
-- A tier that keeps its order reads as the caller listed it, left to right and row by row. It's never mixed or packed. It takes as few rows as it can, unless more give a larger wall.
+- A tier that keeps its order reads as the caller listed it, left to right and row by row. It's never mixed or packed. It takes as few rows as it can, unless more give a larger wall. As with dealt rows, a wall counts as larger even if only its gaps have grown.
 - Its rows are as even in width as the order allows, counting what its marks keep clear. Of equally even splits, the wider rows come first.
 - It tries one more row at a time, and gives up once a thousand more have saved no height, so that a huge tier takes seconds. If more rows in either of two such tiers would do, the higher tier takes them.
 - None of these is an exhaustive search, so a wall may be refused though some tighter arrangement exists.

@@ -1,6 +1,6 @@
 // Tries tiers that keep the caller's order, seeing only what a user would.
 
-import logowall { Frame, Mark, Options, Plan, TierOptions, Wall, arrange, arrange_sections }
+import logowall { Frame, Mark, Options, Plan, TierOptions, Wall, arrange_sections }
 import random
 import ../layout/samples { block }
 
@@ -39,6 +39,13 @@ test "order comes before keeping large clear spaces together" {
   expect rows_of(arrange_sections(marks, tight, Plan {})) == [[0, 2], [1]]
   expect arrange_sections(marks, tight, in_order) fails :no_room
   expect rows_of(arrange_sections(marks, Frame { ..tight, height: 420 }, in_order)) == [[0, 1], [2]]
+}
+
+test "rows stay even, though an uneven split would fit clear spaces that are refused" {
+  marks = [100, 100, 10].map(units => Mark { grid: block(1, 1), clear_space: :units(units) })
+  expect arrange_sections(marks, Frame { width: 418, height: 399 }, in_order) fails :no_room
+  expect rows_of(arrange_sections(marks, Frame { width: 418, height: 450 }, in_order))
+    == [[0], [1, 2]]
 }
 
 test "the other tiers are still dealt" {
