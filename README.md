@@ -1,6 +1,6 @@
 # logowall
 
-A Stet package that scales and arranges logos so that those in one tier look equally prominent. Give it a coverage grid, a tier and a clear space for each mark, and a frame. It trims empty borders, sizes the marks by visual weight, deals them into balanced rows that mix wide and compact shapes, and returns rectangles aligned by their centers of ink. If large clear spaces would crowd out balanced rows, it keeps those marks together instead.
+A Stet package that scales and arranges logos so that those in one tier look equally prominent. Give it a coverage grid, a tier and a clear space for each mark, and a frame. It trims empty borders, sizes the marks by visual weight, deals them into balanced rows that mix wide and compact shapes, and returns rectangles aligned by their centers of ink. If large clear spaces would crowd out balanced rows, it keeps those marks together instead. A tier can also have a heading, a size of its own, or your order.
 
 ## Use it
 
@@ -39,7 +39,7 @@ mark 0: 100 x 100 at 600, 114
 mark 2: 140 x 35 at 330, 257
 ```
 
-To draw a mark, scale the `crop` of its picture to fill its `rect`. demo/main.stet does that for 16 logos:
+To draw a mark, scale the `crop` of its picture to fill its `rect`. demo/main.stet does that for 16 logos under three headings:
 
     stet build demo/main.stet -o tmp/demo && tmp/demo > tmp/wall.svg
 
@@ -54,9 +54,61 @@ Lengths are whole numbers up to a billion. Pixels suit a screen. For print, choo
 
 `arrange` fails with `:wrong_cell_count`, `:no_ink` or `:too_thin` (under one unit), each with the mark's position, or with `:no_room` if it can't fit the clear spaces. logowall.stet describes every field.
 
+## Sections
+
+`arrange_sections` also takes a plan. It returns the placements, and a section for each tier that has marks, with a band to paint as a panel and a box for the heading. You draw the words.
+
+```stet
+import local/logowall { Frame, Grid, Heading, Mark, Plan, TierOptions }
+
+fn main() {
+  square = Grid { width: 1, height: 1, coverage: [255] }
+  marks = [1, 2, 2, 2].map(tier => Mark { grid: square, tier })
+
+  heading = Heading { width: 200, height: 30 }
+  tiers = Map.of_pairs([
+    (1, TierOptions { heading }),
+    (2, TierOptions { heading, size_percent: 50, keeps_order: true }),
+  ])
+
+  frame = Frame { width: 800, height: 440 }
+  wall = logowall.arrange_sections(marks, frame, Plan { tiers, spacing: 20 })
+  for section in wall.sections {
+    Console.print("tier {section.tier}: a band {section.band.height} high at {section.band.y}")
+    if section.heading is some(box) { Console.print("  its heading is at {box.x}, {box.y}") }
+  }
+
+  for placed in wall.placements {
+    rect = placed.rect
+    Console.print("mark {placed.mark}: {rect.width} x {rect.height} at {rect.x}, {rect.y}")
+  }
+}
+```
+
+```text
+tier 1: a band 270 high at 0
+  its heading is at 300, 0
+tier 2: a band 150 high at 290
+  its heading is at 300, 290
+mark 0: 160 x 160 at 320, 70
+mark 1: 80 x 80 at 200, 340
+mark 2: 80 x 80 at 360, 340
+mark 3: 80 x 80 at 520, 340
+```
+
+`spacing` is the space between bands, which is 0 by default. `tiers` has these settings, by the tier's number:
+
+| Setting | Default | What it sets |
+|-|-|-|
+| `heading` | none | A box at the top of the tier's band, which is never scaled |
+| `size_percent` | none | How large the tier looks beside the one above, in place of `tier_percent` |
+| `keeps_order` | false | Whether the tier reads as you listed it, in rows as even as that allows |
+
+It fails with a `SectionProblem`, which has the cases of `arrange`'s `Problem`, and `:heading_too_wide` with the tier's number. Its `:no_room` counts the headings and spaces too.
+
 ## What's proved
 
-For every wall that `arrange` returns, in the terms of layout/rules.stet:
+For every wall that `arrange` or `arrange_sections` returns, in the terms of layout/rules.stet:
 - Each mark is there exactly once, at least one unit thick, and within the size limits.
 - Its crop has all of its ink and none of its empty border, and its rectangle has the crop's proportions, to half a unit on the long side.
 - It has the clear space that it asked for, inside the frame and apart from every other mark's.
@@ -66,25 +118,37 @@ For every wall that `arrange` returns, in the terms of layout/rules.stet:
 - The placements are in reading order, and those in a row have the same `ink_center.y`.
 - `held_back` is set exactly when the mark couldn't be one unit thicker within the limits, and it names a limit that's in the way. The proof stops short of `shortfall_percent`.
 
+For every wall that `arrange_sections` returns:
+- There's one section for each tier that has marks, from the highest down.
+- The bands are as wide as the frame and inside it, never overlap, are exactly `spacing` apart, and are centered in its height.
+- A section has a heading exactly if one was asked for. It has that size, and is centered at the top of its band.
+- Each mark, with its clear space, is inside its own tier's band and below its heading.
+- A tier that keeps its order is read in that order.
+
 For every refusal:
 - `:wrong_cell_count` and `:no_ink` are given exactly when some grid is bad. They name the first such mark, and what's wrong with it.
 - If the limits leave any mark under one unit thick, `:too_thin` names one of those. Otherwise it names a mark that rounds to nothing on the wall that the search found. Another arrangement might still show it.
-- `:no_room` is never given if the clear spaces in units would fit in the frame in one column. The proof says nothing of those that need several columns.
+- `:heading_too_wide` names the highest tier that has marks and a heading wider than the frame. It comes after bad grids and marks that the limits leave too thin, and before `:no_room`.
+- `:no_room` is never given if the clear spaces in units would fit in the frame in one column, along with any headings and spaces. The proof says nothing of those that need several columns.
 
-No proof says how large the marks are, or that a wall which would fit isn't refused as too thin. These are all about calls that come to an end. It isn't proved that `arrange` never panics, and the indexes and arithmetic that aren't proved are checked at run time.
+No proof says how large the marks are, or that a wall which would fit isn't refused as too thin. These are all about calls that come to an end. It isn't proved that they never panic, and the indexes and arithmetic that aren't proved are checked at run time. The search for an ordered tier's rows isn't proved either, so it's checked on every call that each of those rows has marks and fits the frame's width.
 
 ## What's only tested
 
-- That a tier's marks weigh the same, apart from rounding, and that tiers and gaps follow the options. The weight is an estimate, which knows nothing of color.
+- That a tier's marks weigh the same, apart from rounding, and that tiers and gaps follow the options and the plan. The weight is an estimate, which knows nothing of color.
 - That `shortfall_percent` is what a mark lacks beside its tier's median, and that only a minority of a tier falls short.
-- That a tier's rows are within about one mark's width of each other, and mix wide and compact marks. That needn't hold where marks with large clear spaces are kept together.
-- That a wall with no limits fills its frame: its rows wouldn't fit if every mark were one unit thicker.
-- That no mark is smaller in a larger frame, for small walls with no limits and no clear spaces in units.
-- That a mark that's refused as too thin for its frame really is under one unit, that equal clear spaces are refused only if they can't fit, and that a roomy frame isn't refused.
-- That marks aren't refused if they'd fit in boxes of one size, in rows of one clear space each, and that they get at least two thirds of that size.
+- That a tier's rows are within about one mark's width of each other, and mix wide and compact marks. That needn't hold where marks with large clear spaces are kept together, or in a tier that keeps its order.
+- That a tier that keeps its order has the most even rows, the wider ones first, and no more of them than the wall's size calls for.
+- That a band is no taller than its heading and rows, and that the marks are as large as in a frame that's shorter by the headings and spaces.
+- That a wall with no limits and no ordered tier fills its frame: its rows wouldn't fit if every mark were one unit thicker.
+- That no mark is smaller in a larger frame, for small walls with no limits, no ordered tier and no clear spaces in units.
+- That a mark that's refused as too thin for its frame really is under one unit, that equal clear spaces are refused only if they can't fit, and that a roomy frame isn't refused. The first two are only tried without a plan.
+- That marks aren't refused if they'd fit in boxes of one size, in rows of one clear space each, and that they get at least two thirds of that size. That doesn't hold for a tier that keeps its order.
 
 ## What isn't promised
 
 The wall isn't always the largest possible. Marks are dealt into balanced, mixed rows, and some other grouping may allow much larger ones.
 
 With limits or clear spaces in units, a larger frame can give a smaller wall. With limits alone that's rare and slight. Where clear spaces in units differ widely, the marks drop by about a third once the frame has room for balanced rows. In tight random walls of that kind, 50 more units of width shrank the marks 3% of the time, at worst by half.
+
+A tier that keeps its order always has its most even rows, even if uneven ones would allow a larger wall, or fit clear spaces that are otherwise refused. So it can leave a frame not quite full, and a wider frame can give a smaller wall, which happened to about 1 in 1,000 random ones. Ten thousand marks in order usually take 1 to 5 seconds, and the slowest that were tried took 15.
