@@ -23,6 +23,8 @@ pub data Mark {
   // A lower number is a higher tier. Only the order of the numbers matters.
   tier: Int = 1,
   clear_space: ClearSpace = :units(0),
+  // The least height of the mark's trimmed ink on the wall, in the frame's units.
+  least_height: Length = 0,
 }
 
 pub data Frame { width: Length, height: Length }
@@ -96,6 +98,8 @@ pub data Placement {
   clear_space: Length,
   // This is set if the mark is as large as a size limit allows.
   held_back: HeldBack?,
+  // Whether the mark is larger than its weight would make it, to meet a least height.
+  is_raised: Bool = false,
 }
 
 pub data Section {
@@ -114,10 +118,10 @@ pub type Problem =
   // The grid doesn't have width * height cells.
   | wrong_cell_count(Size)
   | no_ink(Size)
-  // The mark would be less than one unit thick. A larger frame, looser limits or finer units may
-  // help.
+  // The mark would be less than one unit thick, or the size limits don't allow it its least height.
+  // A larger frame, looser limits or finer units may help.
   | too_thin(Size)
-  // No arrangement was found that fits even the clear spaces that were given in units.
+  // No arrangement was found that fits even the least heights and the clear spaces.
   | no_room
 
 Problem is Shown {
@@ -125,8 +129,8 @@ Problem is Shown {
     match self {
       :wrong_cell_count(mark) => "the grid of mark {mark} doesn't have width * height cells"
       :no_ink(mark) => "mark {mark} has no ink"
-      :too_thin(mark) => "mark {mark} would be less than one unit thick"
-      :no_room => "the frame has no room for the marks' clear spaces"
+      :too_thin(mark) => "mark {mark} would be less than one unit thick, or below its least height"
+      :no_room => "the frame has no room for the marks' clear spaces and least heights"
     }
   }
 }
@@ -139,8 +143,8 @@ pub type SectionProblem =
   | too_thin(Size)
   // This tier's heading is wider than the frame. If several are, it's the highest.
   | heading_too_wide(Int)
-  // No arrangement was found that fits even the headings, the spaces between sections and the clear
-  // spaces that were given in units.
+  // No arrangement was found that fits even the headings, the spaces between sections, the least
+  // heights and the clear spaces.
   | no_room
 
 SectionProblem is Shown {
@@ -150,7 +154,7 @@ SectionProblem is Shown {
       :no_ink(mark) => "{Problem.no_ink(mark)}"
       :too_thin(mark) => "{Problem.too_thin(mark)}"
       :heading_too_wide(tier) => "the heading of tier {tier} is wider than the frame"
-      :no_room => "the frame has no room for the headings, spaces and clear spaces"
+      :no_room => "the frame has no room for the headings, spaces, clear spaces and least heights"
     }
   }
 }

@@ -112,7 +112,8 @@ test "a mark that can't be drawn within the limits is named, and not one that it
 test "a problem names the mark at fault" {
   expect "{Problem.wrong_cell_count(1)}" == "the grid of mark 1 doesn't have width * height cells"
   expect "{Problem.no_ink(2)}" == "mark 2 has no ink"
-  expect "{Problem.too_thin(3)}" == "mark 3 would be less than one unit thick"
+  expect "{Problem.too_thin(3)}"
+    == "mark 3 would be less than one unit thick, or below its least height"
 }
 
 // This stops compiling if `arrange` gains a way to fail, as its callers' code would.

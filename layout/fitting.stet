@@ -41,7 +41,8 @@ pub fn largest_wall(marks: [Mark], frame: Frame, plan: Plan, options: Options) -
   measured = tiles.measure_all(marks)
 
   // Such a mark can keep the wall so small that others are too thin, through no fault of theirs.
-  if measured.find_where(each => sizing.is_ruled_out(each.shape, options)) is some(at) {
+  if measured.find_where(each => sizing.is_ruled_out(each.shape, each.least_height, options))
+      is some(at) {
     fail SectionProblem.too_thin(at)
   }
 

@@ -153,6 +153,7 @@ fn place_tile(tile: Tile, row: Size, left: Int, line: Int) -> Placement {
     clear_space: tile.clear_space,
     // Shortfalls are filled in once the wall has stopped growing.
     held_back: tile.size.limit.map(limit => HeldBack { limit, shortfall_percent: 0 }),
+    is_raised: tile.size.is_raised,
   }
 }
 

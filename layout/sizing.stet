@@ -13,10 +13,17 @@ pub data Sizing {
   limit: Limit? = none,
   // Whether it would have been larger without the limit, before rounding.
   is_cut: Bool = false,
+  // Whether it would have been smaller without its least height.
+  is_raised: Bool = false,
 }
 
 // Returns none if a side would be longer than any frame's. A side may round to 0.
-pub fn size_for(shape: Shape, prominence: F64, options: Options) -> Sizing? {
+pub fn size_for(
+  shape: Shape,
+  prominence: F64,
+  options: Options,
+  least_height: Length = 0,
+) -> Sizing? {
   claim if result is some(size) {
     is_in_proportion(size.width, size.height, shape.width, shape.height)
       and is_within_limits(size.width, size.height, options)
@@ -30,24 +37,34 @@ pub fn size_for(shape: Shape, prominence: F64, options: Options) -> Sizing? {
   ideal = prominence / prominence_per_unit(shape, options.ink_percent)
 
   // A limit may bring even a mark that's far too large back into the frame.
-  wanted = ideal.round().to_int_clamped(0, max_length + 1)
+  by_weight = ideal.round().to_int_clamped(0, max_length + 1)
   prove if prominence == 0.0 { ideal == 0.0 or ideal.is_nan() }
-  prove if prominence == 0.0 { wanted == 0 }
+  prove if prominence == 0.0 { by_weight == 0 }
+
+  wanted = max(by_weight, least_short_side(shape, least_height))
+  is_raised = wanted > by_weight
   if tightest_cap(shape, options) is some(cap) and cap.short_side <= wanted {
     is_cut = ideal > F64(cap.short_side)
     proof allowed_is_within_limits(shape, cap.short_side, options)
-    return Sizing { ..try scaled(shape, cap.short_side), limit: cap.limit, is_cut }
+    return Sizing { ..try scaled(shape, cap.short_side), limit: cap.limit, is_cut, is_raised }
   }
 
   prove is_allowed(shape, wanted, options)
-  scaled(shape, try Length.of(wanted))
+  Sizing { ..try scaled(shape, try Length.of(wanted)), is_raised }
 }
 
-// Whether the limits leave a shape less than one unit thick, in any frame.
-pub fn is_ruled_out(shape: Shape, options: Options) -> Bool {
+// Whether the limits leave a shape less than one unit thick, or below its least height, in any
+// frame.
+pub fn is_ruled_out(shape: Shape, least_height: Length, options: Options) -> Bool {
   claim result == rules.would_exceed_any(1, shape.width, shape.height, options)
 
-  tightest_cap(shape, options) is some(cap) and cap.short_side == 0
+  tightest_cap(shape, options) is some(cap)
+    and cap.short_side < max(1, least_short_side(shape, least_height))
+}
+
+// The shortest that a shape's short side can be, if the shape is to be this tall.
+fn least_short_side(shape: Shape, height: Length) -> Int {
+  if height == 0 { 0 } else { longest_short_side(shape, shape.height, height - 1) + 1 }
 }
 
 // The longest that a limit lets a shape's short side be.

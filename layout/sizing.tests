@@ -56,3 +56,12 @@ test "a mark that's held back has the largest size within its limits" {
     expect larger.width > most or larger.height > 9
   }
 }
+
+test "a raised mark has the smallest size that's tall enough" {
+  artwork = shape(each(1..8), each(1..8))
+  for least in 1..30 {
+    size = size_for(artwork, 0.0, Options {}, least) else panic("it's small")
+    smaller = scaled(artwork, min(size.width, size.height) - 1) else panic("it's small")
+    expect size.is_raised and smaller.height < least <= size.height
+  }
+}

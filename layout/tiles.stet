@@ -8,7 +8,14 @@ import ./rules { is_enough, is_in_proportion, is_same_artwork, is_trimmed, is_wi
 import ./sizing { Sizing }
 
 // A mark that has been measured. That's done once, however many scales are tried.
-pub data Measured { mark: Size, tier: Int, clear_space: ClearSpace, crop: Rect, shape: Shape }
+pub data Measured {
+  mark: Size,
+  tier: Int,
+  clear_space: ClearSpace,
+  least_height: Length,
+  crop: Rect,
+  shape: Shape,
+}
 
 pub data Tile {
   mark: Size,
@@ -22,7 +29,8 @@ pub data Tile {
   // The empty space on each side of the ink.
   margin: Length,
   // The outer width before any rounding, in thousandths of the tier's prominence. Rows are dealt by
-  // this, since it stays the same as a wall grows, apart from limits and clear spaces in units.
+  // this, since it stays the same as a wall grows, apart from limits, least heights and clear
+  // spaces in units.
   bulk: Int,
 } where margin >= clear_space and center_y <= size.height
 
@@ -56,6 +64,7 @@ pub fn measure_all(marks: [Mark]) -> List<Measured> {
       mark: at,
       tier: mark.tier,
       clear_space: mark.clear_space,
+      least_height: mark.least_height,
       crop,
       shape,
     })
@@ -81,7 +90,8 @@ pub fn at_scale(marks: [Measured], scale: F64, plan: Plan, options: Options) -> 
     invariant every i in 0..at {
       is_tile_of(tiles[i], marks[i], options)
         and prominences.get(marks[i].tier) is some(prominence)
-        and sizing.size_for(marks[i].shape, prominence, options) == tiles[i].size
+        and sizing.size_for(marks[i].shape, prominence, options, marks[i].least_height)
+          == tiles[i].size
     }
 
     tiles.push(try tile_for(mark, prominences[mark.tier], options))
@@ -117,12 +127,12 @@ fn prominence_by_tier(
 fn tile_for(mark: Measured, prominence: F64, options: Options) -> Tile? {
   claim if result is some(tile) {
     is_tile_of(tile, mark, options)
-      and sizing.size_for(mark.shape, prominence, options) == tile.size
+      and sizing.size_for(mark.shape, prominence, options, mark.least_height) == tile.size
   }
 
   claim if prominence == 0.0 { result is some(tile) and is_bare(tile, mark) }
 
-  size = try sizing.size_for(mark.shape, prominence, options)
+  size = try sizing.size_for(mark.shape, prominence, options, mark.least_height)
   clear_space = try in_units(mark.clear_space, size.height)
   half_gap = try (prominence * F64(options.gap_percent) / 200.0).round().to_int(0, max_length)
   (center_x, center_y) = mark.shape.center(size.width, size.height)
@@ -145,7 +155,7 @@ fn bulk(mark: Measured, size: Sizing, prominence: F64, options: Options) -> Int 
   share = prominence / unit
 
   shape = mark.shape
-  short_side = if size.is_cut {
+  short_side = if size.is_cut or size.is_raised {
     F64(min(size.width, size.height)) / unit
   } else {
     share / sizing.prominence_per_unit(shape, options.ink_percent)

@@ -41,3 +41,8 @@ test "bulk counts the gap, clear spaces in units, and what a limit takes off" {
   expect tiles_of(marks, options: Options { gap_percent: 200 })[0].bulk == 4_000
   expect tiles_of(marks, 0.0)[0].bulk == 80_000
 }
+
+test "a raised mark's bulk goes by its raised size" {
+  marks = [Mark { grid: block(4, 1), clear_space: :percent_of_height(50), least_height: 100 }]
+  expect tiles_of(marks)[0].bulk == 5_000
+}

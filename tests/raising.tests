@@ -1,0 +1,129 @@
+// Tries least heights, seeing only what a user would.
+
+import logowall {
+  Frame, Heading, HeldBack, Mark, Options, Placement, Plan, Problem, Rect, SectionProblem,
+  TierOptions, arrange, arrange_sections,
+}
+import ../layout/samples { Border, block, bordered }
+
+const gapless = Options { gap_percent: 0 }
+const square = solid(1, 1)
+const in_order = Plan { tiers: Map.of_pairs([(1, TierOptions { keeps_order: true })]) }
+
+fn solid(width: Int, height: Int, least_height: Int = 0, tier: Int = 1) -> Mark {
+  Mark { grid: block(width, height), tier, least_height }
+}
+
+fn padded(mark: Mark) -> Mark {
+  Mark { ..mark, grid: bordered(mark.grid, Border { left: 1, top: 2, right: 3, bottom: 4 }) }
+}
+
+fn as_listed(wall: [Placement]) -> List<Placement> { wall.sorted_by(placed => placed.mark) }
+
+// Returns each mark's width and height and whether it was raised, in the order that they were
+// given.
+fn sizes(wall: [Placement]) -> List<(Int, Int, Bool)> {
+  as_listed(wall).map(placed => (placed.rect.width, placed.rect.height, placed.is_raised))
+}
+
+fn held_back(wall: [Placement]) -> List<HeldBack?> {
+  as_listed(wall).map(placed => placed.held_back)
+}
+
+test "a mark is raised only if its ink would be too short" {
+  (least, expected) = each((40, (640, 40, true)), (25, (400, 25, false)))
+  wordmark = each(solid(16, 1, least), padded(solid(16, 1, least)))
+  wall = arrange([square, wordmark], Frame { width: 1_000, height: 100 }, gapless)
+  expect sizes(wall) == [(100, 100, false), expected]
+}
+
+test "the rest of the wall fills the room that a raised mark leaves" {
+  wall = arrange([square, solid(16, 1, 28)], Frame { width: 500, height: 100 }, gapless)
+  expect sizes(wall) == [(72, 72, false), (448, 28, true)]
+  expect wall[0].row != wall[1].row and held_back(wall) == [none, none]
+}
+
+test "an upright mark is raised to a whole thickness" {
+  marks = [square, solid(1, 3, 100, tier: 2)]
+  wall =
+    arrange(marks, Frame { width: 1_000, height: 300 }, Options { ..gapless, tier_percent: 25 })
+  expect sizes(wall) == [(198, 198, false), (34, 102, true)]
+}
+
+test "a clear space and a section go by the raised size" {
+  marks = [square, Mark { ..solid(4, 1, 80, tier: 2), clear_space: :percent_of_height(25) }]
+  heading = Heading { width: 200, height: 30 }
+  plan = Plan { tiers: Map.of_pairs([(2, TierOptions { heading })]) }
+  options = Options { ..gapless, tier_percent: 50 }
+  wall = arrange_sections(marks, Frame { width: 1_000, height: 300 }, plan, options)
+  expect wall.sections[1].heading == Rect { x: 400, y: 150, width: 200, height: 30 }
+  expect wall.placements.map(placed => (placed.rect, placed.is_raised, placed.clear_space)) == [
+    (Rect { x: 425, y: 0, width: 150, height: 150 }, false, 0),
+    (Rect { x: 340, y: 200, width: 320, height: 80 }, true, 20),
+  ]
+}
+
+test "an ordered tier's rows go by the raised size" {
+  marks = [square, solid(8, 1, 50), solid(4, 1)]
+  wall = arrange_sections(marks, Frame { width: 400, height: 200 }, in_order, gapless).placements
+  expect wall.map(placed => (placed.mark, placed.row)) == [(0, 0), (1, 1), (2, 2)]
+  expect sizes(wall) == [(100, 100, false), (400, 50, true), (200, 50, false)]
+}
+
+const roomy = Frame { width: 1_000, height: 1_000 }
+const narrow = Options { ..gapless, max_width: 400 }
+
+test "a least height that the limits don't allow is refused" {
+  expect arrange([square, solid(16, 1, 26)], roomy, narrow) fails :too_thin(1)
+  wall = arrange([square, solid(16, 1, 25)], roomy, narrow)
+  expect sizes(wall) == [(100, 100, false), (400, 25, false)]
+  expect held_back(wall) == [none, HeldBack { limit: :max_width, shortfall_percent: 0 }]
+}
+
+test "a least height that's within the limit is refused if no whole thickness is" {
+  options = Options { max_height: 101 }
+  expect arrange([solid(1, 3, 100)], roomy, options) fails :too_thin(0)
+  expect sizes(arrange([solid(1, 3, 99)], roomy, options)) == [(33, 99, false)]
+}
+
+test "the first mark that the limits rule out is named, whichever kind it is" {
+  (a, b) = (solid(16, 1, 26), solid(401, 1))
+  marks: List<Mark> = each([square, a, b], [square, b, a])
+  expect arrange(marks, roomy, narrow) fails :too_thin(1)
+
+  // That comes after a bad grid, and before a wide heading or a lack of room.
+  expect arrange(marks + [Mark { grid: block(1, 1, 0) }], roomy, narrow) fails :no_ink(3)
+  plan = Plan {
+    tiers: Map.of_pairs([(1, TierOptions { heading: Heading { width: 9, height: 9 } })]),
+  }
+
+  expect arrange_sections(marks, Frame { width: 8, height: 8 }, plan, narrow) fails :too_thin(1)
+}
+
+const card = Frame { width: 400, height: 300 }
+
+test "a least height that's too wide for the frame has no room" {
+  expect arrange([solid(16, 1, each(26, logowall.max_length))], card, gapless) fails :no_room
+  expect sizes(arrange([solid(16, 1, 25)], card, gapless)) == [(400, 25, false)]
+}
+
+test "least heights have to fit together" {
+  top = solid(1, 1, 200)
+  expect arrange([top, solid(2, 1, 101, tier: 2)], card, gapless) fails :no_room
+  expect sizes(arrange([top, solid(2, 1, 100, tier: 2)], card, gapless))
+    == [(200, 200, false), (200, 100, true)]
+}
+
+test "least heights that fill the frame leave another mark too thin" {
+  expect arrange([solid(1, 1, 300), solid(2, 1, tier: 2)], card, gapless) fails :too_thin(1)
+}
+
+test "a least height shows a mark whose tier has no size" {
+  wall = arrange([square, solid(2, 1, 50, tier: 2)], card, Options { ..gapless, tier_percent: 0 })
+  expect sizes(wall) == [(250, 250, false), (100, 50, true)]
+}
+
+test "a lack of room mentions the least heights" {
+  expect "{Problem.no_room}".contains("least heights")
+  expect "{SectionProblem.no_room}".contains("least heights")
+}
