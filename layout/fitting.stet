@@ -63,9 +63,31 @@ fn has_wide_heading(tier: Int, frame: Frame, plan: Plan) -> Bool {
   plan.for_tier(tier).heading is some(heading) and heading.width > frame.width
 }
 
+// Raised marks are dealt differently at the small scales that a search passes through, which can
+// lead it away from a wall that needs none raised. So the wall is first sized by weight alone.
+fn best_fit(measured: [Measured], frame: Frame, plan: Plan, options: Options) -> Fit? {
+  proved require are_in_order(measured)
+  claim if result is some(fit) { is_sound(fit, measured, frame, plan, options) }
+  claim if fit_in_a_column(measured, frame, plan) { result is not none }
+
+  if measured.any(mark => mark.least_height > 0)
+      and balanced_or_packed(without_least_heights(measured), frame, plan, options) is some(fit)
+      and fit.wall.placements.all(
+        placed => placed.rect.height >= measured[placed.mark].least_height
+      ) {
+    return fit
+  }
+
+  balanced_or_packed(measured, frame, plan, options)
+}
+
+fn without_least_heights(measured: [Measured]) -> List<Measured> {
+  measured.map(mark => Measured { ..mark, least_height: 0 })
+}
+
 // Clear spaces in units don't shrink with their marks. So if they differ, balanced rows can use up
 // the frame on them alone, and it's worth trying packed ones.
-fn best_fit(measured: [Measured], frame: Frame, plan: Plan, options: Options) -> Fit? {
+fn balanced_or_packed(measured: [Measured], frame: Frame, plan: Plan, options: Options) -> Fit? {
   proved require are_in_order(measured)
   claim if result is some(fit) { is_sound(fit, measured, frame, plan, options) }
   claim if fit_in_a_column(measured, frame, plan) { result is not none }

@@ -4,6 +4,7 @@ import logowall {
   Frame, Heading, HeldBack, Mark, Options, Placement, Plan, Problem, Rect, SectionProblem,
   TierOptions, arrange, arrange_sections,
 }
+import random
 import ../layout/samples { Border, block, bordered }
 
 const gapless = Options { gap_percent: 0 }
@@ -126,4 +127,26 @@ test "a least height shows a mark whose tier has no size" {
 test "a lack of room mentions the least heights" {
   expect "{Problem.no_room}".contains("least heights")
   expect "{SectionProblem.no_room}".contains("least heights")
+}
+
+test "marks aren't refused for the very heights that they get without asking" {
+  marks = [solid(1, 2, 318), solid(4, 1, 112), solid(5, 3, 174), solid(1, 3, 387)]
+  wall = arrange(marks, Frame { width: 900, height: 500 }, gapless)
+  expect as_listed(wall).map(placed => placed.rect.height) == [318, 112, 174, 387]
+}
+
+test "least heights that a wall already meets change nothing" (seed: u64) {
+  var rng = random.new(seed)
+  for _ in 0..5 {
+    var marks = List.filled_by(rng.between(2, 7), _ => solid(rng.between(1, 9), rng.between(1, 4)))
+    frame = Frame { width: rng.between(200, 1_200), height: rng.between(200, 800) }
+    plan = if rng.chance(0.5) { in_order } else { Plan {} }
+    options = Options { gap_percent: u16(50 * rng.below(2)) }
+    wall = arrange_sections(marks, frame, plan, options)
+    for placed in wall.placements {
+      if rng.chance(0.6) { marks[placed.mark].least_height = placed.rect.height }
+    }
+
+    expect arrange_sections(marks, frame, plan, options) == wall
+  }
 }
