@@ -85,18 +85,22 @@ fn without_least_heights(measured: [Measured]) -> List<Measured> {
   measured.map(mark => Measured { ..mark, least_height: 0 })
 }
 
-// Clear spaces in units don't shrink with their marks. So if they differ, balanced rows can use up
-// the frame on them alone, and it's worth trying packed ones.
+// Least heights and clear spaces in units don't shrink with a wall. So balanced rows can use up the
+// frame on them alone, and it's worth trying packed ones.
 fn balanced_or_packed(measured: [Measured], frame: Frame, plan: Plan, options: Options) -> Fit? {
   proved require are_in_order(measured)
   claim if result is some(fit) { is_sound(fit, measured, frame, plan, options) }
   claim if fit_in_a_column(measured, frame, plan) { result is not none }
 
   balanced = largest_fit(:shortest, measured, frame, plan, options)
-  if not measured.any(mark => mark.clear_space is :units(units) and units > 0) { return balanced }
+  if not measured.any(has_fixed_needs) { return balanced }
 
   packed = largest_fit(:packed, measured, frame, plan, options) else return balanced
   if balanced is some(fit) and not is_worth_packing(fit, packed) { fit } else { packed }
+}
+
+fn has_fixed_needs(mark: Measured) -> Bool {
+  mark.least_height > 0 or (mark.clear_space is :units(units) and units > 0)
 }
 
 // Balance is given up only to save a wall from being refused, or to make it half as large again.
@@ -110,7 +114,7 @@ fn is_worth_packing(balanced: Fit, packed: Fit) -> Bool {
 
 pub fn has_vanished(placed: Placement) -> Bool { placed.rect.width == 0 or placed.rect.height == 0 }
 
-// Grows a wall until it fills the frame. Returns none if even its clear spaces don't fit.
+// Grows a wall until it fills the frame. Returns none if it doesn't fit even at the first step.
 fn largest_fit(aim: Aim, measured: [Measured], frame: Frame, plan: Plan, options: Options) -> Fit? {
   proved require are_in_order(measured)
   claim if result is some(fit) { is_sound(fit, measured, frame, plan, options) }
@@ -120,8 +124,8 @@ fn largest_fit(aim: Aim, measured: [Measured], frame: Frame, plan: Plan, options
   largest = grown(smallest, :afresh(aim), measured, frame, plan, options)
   dealt = fit_at(largest.step, :afresh(:fewest), measured, frame, plan, options) else largest
 
-  // With limits or clear spaces in units, the deal changes with the scale. So the next one may be
-  // far too tall, while the rows of this one still have room to grow.
+  // With limits, least heights or clear spaces in units, the deal changes with the scale. So the
+  // next one may be far too tall, while the rows of this one still have room to grow.
   kept = Dealing.keep(dealt.stack)
   larger = fit_at(dealt.step + 1, kept, measured, frame, plan, options) else return dealt
   grown(larger, kept, measured, frame, plan, options)

@@ -28,7 +28,8 @@ pub fn height(row: [Tile]) -> Int {
 }
 
 // Fewer rows mix the marks better. But more rows can be shorter, if tall marks then share one.
-// Packed rows may be shorter still, since they give up balance to keep large margins together.
+// Packed rows may be shorter still, since they give up balance to keep large margins and raised
+// marks together.
 pub type Aim = fewest | shortest | packed
 
 // Returns the rows from top to bottom, or none if some tile is wider than a row may be. A tier
@@ -128,14 +129,14 @@ fn split_tier(tiles: [Tile], width: Length, aim: Aim) -> List<List<Tile>>? {
 
 fn height_of(hands: [List<Tile>]) -> Int { hands.sum(hand => height(hand)) }
 
-// Dealing spreads large margins over all the rows, and makes each row as tall as they are. This
-// takes the largest first, and puts each tile in the first row that has room. Tiles with the tier's
-// least margin start no row, and those that are left over are dealt as usual.
+// Dealing spreads large margins and raised marks over all the rows, and makes each row as tall as
+// they are. This takes the largest first, and puts each tile in the first row that has room. Tiles
+// that need only the tier's least margin start no row, and those left over are dealt as usual.
 fn pack(tiles: [Tile], width: Length) -> List<List<Tile>>? {
   claim if result is some(hands) { is_dealt(hands, tiles) and hands_fit(hands, width) }
 
   least_margin = try tiles.map(tile => tile.margin).min()
-  deck = tiles.sorted_by(tile => (-tile.margin, -tile.outer_height()))
+  deck = tiles.sorted_by(tile => (-fixed_height(tile), -tile.outer_height()))
   var hands = List<List<Tile>>(), widths = List<Int>(), rest = List<Tile>()
   for at, tile in deck {
     invariant is_permutation(gathered(hands) + rest, deck[..at])
@@ -146,7 +147,7 @@ fn pack(tiles: [Tile], width: Length) -> List<List<Tile>>? {
       proof dealing_adds_one(hands, row, tile)
       hands[row].push(tile)
       widths[row] += tile.outer_width()
-    } else if tile.margin > least_margin and tile.outer_width() <= width {
+    } else if fixed_height(tile) > 2 * least_margin and tile.outer_width() <= width {
       hands.push([tile])
       widths.push(tile.outer_width())
     } else {
@@ -155,6 +156,11 @@ fn pack(tiles: [Tile], width: Length) -> List<List<Tile>>? {
   }
 
   hands + try deal_tier(rest, width, :shortest)
+}
+
+// The height that a tile needs apart from what its weight gives it.
+fn fixed_height(tile: Tile) -> Int {
+  if tile.size.is_raised { tile.outer_height() } else { 2 * tile.margin }
 }
 
 fn is_wide(tile: Tile) -> Bool { tile.crop.width >= 2 * tile.crop.height }

@@ -85,3 +85,12 @@ test "marks that are left over from packed rows are still dealt evenly" {
   wall = arrange(marks, Frame { width: 420, height: 399 })
   expect rows_of(wall).map(row => row.size) == [2, 8, 7]
 }
+
+test "raised marks share a row, before a wall is refused or shrinks to specks" {
+  tall = Mark { grid: block(1, 1), least_height: 200 }
+  wide = Mark { grid: block(4, 1), least_height: each(0, 40) }
+  wall =
+    arrange([tall, wide, tall, wide], Frame { width: 400, height: 250 }, Options { gap_percent: 0 })
+  expect rows_of(wall) == [[0, 2], [1, 3]]
+  expect wall.map(placed => placed.rect.height) == [200, 200, 50, 50]
+}
