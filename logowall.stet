@@ -23,7 +23,8 @@ pub data Mark {
   // A lower number is a higher tier. Only the order of the numbers matters.
   tier: Int = 1,
   clear_space: ClearSpace = :units(0),
-  // The least height of the mark's trimmed ink on the wall, in the frame's units.
+  // The least height of the mark's trimmed ink on the wall, in the frame's units. Identical artwork
+  // in one tier gets one size, so it all goes by the greatest of its least heights.
   least_height: Length = 0,
 }
 
@@ -98,7 +99,7 @@ pub data Placement {
   clear_space: Length,
   // This is set if the mark is as large as a size limit allows.
   held_back: HeldBack?,
-  // Whether the mark is larger than its weight would make it, to meet a least height.
+  // Whether the mark is larger than its weight would make it, to meet its least height or a twin's.
   is_raised: Bool = false,
 }
 

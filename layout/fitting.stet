@@ -9,6 +9,7 @@ import ./rules
 import ./shortfalls
 import ./sizing
 import ./tiles { Measured, Tile }
+import ./twins
 import ./wrapping
 
 // The search counts scales in steps, as finely as an F64 can. At the last step, a solid square is
@@ -52,7 +53,8 @@ pub fn largest_wall(marks: [Mark], frame: Frame, plan: Plan, options: Options) -
   }
 
   proof columns_match(marks, measured)
-  best = best_fit(measured, frame, plan, options) else fail SectionProblem.no_room
+  matched = twins.sharing_least_heights(measured, marks)
+  best = best_fit(matched, frame, plan, options) else fail SectionProblem.no_room
   placements = shortfalls.filled_in(best.wall.placements, measured, options)
   proof shortfalls_keep_rules(best.wall.placements, placements, measured, frame, options)
   proof shortfalls_keep_plan(best.wall, placements, marks, measured, frame, plan)

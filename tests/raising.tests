@@ -5,7 +5,7 @@ import logowall {
   TierOptions, arrange, arrange_sections,
 }
 import random
-import ../layout/samples { Border, block, bordered }
+import ../layout/samples { Border, block, bordered, sketch }
 
 const gapless = Options { gap_percent: 0 }
 const square = solid(1, 1)
@@ -149,4 +149,27 @@ test "least heights that a wall already meets change nothing" (seed: u64) {
 
     expect arrange_sections(marks, frame, plan, options) == wall
   }
+}
+
+test "twins are raised together, to the greatest of their least heights" {
+  marks = [solid(16, 1, each(0, 30)), square, padded(solid(16, 1, 40))]
+  wall = arrange(each(marks, marks.reversed()), Frame { width: 1_380, height: 100 }, gapless)
+  expect sizes(wall) == [(640, 40, true), (100, 100, false), (640, 40, true)]
+}
+
+test "a least height isn't shared with another tier, or with other artwork that measures the same" {
+  plus = Mark { grid: sketch([".#.", "#.#", ".#."]), least_height: 200 }
+  cross = Mark { grid: sketch(["#.#", "...", "#.#"]) }
+  lower = Mark { grid: plus.grid, tier: 2 }
+  options = Options { ..gapless, tier_percent: 100 }
+  expect sizes(arrange([plus, cross, lower], Frame { width: 300, height: 300 }, options))
+    == [(200, 200, true), (100, 100, false), (100, 100, false)]
+}
+
+test "twins that can't both be raised have no room" {
+  expect arrange([solid(1, 1, 201), square], card, gapless) fails :no_room
+}
+
+test "of two twins, the one that asked for more than the limits allow is named" {
+  expect arrange([solid(16, 1), solid(16, 1, 26)], roomy, narrow) fails :too_thin(1)
 }
