@@ -79,7 +79,8 @@ pub type Limit = max_width | max_height
 pub data HeldBack {
   limit: Limit,
   // How much of the size that would match its tier the mark lacks, rounded up. That goes by the
-  // tier's median mark as it's drawn, so this is 0 if the tier hasn't outgrown the mark.
+  // tier's median mark as it's drawn, so this is 0 if the tier hasn't outgrown the mark. A
+  // raised mark counts at the size that its weight would have given it.
   shortfall_percent: Percent,
 }
 

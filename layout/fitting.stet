@@ -17,6 +17,8 @@ import ./wrapping
 const steps_per_unit = 1 << 23
 const last_step = 1 << 53
 
+fn scale_at(step: Int) -> F64 { F64(step) / F64(steps_per_unit) }
+
 // A wall that fits the frame, with the step and the rows that it was made from.
 data Fit { step: Int, stack: List<Row>, wall: Wall }
 
@@ -55,7 +57,9 @@ pub fn largest_wall(marks: [Mark], frame: Frame, plan: Plan, options: Options) -
   proof columns_match(marks, measured)
   matched = twins.sharing_least_heights(measured, marks)
   best = best_fit(matched, frame, plan, options) else fail SectionProblem.no_room
-  placements = shortfalls.filled_in(best.wall.placements, measured, options)
+  unraised = tiles.at_scale(without_least_heights(measured), scale_at(best.step), plan, options)
+    else panic("no mark is larger without its least height")
+  placements = shortfalls.filled_in(best.wall.placements, unraised, measured, options)
   proof shortfalls_keep_rules(best.wall.placements, placements, measured, frame, options)
   proof shortfalls_keep_plan(best.wall, placements, marks, measured, frame, plan)
   Wall { ..best.wall, placements }
@@ -179,7 +183,7 @@ fn fit_at(
     result is not none
   }
 
-  sized = try tiles.at_scale(measured, F64(step) / F64(steps_per_unit), plan, options)
+  sized = try tiles.at_scale(measured, scale_at(step), plan, options)
   proof if step == 0 { bare_tiles_fit(sized, measured) }
   if not is_fair(sized) { return none }
   dealt = match dealing {

@@ -1,20 +1,31 @@
 // Says how far each mark that's held back falls short of its tier.
 //
 // This goes by the sizes on the finished wall. The search's scale won't do, since the rest of a
-// tier may have been rounded down from it to just the size of the mark that's held back.
+// tier may have been rounded down from it to just the size of the mark that's held back. But a
+// raised mark counts at the size that its weight gave it, so that no other falls short on its
+// account.
 
-import ../logowall { HeldBack, Options, Percent, Placement }
+import ../logowall { HeldBack, Length, Options, Percent, Placement }
 import ./sizing
-import ./tiles { Measured }
+import ./tiles { Measured, Tile }
 
-pub fn filled_in(wall: [Placement], marks: [Measured], options: Options) -> List<Placement> {
+// `unraised` has each mark's tile at the wall's scale, as it would be with no least height.
+pub fn filled_in(
+  wall: [Placement],
+  unraised: [Tile],
+  marks: [Measured],
+  options: Options,
+) -> List<Placement> {
   claim is_same_wall(wall, result)
 
-  weights = wall.map(placed => weight(placed, marks[placed.mark], options))
-  medians = median_by_tier(wall.map(placed => marks[placed.mark].tier), weights)
+  weights =
+    unraised.map(tile => weight(tile.size.width, tile.size.height, marks[tile.mark], options))
+  medians = median_by_tier(unraised.map(tile => tile.tier), weights)
   List.filled_by(wall.size, at => {
     placed = wall[at]
-    shortfall_percent = shortfall(weights[at], medians[marks[placed.mark].tier])
+    mark = marks[placed.mark]
+    drawn = weight(placed.rect.width, placed.rect.height, mark, options)
+    shortfall_percent = shortfall(drawn, medians[mark.tier])
     Placement {
       ..placed,
       held_back: placed.held_back.map(held => HeldBack { ..held, shortfall_percent }),
@@ -22,8 +33,8 @@ pub fn filled_in(wall: [Placement], marks: [Measured], options: Options) -> List
   })
 }
 
-fn weight(placed: Placement, mark: Measured, options: Options) -> F64 {
-  sizing.prominence_of(F64(placed.rect.width * placed.rect.height), mark.shape, options.ink_percent)
+fn weight(width: Length, height: Length, mark: Measured, options: Options) -> F64 {
+  sizing.prominence_of(F64(width * height), mark.shape, options.ink_percent)
 }
 
 // Limits cut only a minority of a tier, so they don't drag its median down.

@@ -173,3 +173,26 @@ test "twins that can't both be raised have no room" {
 test "of two twins, the one that asked for more than the limits allow is named" {
   expect arrange([solid(16, 1), solid(16, 1, 26)], roomy, narrow) fails :too_thin(1)
 }
+
+test "a mark at its limit isn't said to fall short of marks that were raised" {
+  marks = [square, solid(16, 1, 40), solid(25, 1, 40), solid(1, 1, tier: 2)]
+  options = Options { ..gapless, tier_percent: 100, max_height: 100 }
+  wall = arrange(marks, roomy, options)
+  expect sizes(wall) == [(100, 100, false), (640, 40, true), (1_000, 40, true), (100, 100, false)]
+  at_limit = HeldBack { limit: :max_height, shortfall_percent: 0 }
+  expect held_back(wall) == [at_limit, none, none, at_limit]
+}
+
+test "a mark still falls short of what its tier weighs without being raised" {
+  marks = [square, solid(16, 1, 40), solid(25, 1, 40), solid(16, 1, tier: 2)]
+  options = Options { ..gapless, tier_percent: 100, max_height: 50 }
+  wall = arrange(marks, Frame { width: 1_000, height: 115 }, options)
+  expect sizes(wall) == [(50, 50, false), (640, 40, true), (1_000, 40, true), (400, 25, false)]
+  expect held_back(wall)[0] == HeldBack { limit: :max_height, shortfall_percent: 50 }
+}
+
+test "a mark that's raised to a limit is flagged, with no shortfall" {
+  wall = arrange([square, solid(16, 1, 25)], Frame { width: 1_000, height: 50 }, narrow)
+  expect sizes(wall) == [(50, 50, false), (400, 25, true)]
+  expect held_back(wall) == [none, HeldBack { limit: :max_width, shortfall_percent: 0 }]
+}
