@@ -13,6 +13,10 @@ fn check_wall(marks: [Mark], frame: Frame, plan: Plan = Plan {}) {
     100 * wall.sum(each => each.rect.width * each.rect.height) / (frame.width * frame.height)
   Console.print("{wall.size} marks cover {percent}% of the frame")
   if wall.size != marks.size { panic("a mark is missing") }
+  if wall.any(each => each.rect.height < marks[each.mark].least_height) {
+    panic("a mark is too short")
+  }
+
   if percent < 20 { panic("the frame is mostly empty") }
 
   ordered = wall.map(each => each.mark).filter(at => plan.for_tier(marks[at].tier).keeps_order)
@@ -30,6 +34,9 @@ fn main() {
   spaced = List.filled_by(many.size, n => Mark { ..many[n], clear_space: :units(n % 50) })
   check_wall(spaced, Frame { width: 40_000, height: 20_000 })
 
+  raised = List.filled_by(many.size, n => Mark { ..many[n], least_height: n % 150 })
+  check_wall(raised, Frame { width: 40_000, height: 20_000 })
+
   // A poster has few rows to choose among, and a page that scrolls has thousands.
   one_tier = many.map(mark => Mark { ..mark, tier: 1 })
   in_order = Plan { tiers: Map.of_pairs([(1, TierOptions { keeps_order: true })]) }
@@ -38,4 +45,8 @@ fn main() {
 
   detailed = List.filled_by(6, n => Mark { grid: block(4_096, 4_096 / (n + 1), 255) })
   check_wall(detailed, Frame { width: 1_920, height: 1_080 })
+  check_wall(detailed.map(mark => Mark { ..mark, least_height: 150 }), Frame {
+    width: 1_920,
+    height: 1_080,
+  })
 }

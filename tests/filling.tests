@@ -120,3 +120,13 @@ test "no mark is smaller in a larger frame" (seed: u64) {
     before = wall
   }
 }
+
+test "a wall with least heights fills its frame too" (seed: u64) {
+  var rng = random.new(seed)
+  for _ in 0..5 {
+    marks = drawn_marks(edit rng, 0).map(mark => Mark { ..mark, least_height: rng.below(75) })
+    frame = drawn_frame(edit rng)
+    options = Options { gap_percent: u16(50 * rng.below(3)) }
+    expect not has_room_to_grow(arrange(marks, frame, options), frame, options)
+  }
+}

@@ -48,3 +48,20 @@ test "equal clear spaces are refused exactly when they can't fit" (
     expect arrange(marks, frame) fails :no_room
   }
 }
+
+test "equal least heights are refused exactly when they can't fit" (
+  tiers: List<Tier>,
+  least_height: Side,
+  width: Extent,
+  height: Extent,
+) {
+  marks = tiers.map(tier => Mark { grid: block(2, 1), tier, least_height })
+  frame = Frame { width: 3 * width, height: 2 * height }
+  columns = frame.width / (2 * least_height)
+  row_count = [1, 2, 3].sum(tier => tiers.count(each => each == tier).ceil_div(max(columns, 1)))
+  if marks.is_empty() or (columns > 0 and least_height * row_count <= frame.height) {
+    expect arrange(marks, frame).all(placed => placed.rect.height >= least_height)
+  } else {
+    expect arrange(marks, frame) fails :no_room
+  }
+}

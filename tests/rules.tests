@@ -63,6 +63,7 @@ fn expect_rules(marks: [Mark], frame: Frame, wall: [Placement]) {
     crop = placed.crop
     stretch = rect.width * crop.height - rect.height * crop.width
     expect 2 * stretch.abs() <= min(crop.width, crop.height)
+    expect rect.height >= mark.least_height
 
     ink = drawn(mark.grid, placed)
     expect (ink.x - F64(placed.ink_center.x)).abs() < 0.501
@@ -383,4 +384,76 @@ test "headings and spaces leave the marks as large as in a frame that's that muc
   plain = arrange(marks, Frame { ..poster, height: poster.height - taken })
   expect wall.placements.map(placed => (placed.mark, placed.row, placed.rect.x, placed.rect.width))
     == plain.map(placed => (placed.mark, placed.row, placed.rect.x, placed.rect.width))
+}
+
+// The height that a mark would have if it were this thick, before rounding.
+fn height_at(thickness: Int, crop: Rect) -> F64 {
+  F64(thickness * crop.height) / F64(min(crop.width, crop.height))
+}
+
+test "a mark is raised just far enough, and only if its weight leaves it too short" (
+  sponsors: List<Sponsor>,
+  heights: [Extent; 3],
+  settings: [Setting; 3],
+) {
+  // Each tier gets a square that asks for nothing, to show what the tier weighs.
+  gauges = [1, 2, 3].map(tier => Mark { grid: samples.block(17, 17), tier })
+
+  // So that no twin has a greater least height, each tier has just one.
+  marks = gauges + sponsors.first_items(12)
+    .map(sponsor => Mark { ..sponsor.mark(), least_height: heights[sponsor.tier - 1] })
+
+  frame = Frame { width: 350_000, height: 550_000 }
+  plan = plan_of(settings, 0)
+  wall = arrange_sections(marks, frame, plan)
+  expect_rules(marks, frame, wall.placements)
+  expect_sections(marks, frame, plan, wall)
+
+  listed = wall.placements.sorted_by(placed => placed.mark)
+  for placed in listed {
+    mark = marks[placed.mark]
+    gauge = listed[mark.tier - 1]
+    ratio = prominence(mark.grid, placed, 50) / F64(gauge.rect.height)
+    expect ratio > 1.0 - rounding(placed) - rounding(gauge)
+    if placed.is_raised {
+      thinner = min(placed.rect.width, placed.rect.height) - 1
+      expect height_at(thinner, placed.crop).round() < F64(mark.least_height)
+    } else {
+      expect ratio < 1.0 + rounding(placed) + rounding(gauge)
+    }
+  }
+}
+
+test "a twin with another border and least height gets the same size" (
+  sponsor: Sponsor,
+  border: Border,
+  heights: [Extent; 2],
+) {
+  marks = [
+    Mark { ..sponsor.mark(), least_height: heights[0] },
+    Mark { ..Sponsor { ..sponsor, border }.mark(), least_height: heights[1] },
+    Mark { grid: samples.block(1, 1), tier: 0 },
+  ]
+
+  wall = arrange(marks, poster, Options { tier_percent: 1 })
+  expect_rules(marks, poster, wall)
+  expect (wall[1].rect.width, wall[1].rect.height) == (wall[2].rect.width, wall[2].rect.height)
+}
+
+test "extreme least heights are refused or keep the rules" (
+  entries: List<(Sponsor, logowall.Length)>,
+  settings: [Setting; 3],
+  frame: Frame,
+  options: Options,
+) {
+  marks = entries.map(((sponsor, least_height)) => Mark { ..sponsor.mark(), least_height })
+  plan = plan_of(settings, 0)
+  wall = arrange_sections(marks, frame, plan, options) catch :no_room
+      | :too_thin(_)
+      | :heading_too_wide(_) {
+    return
+  }
+
+  expect_rules(marks, frame, wall.placements)
+  expect_sections(marks, frame, plan, wall)
 }
