@@ -178,6 +178,8 @@ export fn arrange(marks: [Mark], frame: Frame, options: Options = Options {}) ->
   claim if succeeds { rules.has_true_centers(result, marks) }
   claim if succeeds { rules.keeps_limits(result, options) }
   claim if succeeds { rules.has_true_flags(result, options) }
+  claim if succeeds { rules.keeps_least_heights(result, marks) }
+  claim if succeeds { rules.raises_no_further(result, marks) }
 
   claim if fails :wrong_cell_count(at) { rules.is_first_ragged(marks, at) }
   claim if fails :no_ink(at) { rules.is_first_blank(marks, at) }
@@ -185,7 +187,7 @@ export fn arrange(marks: [Mark], frame: Frame, options: Options = Options {}) ->
   claim if fails :no_room { not rules.fit_in_a_column(marks, frame) }
   claim if fails :too_thin(at) { rules.blames_limits_first(marks, at, options) }
   claim if fails :too_thin(at) {
-    rules.is_ruled_out(marks[at].grid, options)
+    rules.is_ruled_out(marks[at], options)
       or rules.is_too_thin(fitting.largest_wall(marks, frame, Plan {}, options).placements, at)
   }
 
@@ -233,7 +235,7 @@ export fn arrange_sections(
   claim if fails :no_room { not rules.fit_with_sections(marks, frame, plan) }
   claim if fails :too_thin(at) { rules.blames_limits_first(marks, at, options) }
   claim if fails :too_thin(at) {
-    rules.is_ruled_out(marks[at].grid, options)
+    rules.is_ruled_out(marks[at], options)
       or rules.is_too_thin(fitting.largest_wall(marks, frame, plan, options).placements, at)
   }
 

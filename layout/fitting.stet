@@ -38,7 +38,9 @@ pub fn largest_wall(marks: [Mark], frame: Frame, plan: Plan, options: Options) -
   claim if fails :heading_too_wide(tier) { rules.is_first_too_wide(marks, tier, frame, plan) }
   claim if fails :no_room { not rules.fit_with_sections(marks, frame, plan) }
   claim if fails :too_thin(at) {
-    marks.get(at) is some(mark) and rules.is_ruled_out(mark.grid, options)
+    marks.get(at) is some(mark)
+      and rules.is_ruled_out(mark, options)
+      and rules.none_is_ruled_out(marks[..at], options)
   }
 
   measured = tiles.measure_all(marks)
@@ -54,14 +56,16 @@ pub fn largest_wall(marks: [Mark], frame: Frame, plan: Plan, options: Options) -
     fail SectionProblem.heading_too_wide(tier)
   }
 
-  proof columns_match(marks, measured)
   matched = twins.sharing_least_heights(measured, marks)
+  proof twins_are_allowed(marks, measured, matched, options)
+  proof columns_match(marks, measured, matched)
   best = best_fit(matched, frame, plan, options) else fail SectionProblem.no_room
   unraised = tiles.at_scale(without_least_heights(measured), scale_at(best.step), plan, options)
     else panic("no mark is larger without its least height")
   placements = shortfalls.filled_in(best.wall.placements, unraised, measured, options)
-  proof shortfalls_keep_rules(best.wall.placements, placements, measured, frame, options)
-  proof shortfalls_keep_plan(best.wall, placements, marks, measured, frame, plan)
+  proof shortfalls_keep_rules(best.wall.placements, placements, matched, frame, options)
+  proof marks_keep_rules(placements, marks, measured, matched, frame, options)
+  proof shortfalls_keep_plan(best.wall, placements, marks, measured, matched, frame, plan)
   Wall { ..best.wall, placements }
 }
 
@@ -74,13 +78,14 @@ fn has_wide_heading(tier: Int, frame: Frame, plan: Plan) -> Bool {
 fn best_fit(measured: [Measured], frame: Frame, plan: Plan, options: Options) -> Fit? {
   proved require are_in_order(measured)
   claim if result is some(fit) { is_sound(fit, measured, frame, plan, options) }
-  claim if fit_in_a_column(measured, frame, plan) { result is not none }
+  claim if fit_in_a_column(measured, frame, plan, options) { result is not none }
 
   if measured.any(mark => mark.least_height > 0)
       and balanced_or_packed(without_least_heights(measured), frame, plan, options) is some(fit)
       and fit.wall.placements.all(
         placed => placed.rect.height >= measured[placed.mark].least_height
       ) {
+    proof tall_enough_is_sound(fit, without_least_heights(measured), measured, frame, plan, options)
     return fit
   }
 
@@ -88,6 +93,8 @@ fn best_fit(measured: [Measured], frame: Frame, plan: Plan, options: Options) ->
 }
 
 fn without_least_heights(measured: [Measured]) -> List<Measured> {
+  claim tiles.are_alike(result, measured) and result.all(mark => mark.least_height == 0)
+
   measured.map(mark => Measured { ..mark, least_height: 0 })
 }
 
@@ -96,7 +103,7 @@ fn without_least_heights(measured: [Measured]) -> List<Measured> {
 fn balanced_or_packed(measured: [Measured], frame: Frame, plan: Plan, options: Options) -> Fit? {
   proved require are_in_order(measured)
   claim if result is some(fit) { is_sound(fit, measured, frame, plan, options) }
-  claim if fit_in_a_column(measured, frame, plan) { result is not none }
+  claim if fit_in_a_column(measured, frame, plan, options) { result is not none }
 
   balanced = largest_fit(:shortest, measured, frame, plan, options)
   if not measured.any(has_fixed_needs) { return balanced }
@@ -124,7 +131,7 @@ pub fn has_vanished(placed: Placement) -> Bool { placed.rect.width == 0 or place
 fn largest_fit(aim: Aim, measured: [Measured], frame: Frame, plan: Plan, options: Options) -> Fit? {
   proved require are_in_order(measured)
   claim if result is some(fit) { is_sound(fit, measured, frame, plan, options) }
-  claim if fit_in_a_column(measured, frame, plan) { result is not none }
+  claim if fit_in_a_column(measured, frame, plan, options) { result is not none }
 
   smallest = try fit_at(0, :afresh(aim), measured, frame, plan, options)
   largest = grown(smallest, :afresh(aim), measured, frame, plan, options)
@@ -179,12 +186,16 @@ fn fit_at(
 ) -> Fit? {
   proved require can_deal(dealing, measured, plan)
   claim if result is some(fit) { is_sound(fit, measured, frame, plan, options) }
-  claim if step == 0 and dealing is :afresh(_) and fit_in_a_column(measured, frame, plan) {
+  claim if step == 0 and dealing is :afresh(_) and fit_in_a_column(measured, frame, plan, options) {
     result is not none
   }
 
+  proof column_has_room_for_each(measured, frame, plan, options)
   sized = try tiles.at_scale(measured, scale_at(step), plan, options)
-  proof if step == 0 { bare_tiles_fit(sized, measured) }
+  proof if step == 0 and fit_in_a_column(measured, frame, plan, options) {
+    bare_tiles_fit(sized, measured)
+  }
+
   if not is_fair(sized) { return none }
   dealt = match dealing {
     :afresh(aim) => try rows.form(sized, frame.width, aim, plan)

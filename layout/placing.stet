@@ -164,6 +164,7 @@ pub spec fn shows(placed: Placement, tile: Tile) -> Bool {
     and placed.rect.width == tile.size.width
     and placed.rect.height == tile.size.height
     and placed.held_back?.limit == tile.size.limit
+    and placed.is_raised == tile.size.is_raised
     and placed.ink_center.x == placed.rect.x + tile.center_x
     and placed.ink_center.y == placed.rect.y + tile.center_y
 }

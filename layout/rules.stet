@@ -36,6 +36,40 @@ pub spec fn is_trimmed(grid: Grid, crop: Rect) -> Bool {
   holds_all and edges_have_ink(grid, crop.x, crop.y, right, bottom)
 }
 
+// The crop that `is_trimmed` allows, if the grid has ink.
+pub spec fn crop_of(grid: Grid) -> Rect {
+  columns = range_list(0, grid.width)
+  lines = range_list(0, grid.height)
+  x = columns.find_where(at => column_has_ink(grid, at)) else 0
+  y = lines.find_where(at => row_has_ink(grid, at)) else 0
+  right = columns.find_last_where(at => column_has_ink(grid, at)) else -1
+  bottom = lines.find_last_where(at => row_has_ink(grid, at)) else -1
+  Rect { x, y, width: right + 1 - x, height: bottom + 1 - y }
+}
+
+pub proof fn has_one_crop(grid: Grid, crop: Rect) {
+  require is_trimmed(grid, crop)
+  claim crop == crop_of(grid)
+
+  columns = range_list(0, grid.width)
+  lines = range_list(0, grid.height)
+  prove every x in 0..grid.width {
+    if column_has_ink(grid, x) { crop.x <= x < crop.x + crop.width }
+  }
+
+  prove every y in 0..grid.height {
+    if row_has_ink(grid, y) { crop.y <= y < crop.y + crop.height }
+  }
+
+  prove columns[crop.x] == crop.x and lines[crop.y] == crop.y
+  prove columns[crop.x + crop.width - 1] == crop.x + crop.width - 1
+  prove lines[crop.y + crop.height - 1] == crop.y + crop.height - 1
+  prove columns.find_where(at => column_has_ink(grid, at)) == crop.x
+  prove lines.find_where(at => row_has_ink(grid, at)) == crop.y
+  prove columns.find_last_where(at => column_has_ink(grid, at)) == crop.x + crop.width - 1
+  prove lines.find_last_where(at => row_has_ink(grid, at)) == crop.y + crop.height - 1
+}
+
 // The cells in the first `rows` rows of a crop.
 pub spec fn cells_in(grid: Grid, crop: Rect, rows: Int) -> [u8] {
   if rows <= 0 { return [] }
@@ -50,6 +84,25 @@ pub spec fn is_same_artwork(a: Grid, a_crop: Rect, b: Grid, b_crop: Rect) -> Boo
   a_crop.width == b_crop.width
     and a_crop.height == b_crop.height
     and cells_in(a, a_crop, a_crop.height) == cells_in(b, b_crop, b_crop.height)
+}
+
+pub spec fn are_twins(a: Mark, b: Mark) -> Bool {
+  a.tier == b.tier and is_same_artwork(a.grid, crop_of(a.grid), b.grid, crop_of(b.grid))
+}
+
+// The greatest least height among a mark's twins, of which it's one.
+pub spec fn shared_least_height(mark: Mark, marks: [Mark]) -> Int {
+  claim result >= 0
+  claim every other in marks {
+    if are_twins(mark, other) { other.least_height <= result }
+  }
+
+  claim result == 0
+    or any other in marks { are_twins(mark, other) and other.least_height == result }
+
+  last = marks.last() else return 0
+  earlier = shared_least_height(mark, marks[..marks.size - 1])
+  if are_twins(mark, last) { max(earlier, last.least_height) } else { earlier }
 }
 
 // The ink in `count` cells of one row, from the cell at `start`.
@@ -87,6 +140,26 @@ pub spec fn is_in_proportion(width: Int, height: Int, ink_width: Int, ink_height
   tolerance = min(ink_width, ink_height)
   stretch = 2 * (width * ink_height - height * ink_width)
   stretch <= tolerance and -stretch <= tolerance
+}
+
+// How long `cells` of the ink are, to the nearest unit, if it's drawn with its short side this
+// long.
+pub spec fn drawn_length(cells: Int, thickness: Int, ink_width: Int, ink_height: Int) -> Int {
+  short = min(ink_width, ink_height)
+  if short > 0 { (2 * thickness * cells + short) / (2 * short) } else { 0 }
+}
+
+// The least thickness at which ink is drawn at least this tall.
+pub spec fn least_thickness(height: Int, ink_width: Int, ink_height: Int) -> Int {
+  claim result >= 0
+  claim if height > 0 and ink_width > 0 and ink_height > 0 {
+    drawn_length(ink_height, result - 1, ink_width, ink_height)
+      < height
+      <= drawn_length(ink_height, result, ink_width, ink_height)
+  }
+
+  short = min(ink_width, ink_height)
+  if height > 0 and short > 0 { ((2 * height - 1) * short).ceil_div(2 * ink_height) } else { 0 }
 }
 
 pub spec fn is_within_limits(width: Int, height: Int, options: Options) -> Bool {
@@ -257,6 +330,22 @@ pub spec fn has_true_flags(wall: [Placement], options: Options) -> Bool {
   }
 }
 
+pub spec fn keeps_least_heights(wall: [Placement], marks: [Mark]) -> Bool {
+  every placed in wall {
+    marks.get(placed.mark) is some(mark) and placed.rect.height >= mark.least_height
+  }
+}
+
+// A raised mark has the smallest size that's tall enough for it and its twins.
+pub spec fn raises_no_further(wall: [Placement], marks: [Mark]) -> Bool {
+  every placed in wall {
+    if placed.is_raised and marks.get(placed.mark) is some(mark) {
+      min(placed.rect.width, placed.rect.height)
+        == least_thickness(shared_least_height(mark, marks), placed.crop.width, placed.crop.height)
+    }
+  }
+}
+
 pub spec fn all_hold(wall: [Placement], marks: [Mark], frame: Frame, options: Options) -> Bool {
   has_each_mark_once(wall, marks)
     and keeps_artwork(wall, marks)
@@ -267,6 +356,8 @@ pub spec fn all_hold(wall: [Placement], marks: [Mark], frame: Frame, options: Op
     and is_in_rows(wall)
     and keeps_limits(wall, options)
     and has_true_flags(wall, options)
+    and keeps_least_heights(wall, marks)
+    and raises_no_further(wall, marks)
 }
 
 // These are about sections.
@@ -384,18 +475,27 @@ pub spec fn is_first_blank(marks: [Mark], at: Int) -> Bool {
     and are_drawable(marks[..at])
 }
 
-// Even at one unit thick, the ink would exceed a limit.
-pub spec fn is_ruled_out(grid: Grid, options: Options) -> Bool {
-  any crop: Rect {
-    is_trimmed(grid, crop) and would_exceed_any(1, crop.width, crop.height, options)
-  }
+// Even at the least whole thickness that shows it and is tall enough, the ink would exceed a limit.
+pub spec fn exceeds_limits(
+  least_height: Int,
+  ink_width: Int,
+  ink_height: Int,
+  options: Options,
+) -> Bool {
+  thickness = max(1, least_thickness(least_height, ink_width, ink_height))
+  would_exceed_any(thickness, ink_width, ink_height, options)
 }
 
-// `too_thin` names a mark, and if the limits rule out any, it's one of those.
+pub spec fn is_ruled_out(mark: Mark, options: Options) -> Bool {
+  crop = crop_of(mark.grid)
+  exceeds_limits(mark.least_height, crop.width, crop.height, options)
+}
+
+// `too_thin` names a mark, and if the limits rule out any, it's the first of those.
 pub spec fn blames_limits_first(marks: [Mark], at: Int, options: Options) -> Bool {
   marks.get(at) is some(named)
-    and if any mark in marks { is_ruled_out(mark.grid, options) } {
-      is_ruled_out(named.grid, options)
+    and if any mark in marks { is_ruled_out(mark, options) } {
+      is_ruled_out(named, options) and none_is_ruled_out(marks[..at], options)
     }
 }
 
@@ -405,17 +505,39 @@ pub spec fn is_too_thin(wall: [Placement], mark: Int) -> Bool {
   }
 }
 
-// The width and height of a mark that has shrunk to nothing, with its clear space.
-pub spec fn least_extent(clear_space: ClearSpace) -> Int {
-  claim result >= 0
+// The width and height of a mark with its clear space.
+pub spec data Extent { width: Int, height: Int }
 
-  if clear_space is :units(units) { 2 * units } else { 0 }
+// That of a mark that has shrunk to its least height, which may be to nothing.
+pub spec fn least_extent(
+  clear_space: ClearSpace,
+  least_height: Int,
+  ink_width: Int,
+  ink_height: Int,
+) -> Extent {
+  claim result.height >= 0
+
+  thickness = least_thickness(least_height, ink_width, ink_height)
+  width = drawn_length(ink_width, thickness, ink_width, ink_height)
+  height = drawn_length(ink_height, thickness, ink_width, ink_height)
+  clear = match clear_space {
+    :units(units) => Int(units)
+    :percent_of_height(percent) => (height * percent).ceil_div(100)
+  }
+
+  Extent { width: width + 2 * clear, height: height + 2 * clear }
 }
 
-// The clear spaces that were given in units would fit in the frame, one above another.
+pub spec fn extent_among(mark: Mark, marks: [Mark]) -> Extent {
+  crop = crop_of(mark.grid)
+  least_extent(mark.clear_space, shared_least_height(mark, marks), crop.width, crop.height)
+}
+
+// The marks would fit in the frame one above another, at their least heights and with their clear
+// spaces.
 pub spec fn fit_in_a_column(marks: [Mark], frame: Frame) -> Bool {
-  (every mark in marks { least_extent(mark.clear_space) <= frame.width })
-    and marks.sum(mark => least_extent(mark.clear_space)) <= frame.height
+  (every mark in marks { extent_among(mark, marks).width <= frame.width })
+    and marks.sum(mark => extent_among(mark, marks).height) <= frame.height
 }
 
 // The height of these tiers' headings, and of the spaces between their sections.
@@ -426,8 +548,8 @@ pub spec fn reserved_height(tiers: [Int], plan: Plan) -> Int {
 
 // They'd fit that way along with the headings and the spaces.
 pub spec fn fit_with_sections(marks: [Mark], frame: Frame, plan: Plan) -> Bool {
-  (every mark in marks { least_extent(mark.clear_space) <= frame.width })
-    and marks.sum(mark => least_extent(mark.clear_space)) + reserved_height(tiers_of(marks), plan)
+  (every mark in marks { extent_among(mark, marks).width <= frame.width })
+    and marks.sum(mark => extent_among(mark, marks).height) + reserved_height(tiers_of(marks), plan)
       <= frame.height
 }
 
@@ -449,5 +571,5 @@ pub spec fn is_first_too_wide(marks: [Mark], tier: Int, frame: Frame, plan: Plan
 }
 
 pub spec fn none_is_ruled_out(marks: [Mark], options: Options) -> Bool {
-  every mark in marks { not is_ruled_out(mark.grid, options) }
+  every mark in marks { not is_ruled_out(mark, options) }
 }

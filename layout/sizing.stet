@@ -30,9 +30,21 @@ pub fn size_for(
       and is_flagged_right(size, shape, options)
   }
 
-  claim if prominence == 0.0 {
-    result is some(size) and size.width == 0 and size.height == 0 and not size.is_cut
+  claim if result is some(size) and allows(shape, least_height, options) {
+    is_raised_right(size.width, size.height, size.is_raised, shape, least_height)
   }
+
+  spec thickness = rules.least_thickness(least_height, shape.width, shape.height)
+  spec width = rules.drawn_length(shape.width, thickness, shape.width, shape.height)
+  spec height = rules.drawn_length(shape.height, thickness, shape.width, shape.height)
+
+  claim if prominence == 0.0
+      and allows(shape, least_height, options)
+      and max(width, height) <= max_length {
+    result is some(size) and size.width == width and size.height == height and not size.is_cut
+  }
+
+  claim if result is some(size) and least_height == 0 { not size.is_raised }
 
   ideal = prominence / prominence_per_unit(shape, options.ink_percent)
 
@@ -56,7 +68,7 @@ pub fn size_for(
 // Whether the limits leave a shape less than one unit thick, or below its least height, in any
 // frame.
 pub fn is_ruled_out(shape: Shape, least_height: Length, options: Options) -> Bool {
-  claim result == rules.would_exceed_any(1, shape.width, shape.height, options)
+  claim result == not allows(shape, least_height, options)
 
   tightest_cap(shape, options) is some(cap)
     and cap.short_side < max(1, least_short_side(shape, least_height))
@@ -64,6 +76,8 @@ pub fn is_ruled_out(shape: Shape, least_height: Length, options: Options) -> Boo
 
 // The shortest that a shape's short side can be, if the shape is to be this tall.
 fn least_short_side(shape: Shape, height: Length) -> Int {
+  claim result == rules.least_thickness(height, shape.width, shape.height)
+
   if height == 0 { 0 } else { longest_short_side(shape, shape.height, height - 1) + 1 }
 }
 
@@ -117,6 +131,12 @@ fn scaled(shape: Shape, short: Length) -> Sizing? {
       and min(size.width, size.height) == short
   }
 
+  spec width = rules.drawn_length(shape.width, short, shape.width, shape.height)
+  spec height = rules.drawn_length(shape.height, short, shape.width, shape.height)
+
+  claim (result is not none) == (max(width, height) <= max_length)
+  claim if result is some(size) { size.width == width and size.height == height }
+
   rounded = (2 * short * shape.long_side() + shape.short_side()) / (2 * shape.short_side())
   long = try Length.of(rounded)
   if shape.width >= shape.height {
@@ -128,6 +148,42 @@ fn scaled(shape: Shape, short: Length) -> Sizing? {
 
 pub spec fn is_flagged_right(size: Sizing, shape: Shape, options: Options) -> Bool {
   rules.is_true_flag(size.limit, min(size.width, size.height), shape.width, shape.height, options)
+}
+
+pub spec fn allows(shape: Shape, least_height: Int, options: Options) -> Bool {
+  not rules.exceeds_limits(least_height, shape.width, shape.height, options)
+}
+
+// The size is tall enough, and if it was raised, no smaller one is.
+pub spec fn is_raised_right(
+  width: Int,
+  height: Int,
+  is_raised: Bool,
+  shape: Shape,
+  least_height: Int,
+) -> Bool {
+  height >= least_height
+    and if is_raised {
+      min(width, height) == rules.least_thickness(least_height, shape.width, shape.height)
+    }
+}
+
+// At a given prominence, a least height changes nothing about a shape that's tall enough already,
+// and any other is said to be raised.
+pub proof fn only_short_shapes_are_raised(
+  shape: Shape,
+  prominence: F64,
+  options: Options,
+  least_height: Length,
+) {
+  claim if size_for(shape, prominence, options) is some(plain)
+      and allows(shape, least_height, options) {
+    if plain.height >= least_height {
+      size_for(shape, prominence, options, least_height) == plain
+    } else {
+      if size_for(shape, prominence, options, least_height) is some(size) { size.is_raised }
+    }
+  }
 }
 
 // At a given prominence, limits change nothing about a shape that they don't flag.

@@ -59,6 +59,7 @@ pub fn measure_all(marks: [Mark]) -> List<Measured> {
 
     if not ink.is_complete(mark.grid) { fail SectionProblem.wrong_cell_count(at) }
     crop = ink.bounds(mark.grid) else fail SectionProblem.no_ink(at)
+    proof rules.has_one_crop(mark.grid, crop)
     shape = shape_in(mark.grid, crop)
     measured.push(Measured {
       mark: at,
@@ -79,7 +80,7 @@ fn shape_in(grid: Grid, crop: Rect) -> Shape { ink.measure(ink.cropped(grid, cro
 // `scale` is the prominence of the highest tier. Returns none if a tile is too large for any frame.
 pub fn at_scale(marks: [Measured], scale: F64, plan: Plan, options: Options) -> List<Tile>? {
   claim if result is some(sized) { are_tiles_of(sized, marks, options) }
-  claim if scale == 0.0 {
+  claim if scale == 0.0 and marks.all(mark => can_be_bare(mark, options)) {
     result is some(sized) and every i, mark in marks { is_bare(sized[i], mark) }
   }
 
@@ -130,7 +131,9 @@ fn tile_for(mark: Measured, prominence: F64, options: Options) -> Tile? {
       and sizing.size_for(mark.shape, prominence, options, mark.least_height) == tile.size
   }
 
-  claim if prominence == 0.0 { result is some(tile) and is_bare(tile, mark) }
+  claim if prominence == 0.0 and can_be_bare(mark, options) {
+    result is some(tile) and is_bare(tile, mark)
+  }
 
   size = try sizing.size_for(mark.shape, prominence, options, mark.least_height)
   clear_space = try in_units(mark.clear_space, size.height)
@@ -183,7 +186,9 @@ spec fn is_measure_of(measured: Measured, mark: Mark, at: Int) -> Bool {
   measured.mark == at
     and measured.tier == mark.tier
     and measured.clear_space == mark.clear_space
+    and measured.least_height == mark.least_height
     and is_trimmed(mark.grid, measured.crop)
+    and measured.crop == rules.crop_of(mark.grid)
     and measured.shape.width == measured.crop.width
     and measured.shape.height == measured.crop.height
     and has_moments(measured.shape, rules.cells_in(mark.grid, measured.crop, measured.crop.height))
@@ -210,6 +215,13 @@ pub spec fn are_measures_of(measured: [Measured], marks: [Mark]) -> Bool {
   }
 }
 
+// Only the least heights differ.
+pub spec fn are_alike(a: [Measured], b: [Measured]) -> Bool {
+  a.size == b.size and every at, mark in a {
+    identical(mark, Measured { ..b[at], least_height: mark.least_height })
+  }
+}
+
 spec fn is_tile_of(tile: Tile, mark: Measured, options: Options) -> Bool {
   tile.mark == mark.mark
     and tile.tier == mark.tier
@@ -217,6 +229,12 @@ spec fn is_tile_of(tile: Tile, mark: Measured, options: Options) -> Bool {
     and is_in_proportion(tile.size.width, tile.size.height, mark.shape.width, mark.shape.height)
     and is_within_limits(tile.size.width, tile.size.height, options)
     and sizing.is_flagged_right(tile.size, mark.shape, options)
+    and (if sizing.allows(mark.shape, mark.least_height, options) {
+      sizing.is_raised_right(
+        tile.size.width, tile.size.height, tile.size.is_raised, mark.shape, mark.least_height,
+      )
+    })
+    and (if mark.least_height == 0 { not tile.size.is_raised })
     and is_enough(tile.clear_space, mark.clear_space, tile.size.height)
     and is_center_of(tile.center_x, tile.center_y, tile.size.width, tile.size.height, mark.shape)
 }
@@ -224,15 +242,27 @@ spec fn is_tile_of(tile: Tile, mark: Measured, options: Options) -> Bool {
 pub spec fn are_tiles_of(tiles: [Tile], marks: [Measured], options: Options) -> Bool {
   tiles.size == marks.size and every i, a in marks {
     is_tile_of(tiles[i], a, options) and every j, b in marks {
-      if a.tier == b.tier and identical(a.shape, b.shape) { tiles[i].size == tiles[j].size }
+      if a.tier == b.tier and identical(a.shape, b.shape) and a.least_height == b.least_height {
+        tiles[i].size == tiles[j].size
+      }
     }
   }
 }
 
-// The mark has shrunk to nothing, and only its clear space is left.
+pub spec fn least_extent(mark: Measured) -> rules.Extent {
+  rules.least_extent(mark.clear_space, mark.least_height, mark.shape.width, mark.shape.height)
+}
+
+// The limits allow the mark its least height, and so would the largest frame.
+pub spec fn can_be_bare(mark: Measured, options: Options) -> Bool {
+  sizing.allows(mark.shape, mark.least_height, options)
+    and least_extent(mark).width <= max_length
+    and least_extent(mark).height <= max_length
+}
+
+// The mark has shrunk to its least height, and keeps only its clear space around it.
 pub spec fn is_bare(tile: Tile, mark: Measured) -> Bool {
-  tile.size.width == 0
-    and tile.size.height == 0
-    and not tile.size.is_cut
-    and 2 * tile.margin == rules.least_extent(mark.clear_space)
+  not tile.size.is_cut
+    and tile.outer_width() == least_extent(mark).width
+    and tile.outer_height() == least_extent(mark).height
 }

@@ -65,6 +65,12 @@ spec fn suits(placed: Placement, mark: Measured, options: Options) -> Bool {
   rect = placed.rect
   placed.crop == mark.crop
     and rules.is_in_proportion(rect.width, rect.height, mark.shape.width, mark.shape.height)
+    and (if sizing.allows(mark.shape, mark.least_height, options) {
+      sizing.is_raised_right(
+        rect.width, rect.height, placed.is_raised, mark.shape, mark.least_height,
+      )
+    })
+    and (if mark.least_height == 0 { not placed.is_raised })
     and rules.is_enough(placed.clear_space, mark.clear_space, rect.height)
     and rules.is_true_flag(
       placed.held_back?.limit,
@@ -85,7 +91,9 @@ spec fn suits(placed: Placement, mark: Measured, options: Options) -> Bool {
 spec fn are_consistent(a: Placement, b: Placement, measured: [Measured]) -> Bool {
   first = measured.get(a.mark) else return false
   second = measured.get(b.mark) else return false
-  are_twins = first.tier == second.tier and identical(first.shape, second.shape)
+  are_twins = first.tier == second.tier
+    and identical(first.shape, second.shape)
+    and first.least_height == second.least_height
   (if first.tier < second.tier { a.row < b.row })
     and (if are_twins {
       a.rect.width == b.rect.width and a.rect.height == b.rect.height
@@ -125,23 +133,92 @@ proof fn shortfalls_keep_rules(
   claim is_wall_of(after, measured, frame, options)
 }
 
-spec fn fit_in_a_column(measured: [Measured], frame: Frame, plan: Plan) -> Bool {
-  reserved = rules.reserved_height(tiers_of(measured), plan)
-  (every mark in measured { rules.least_extent(mark.clear_space) <= frame.width })
-    and measured.sum(mark => rules.least_extent(mark.clear_space)) + reserved <= frame.height
+proof fn tall_enough_is_sound(
+  fit: Fit,
+  plain: [Measured],
+  measured: [Measured],
+  frame: Frame,
+  plan: Plan,
+  options: Options,
+) {
+  require tiles.are_alike(plain, measured), every mark in plain { mark.least_height == 0 }
+  require is_sound(fit, plain, frame, plan, options)
+  require every placed in fit.wall.placements {
+    measured.get(placed.mark) is some(mark) and placed.rect.height >= mark.least_height
+  }
+
+  claim is_sound(fit, measured, frame, plan, options)
+
+  prove plain.map(mark => mark.tier) == measured.map(mark => mark.tier)
 }
 
-proof fn columns_match(marks: [Mark], measured: [Measured]) {
-  require tiles.are_measures_of(measured, marks)
-  claim measured.map(mark => mark.tier) == marks.map(mark => mark.tier)
-  claim measured.sum(mark => rules.least_extent(mark.clear_space))
-    == marks.sum(mark => rules.least_extent(mark.clear_space))
+spec fn are_allowed(measured: [Measured], options: Options) -> Bool {
+  every mark in measured { sizing.allows(mark.shape, mark.least_height, options) }
+}
+
+// A shared least height is one that the limits allow to a twin, which has the same shape.
+proof fn twins_are_allowed(
+  marks: [Mark],
+  measured: [Measured],
+  matched: [Measured],
+  options: Options,
+) {
+  require tiles.are_measures_of(measured, marks), twins.is_shared(matched, measured, marks)
+  require are_allowed(measured, options)
+  claim are_allowed(matched, options)
+}
+
+proof fn marks_keep_rules(
+  wall: [Placement],
+  marks: [Mark],
+  measured: [Measured],
+  matched: [Measured],
+  frame: Frame,
+  options: Options,
+) {
+  require tiles.are_measures_of(measured, marks), twins.is_shared(matched, measured, marks)
+  require are_allowed(matched, options), is_wall_of(wall, matched, frame, options)
+  claim rules.all_hold(wall, marks, frame, options)
+}
+
+spec fn fit_in_a_column(measured: [Measured], frame: Frame, plan: Plan, options: Options) -> Bool {
+  reserved = rules.reserved_height(tiers_of(measured), plan)
+  are_allowed(measured, options)
+    and (every mark in measured { tiles.least_extent(mark).width <= frame.width })
+    and measured.sum(mark => tiles.least_extent(mark).height) + reserved <= frame.height
+}
+
+proof fn columns_match(marks: [Mark], measured: [Measured], matched: [Measured]) {
+  require tiles.are_measures_of(measured, marks), twins.is_shared(matched, measured, marks)
+  claim matched.map(mark => mark.tier) == marks.map(mark => mark.tier)
+  claim every at, mark in marks {
+    tiles.least_extent(matched[at]) == rules.extent_among(mark, marks)
+  }
+
+  claim matched.sum(mark => tiles.least_extent(mark).height)
+    == marks.sum(mark => rules.extent_among(mark, marks).height)
+}
+
+proof fn column_has_room_for_each(
+  measured: [Measured],
+  frame: Frame,
+  plan: Plan,
+  options: Options,
+) {
+  claim if fit_in_a_column(measured, frame, plan, options) {
+    measured.all(mark => tiles.can_be_bare(mark, options))
+  }
+
+  prove rules.reserved_height(tiers_of(measured), plan) >= 0
+  prove every mark in measured {
+    tiles.least_extent(mark).height <= measured.sum(each => tiles.least_extent(each).height)
+  }
 }
 
 proof fn bare_tiles_fit(sized: [Tile], measured: [Measured]) {
   require sized.size == measured.size, every i, mark in measured { tiles.is_bare(sized[i], mark) }
   claim sized.sum(tile => tile.outer_height())
-    == measured.sum(mark => rules.least_extent(mark.clear_space))
+    == measured.sum(mark => tiles.least_extent(mark).height)
 }
 
 spec fn tiers_of(measured: [Measured]) -> [Int] {
@@ -195,13 +272,14 @@ proof fn shortfalls_keep_plan(
   placements: List<Placement>,
   marks: [Mark],
   measured: [Measured],
+  matched: [Measured],
   frame: Frame,
   plan: Plan,
 ) {
-  require tiles.are_measures_of(measured, marks)
-  require has_sections(before, measured, frame, plan), keeps_to_plan(before, measured, plan)
+  require tiles.are_measures_of(measured, marks), twins.is_shared(matched, measured, marks)
+  require has_sections(before, matched, frame, plan), keeps_to_plan(before, matched, plan)
   require shortfalls.is_same_wall(before.placements, placements)
   claim rules.follows_plan(Wall { ..before, placements }, marks, frame, plan)
 
-  columns_match(marks, measured)
+  columns_match(marks, measured, matched)
 }
