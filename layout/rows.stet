@@ -141,6 +141,7 @@ fn pack(tiles: [Tile], width: Length) -> List<List<Tile>>? {
   for at, tile in deck {
     invariant is_permutation(gathered(hands) + rest, deck[..at])
     invariant hands_fit(hands, width) and widths.size == hands.size
+    invariant every hand in hands { hand.size > 0 }
     invariant every row in 0..hands.size { widths[row] == width_of(hands[row]) }
 
     if widths.find_where(used => used + tile.outer_width() <= width) is some(row) {
@@ -155,7 +156,9 @@ fn pack(tiles: [Tile], width: Length) -> List<List<Tile>>? {
     }
   }
 
-  hands + try deal_tier(rest, width, :shortest)
+  others = try deal_tier(rest, width, :shortest)
+  proof deals_join(hands, others, rest, tiles)
+  hands + others
 }
 
 // The height that a tile needs apart from what its weight gives it.
@@ -307,6 +310,18 @@ pub spec fn gathered(hands: [List<Tile>]) -> [Tile] { hands.flat_map(hand => han
 spec fn is_dealt(hands: [List<Tile>], deck: [Tile]) -> Bool {
   is_permutation(gathered(hands), deck) and every hand in hands {
     hand.size > 0 and every tile in hand { deck.has(tile) }
+  }
+}
+
+proof fn deals_join(hands: [List<Tile>], others: [List<Tile>], rest: [Tile], deck: [Tile]) {
+  require is_permutation(gathered(hands) + rest, deck), is_dealt(others, rest)
+  require every hand in hands { hand.size > 0 }
+  claim is_dealt(hands + others, deck)
+
+  prove gathered(hands + others) == gathered(hands) + gathered(others)
+  prove is_permutation(gathered(hands + others), deck)
+  prove every hand in hands + others {
+    every tile in hand { gathered(hands + others).has(tile) }
   }
 }
 

@@ -137,6 +137,10 @@ fn tile_for(mark: Measured, prominence: F64, options: Options) -> Tile? {
 
   size = try sizing.size_for(mark.shape, prominence, options, mark.least_height)
   clear_space = try in_units(mark.clear_space, size.height)
+  prove if prominence == 0.0 {
+    (prominence * F64(options.gap_percent) / 200.0).round() == 0.0
+  }
+
   half_gap = try (prominence * F64(options.gap_percent) / 200.0).round().to_int(0, max_length)
   (center_x, center_y) = mark.shape.center(size.width, size.height)
   Tile {
