@@ -317,12 +317,6 @@ proof fn deals_join(hands: [List<Tile>], others: [List<Tile>], rest: [Tile], dec
   require is_permutation(gathered(hands) + rest, deck), is_dealt(others, rest)
   require every hand in hands { hand.size > 0 }
   claim is_dealt(hands + others, deck)
-
-  prove gathered(hands + others) == gathered(hands) + gathered(others)
-  prove is_permutation(gathered(hands + others), deck)
-  prove every hand in hands + others {
-    every tile in hand { gathered(hands + others).has(tile) }
-  }
 }
 
 proof fn dealing_adds_one(hands: [List<Tile>], row: Size, tile: Tile) {

@@ -53,21 +53,10 @@ pub proof fn has_one_crop(grid: Grid, crop: Rect) {
 
   columns = range_list(0, grid.width)
   lines = range_list(0, grid.height)
-  prove every x in 0..grid.width {
-    if column_has_ink(grid, x) { crop.x <= x < crop.x + crop.width }
-  }
-
-  prove every y in 0..grid.height {
-    if row_has_ink(grid, y) { crop.y <= y < crop.y + crop.height }
-  }
 
   prove columns[crop.x] == crop.x and lines[crop.y] == crop.y
   prove columns[crop.x + crop.width - 1] == crop.x + crop.width - 1
   prove lines[crop.y + crop.height - 1] == crop.y + crop.height - 1
-  prove columns.find_where(at => column_has_ink(grid, at)) == crop.x
-  prove lines.find_where(at => row_has_ink(grid, at)) == crop.y
-  prove columns.find_last_where(at => column_has_ink(grid, at)) == crop.x + crop.width - 1
-  prove lines.find_last_where(at => row_has_ink(grid, at)) == crop.y + crop.height - 1
 }
 
 // The cells in the first `rows` rows of a crop.

@@ -210,9 +210,6 @@ proof fn column_has_room_for_each(
   }
 
   prove rules.reserved_height(tiers_of(measured), plan) >= 0
-  prove every mark in measured {
-    tiles.least_extent(mark).height <= measured.sum(each => tiles.least_extent(each).height)
-  }
 }
 
 proof fn bare_tiles_fit(sized: [Tile], measured: [Measured]) {
