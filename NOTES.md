@@ -27,7 +27,7 @@
 - The wall grows until it fills what the headings and spaces leave of the frame, across or down, or until a size limit would leave half or more of some tier too small. So in a tier of one or two marks, none falls short, and the one that stopped the wall is flagged with a shortfall of 0.
 - A mark's thickness is a whole number of units. It isn't flagged for what that rounding takes off its weight.
 - A least height is that of a mark's trimmed ink. A mark that its weight would leave shorter is raised to the least whole thickness that's tall enough, and may then look larger than its tier or a higher one.
-- A raised mark's clear space and row go by its raised size, and its gap is still its tier's. The other marks are sized by weight, and fill the room that's left.
+- A raised mark's clear space and row go by its raised size, and its gap is still its tier's, so one that nearly spans the frame leaves the wall little room to grow. The other marks are sized by weight, and fill the room that's left.
 - Least heights that a wall already meets change nothing.
 - A shortfall is measured against the tier's median mark, at the sizes on the wall. Of two middle marks, that's the lighter. A raised mark counts there at the size that its weight would have given it.
 - A raised mark that's as large as a limit allows is flagged as held back too.

@@ -1,6 +1,6 @@
 # logowall
 
-A Stet package that scales and arranges logos so that those in one tier look equally prominent. Give it a coverage grid, a tier and a clear space for each mark, and a frame. It trims empty borders, sizes the marks by visual weight, deals them into balanced rows that mix wide and compact shapes, and returns rectangles aligned by their centers of ink. If large clear spaces would crowd out balanced rows, it keeps those marks together instead. A tier can also have a heading, a size of its own, or your order.
+A Stet package that scales and arranges logos so that those in one tier look equally prominent. Give it a coverage grid, a tier and a clear space for each mark, and a frame. It trims empty borders, sizes the marks by visual weight, deals them into balanced rows that mix wide and compact shapes, and returns rectangles aligned by their centers of ink. If large clear spaces would crowd out balanced rows, it keeps those marks together instead. A tier can also have a heading, a size of its own, or your order, and a mark can have a least height.
 
 ## Use it
 
@@ -52,7 +52,7 @@ Lengths are whole numbers up to a billion. Pixels suit a screen. For print, choo
 | `gap_percent` | 50 | The least gap between marks, as a percent of the side of a solid square in their tier |
 | `max_width`, `max_height` | none | Size limits. A mark that reaches one has `held_back` set |
 
-`arrange` fails with `:wrong_cell_count`, `:no_ink` or `:too_thin` (under one unit), each with the mark's position, or with `:no_room` if it can't fit the clear spaces. logowall.stet describes every field.
+`arrange` fails with `:wrong_cell_count`, `:no_ink` or `:too_thin` (under one unit, or kept below its least height by the limits), each with the mark's position, or with `:no_room` if it can't fit the clear spaces and least heights. logowall.stet describes every field.
 
 ## Sections
 
@@ -106,10 +106,44 @@ mark 3: 80 x 80 at 520, 340
 
 It fails with a `SectionProblem`, which has the cases of `arrange`'s `Problem`, and `:heading_too_wide` with the tier's number. Its `:no_room` counts the headings and spaces too.
 
+## Least heights
+
+If a brand guide says how small a logo may be drawn, give its mark a `least_height`. That's the height of its trimmed ink, in the frame's units. It's 0 by default, and works with or without sections.
+
+```stet
+import local/logowall { Frame, Grid, Mark, Options }
+
+fn main() {
+  square = Grid { width: 1, height: 1, coverage: [255] }
+  wordmark = Grid { width: 16, height: 1, coverage: List.filled(16, u8(255)) }
+  marks = [Mark { grid: square }, Mark { grid: wordmark, least_height: 28 }]
+
+  frame = Frame { width: 500, height: 100 }
+  for placed in logowall.arrange(marks, frame, Options { gap_percent: 0 }) {
+    note = if placed.is_raised { ", raised" } else { "" }
+    Console.print("mark {placed.mark}: {placed.rect.width} x {placed.rect.height}{note}")
+  }
+}
+```
+
+```text
+mark 1: 448 x 28, raised
+mark 0: 72 x 72
+```
+
+- A mark that its weight would leave shorter is raised to the smallest size that's tall enough, and has `is_raised` set. Its thickness is a whole number of units, so an upright mark may end up a little taller than you asked.
+- Its clear space and its row go by that size. The other marks are sized by weight, and fill the room that's left. A raised mark may look larger than its tier or a higher one, and no other is held back for that.
+- Identical artwork in one tier still gets one size, so it all goes by the greatest of its least heights.
+- The wall is refused as `:too_thin` if `max_width` or `max_height` doesn't allow a mark its least height, and with `:no_room` if the least heights don't fit the frame.
+
+Leave room for the gaps, which grow with the tier's weight. A raised mark that's nearly as wide as the frame leaves only a small gap beside it, and that keeps the other marks small unless you lower `gap_percent`.
+
 ## What's proved
 
 For every wall that `arrange` or `arrange_sections` returns, in the terms of layout/rules.stet:
 - Each mark is there exactly once, at least one unit thick, and within the size limits.
+- No mark is shorter than its least height.
+- A mark that has `is_raised` set has the smallest size that's tall enough for it and for any identical artwork in its tier.
 - Its crop has all of its ink and none of its empty border, and its rectangle has the crop's proportions, to half a unit on the long side.
 - It has the clear space that it asked for, inside the frame and apart from every other mark's.
 - Marks in one tier whose crops have the same cells get the same size.
@@ -127,28 +161,32 @@ For every wall that `arrange_sections` returns:
 
 For every refusal:
 - `:wrong_cell_count` and `:no_ink` are given exactly when some grid is bad. They name the first such mark, and what's wrong with it.
-- If the limits leave any mark under one unit thick, `:too_thin` names one of those. Otherwise it names a mark that rounds to nothing on the wall that the search found. Another arrangement might still show it.
+- If the limits leave any mark under one unit thick or below its own least height, `:too_thin` names the first of those. Otherwise it names a mark that rounds to nothing on the wall that the search found. Another arrangement might still show it.
 - `:heading_too_wide` names the highest tier that has marks and a heading wider than the frame. It comes after bad grids and marks that the limits leave too thin, and before `:no_room`.
-- `:no_room` is never given if the clear spaces in units would fit in the frame in one column, along with any headings and spaces. The proof says nothing of those that need several columns.
+- `:no_room` is never given if the marks would fit in the frame in one column, at their least heights and with their clear spaces, along with any headings and spaces. Identical artwork in a tier counts at the greatest of its least heights. The proof says nothing of those that need several columns.
 
-No proof says how large the marks are, or that a wall which would fit isn't refused as too thin. These are all about calls that come to an end. It isn't proved that they never panic, and the indexes and arithmetic that aren't proved are checked at run time. The search for an ordered tier's rows isn't proved either, so it's checked on every call that each of those rows has marks and fits the frame's width.
+No proof says how large the marks that aren't raised are, or that a wall which would fit isn't refused as too thin. These are all about calls that come to an end. It isn't proved that they never panic, and the indexes and arithmetic that aren't proved are checked at run time. The search for an ordered tier's rows isn't proved either, so it's checked on every call that each of those rows has marks and fits the frame's width.
 
 ## What's only tested
 
-- That a tier's marks weigh the same, apart from rounding, and that tiers and gaps follow the options and the plan. The weight is an estimate, which knows nothing of color.
-- That `shortfall_percent` is what a mark lacks beside its tier's median, and that only a minority of a tier falls short.
-- That a tier's rows are within about one mark's width of each other, and mix wide and compact marks. That needn't hold where marks with large clear spaces are kept together, or in a tier that keeps its order.
+- That a wall with no least heights is as it was before marks could have them, and that least heights which a wall already meets change nothing.
+- That `is_raised` is set on just the marks that their weight would leave too short. That's proved of the function that sizes one mark, but not of the whole wall.
+- That a tier's marks weigh the same, apart from rounding and those that were raised, and that tiers and gaps follow the options and the plan. The weight is an estimate, which knows nothing of color.
+- That `shortfall_percent` is what a mark lacks beside its tier's median, that raised marks don't add to it, and that only a minority of a tier falls short.
+- That a tier's rows are within about one mark's width of each other, and mix wide and compact marks. That needn't hold where raised marks or those with large clear spaces are kept together, or in a tier that keeps its order.
 - That a tier that keeps its order has the most even rows, the wider ones first, and no more of them than the wall's size calls for.
 - That a band is no taller than its heading and rows, and that the marks are as large as in a frame that's shorter by the headings and spaces.
 - That a wall with no limits and no ordered tier fills its frame: its rows wouldn't fit if every mark were one unit thicker.
-- That no mark is smaller in a larger frame, for small walls with no limits, no ordered tier and no clear spaces in units.
-- That a mark that's refused as too thin for its frame really is under one unit, that equal clear spaces are refused only if they can't fit, and that a roomy frame isn't refused. The first two are only tried without a plan.
-- That marks aren't refused if they'd fit in boxes of one size, in rows of one clear space each, and that they get at least two thirds of that size. That doesn't hold for a tier that keeps its order.
+- That no mark is smaller in a larger frame, for small walls with no limits, no ordered tier, no least heights and no clear spaces in units.
+- That a mark that's refused as too thin for its frame really is under one unit, that equal clear spaces or equal marks with one least height are refused only if they can't fit, and that a roomy frame isn't refused. The first two are only tried without a plan, and the first without least heights.
+- That marks aren't refused if they'd fit in boxes of one size, in rows of one clear space each, and that they get at least two thirds of that size. That doesn't hold for a tier that keeps its order, and isn't tried with least heights.
 
 ## What isn't promised
 
 The wall isn't always the largest possible. Marks are dealt into balanced, mixed rows, and some other grouping may allow much larger ones.
 
-With limits or clear spaces in units, a larger frame can give a smaller wall. With limits alone that's rare and slight. Where clear spaces in units differ widely, the marks drop by about a third once the frame has room for balanced rows. In tight random walls of that kind, 50 more units of width shrank the marks 3% of the time, at worst by half.
+With limits, least heights or clear spaces in units, a larger frame can give a smaller wall. With limits alone that's rare and slight. Where clear spaces in units differ widely, the marks drop by about a third once the frame has room for balanced rows. In tight random walls of that kind, 50 more units of width shrank the marks 3% of the time, at worst by half.
 
 A tier that keeps its order always has its most even rows, even if uneven ones would allow a larger wall, or fit clear spaces that are otherwise refused. So it can leave a frame not quite full, and a wider frame can give a smaller wall, which happened to about 1 in 1,000 random ones. Ten thousand marks in order usually take 1 to 5 seconds, and the slowest that were tried took 15.
+
+Least heights that only just fit may be refused, since the search doesn't try every grouping. In small random walls with least heights of 80% to 140% of the marks' own, that happened to about 1 in 140 of those that some grouping could fit. A wall with least heights is searched up to four times, so ten thousand marks take 2 to 5 seconds.
