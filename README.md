@@ -140,17 +140,19 @@ Leave room for the gaps, which grow with the tier's weight. A raised mark that's
 
 ## What's proved
 
-For every wall that `arrange` or `arrange_sections` returns, in the terms of layout/rules.stet:
+A mark's thickness is the shorter side of its rectangle. layout/rules.stet has the exact terms.
+
+For every wall that `arrange` or `arrange_sections` returns:
 - Each mark is there exactly once, at least one unit thick, and within the size limits.
 - No mark is shorter than its least height.
 - A mark that has `is_raised` set has the smallest size that's tall enough for it and for any identical artwork in its tier.
-- Its crop has all of its ink and none of its empty border, and its rectangle has the crop's proportions, to half a unit on the long side.
-- It has the clear space that it asked for, inside the frame and apart from every other mark's.
-- Marks in one tier whose crops have the same cells get the same size.
+- Each mark's crop has all of its ink and none of its empty border, and its rectangle has the crop's proportions, to half a unit on the long side. Even the faintest cell is ink, so haze around a scan counts toward a least height.
+- Each mark has at least the clear space that it asked for, inside the frame and apart from every other mark's.
+- Identical artwork in one tier gets the same size. Identical means cell for cell, once it's cropped.
 - Tiers never share a row, and each mark is wholly above those of lower tiers.
 - `ink_center` is where the mark's ink balances when its crop fills its rectangle, to half a unit each way.
 - The placements are in reading order, and those in a row have the same `ink_center.y`.
-- `held_back` is set exactly when the mark couldn't be one unit thicker within the limits, and it names a limit that's in the way. The proof stops short of `shortfall_percent`.
+- `held_back` is set exactly when the mark couldn't be one unit thicker within the limits, and it names a limit that's in the way. Its `shortfall_percent` is only tested.
 
 For every wall that `arrange_sections` returns:
 - There's one section for each tier that has marks, from the highest down.
@@ -161,15 +163,18 @@ For every wall that `arrange_sections` returns:
 
 For every refusal:
 - `:wrong_cell_count` and `:no_ink` are given exactly when some grid is bad. They name the first such mark, and what's wrong with it.
-- If the limits leave any mark under one unit thick or below its own least height, `:too_thin` names the first of those. Otherwise it names a mark that rounds to nothing on the wall that the search found. Another arrangement might still show it.
+- If the grids are good, and the limits leave some mark no whole thickness at which it's visible and meets its own least height, `:too_thin` names the first such mark. Any other `:too_thin` names a mark that came out 0 units thick in the arrangement that was chosen.
 - `:heading_too_wide` names the highest tier that has marks and a heading wider than the frame. It comes after bad grids and marks that the limits leave too thin, and before `:no_room`.
-- `:no_room` is never given if the marks would fit in the frame in one column, at their least heights and with their clear spaces, along with any headings and spaces. Identical artwork in a tier counts at the greatest of its least heights. The proof says nothing of those that need several columns.
+- `:no_room` is never given if the marks would fit one above another, at their least heights and with their clear spaces, along with any headings and spaces. Identical artwork in a tier counts at the greatest of its least heights.
 
-No proof says how large the marks that aren't raised are, or that a wall which would fit isn't refused as too thin. These are all about calls that come to an end. It isn't proved that they never panic, and the indexes and arithmetic that aren't proved are checked at run time. The search for an ordered tier's rows isn't proved either, so it's checked on every call that each of those rows has marks and fits the frame's width.
+What the proofs leave out:
+- **That a wall which would fit is accepted.** Marks that have to share rows may get `:no_room` though they'd fit, and a mark may be called `:too_thin` in a frame with room to spare. REVIEWS.md has examples of both.
+- **That the marks look equally prominent, or fill the frame.** No proof says how large a mark is by its weight.
+- **That a call ends, and doesn't panic.** Indexes and arithmetic that aren't proved are checked at run time. The search for an ordered tier's rows isn't proved either, so every call checks that each of those rows has marks and fits the frame's width.
 
 ## What's only tested
 
-- That a wall with no least heights is as it was before marks could have them, and that least heights which a wall already meets change nothing.
+- That a wall with no least heights is as it was before marks could have them, and that it stays the same if its marks are then given least heights that it already meets. On a wall that has a raised mark, that isn't tested and doesn't always hold (see REVIEWS.md).
 - That `is_raised` is set on just the marks that their weight would leave too short. That's proved of the function that sizes one mark, but not of the whole wall.
 - That a tier's marks weigh the same, apart from rounding and those that were raised, and that tiers and gaps follow the options and the plan. The weight is an estimate, which knows nothing of color.
 - That `shortfall_percent` is what a mark lacks beside its tier's median, that raised marks don't add to it, and that only a minority of a tier falls short.
