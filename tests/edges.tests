@@ -1,6 +1,9 @@
 // Tries raised marks that nearly span the frame or their band, seeing only what a user would.
 
-import logowall { Frame, Heading, Mark, Placement, Plan, TierOptions, arrange, arrange_sections }
+import logowall {
+  Frame, Heading, Mark, Options, Placement, Plan, TierOptions, arrange, arrange_sections,
+}
+import random
 import ../layout/samples { block }
 
 const square = solid(1, 1)
@@ -50,4 +53,94 @@ test "a raised mark that's as tall as the frame, or reaches its heading, doesn't
   wall = as_listed(arrange_sections([solid(1, 1, 100), solid(4, 1)], frame, plan).placements)
   expect is_raised_to(wall[0], 100, 100) and wall[0].rect.y == height - 100
   expect wall[1].rect.width >= 132
+}
+
+// No two of these marks are twins, and none is upright, so each can be raised to any height.
+fn drawn_marks(edit rng: random.Rng) -> List<Mark> {
+  List.filled_by(rng.between(2, 7), at => Mark {
+    grid: block((at + 1) * rng.between(1, 12), at + 1),
+    tier: rng.below(3),
+    clear_space: :units(if rng.chance(0.3) { rng.below(10) } else { 0 }),
+  })
+}
+
+fn drawn_plan(edit rng: random.Rng) -> Plan {
+  var plan = Plan { spacing: 10 * rng.below(2) }
+  for tier in 0..rng.below(4) {
+    heading = Heading { width: 100, height: rng.below(30) }
+    plan.tiers[tier] = TierOptions { heading, keeps_order: rng.chance(0.5) }
+  }
+
+  plan
+}
+
+// A solid mark that isn't raised shows what its tier weighs, to within its rounding.
+fn least_half_gap(gauge: Placement, options: Options) -> Int {
+  thickness = F64(gauge.rect.height) - 0.5
+  weight = thickness * (F64(gauge.crop.width) / F64(gauge.crop.height)).sqrt()
+  (weight * F64(options.gap_percent) / 200.0 - 1e-9).round().to_int_clamped()
+}
+
+// The raised marks have cost the others nothing, and only their own gaps to an edge have shrunk.
+fn expect_no_harm(marks: [Mark], frame: Frame, plan: Plan, options: Options, before: [Placement]) {
+  wall = arrange_sections(marks, frame, plan, options)
+  for placed in as_listed(wall.placements) {
+    rect = placed.rect
+    expect rect.height >= max(before[placed.mark].rect.height, marks[placed.mark].least_height)
+    if placed.is_raised { continue }
+
+    tier = marks[placed.mark].tier
+    half_gap = least_half_gap(placed, options)
+    section = wall.sections.first_where(each => each.tier == tier) else panic("it has a section")
+    expect rect.y - section.band.y - (section.heading?.height else 0) >= half_gap
+    expect section.band.y + section.band.height - rect.y - rect.height >= half_gap
+
+    peers = wall.placements.filter(other => marks[other.mark].tier == tier).map(other => other.rect)
+    for at, a in peers {
+      side = min(a.x, frame.width - a.x - a.width)
+      expect side >= min(half_gap, (frame.width - a.width) / 2)
+      for b in peers[at + 1..] {
+        expect max(b.x - a.x - a.width, b.y - a.y - a.height) >= 2 * half_gap
+      }
+    }
+  }
+}
+
+test "with height to spare, marks can be raised to span the frame at no cost to the others" (
+  seed: u64,
+) {
+  var rng = random.new(seed)
+  var marks = drawn_marks(edit rng)
+  plan = drawn_plan(edit rng)
+  frame = Frame { width: rng.between(300, 1_200), height: 50_000 }
+  options = Options { gap_percent: u16(rng.between(1, 100)) }
+  before = as_listed(arrange_sections(marks, frame, plan, options).placements)
+  for placed in before {
+    widest = frame.width - 2 * placed.clear_space
+    tallest = widest * placed.crop.height / placed.crop.width
+    if rng.chance(0.4) { marks[placed.mark].least_height = tallest - rng.below(3) }
+  }
+
+  expect_no_harm(marks, frame, plan, options, before)
+}
+
+test "with width to spare, marks can be raised to span their bands at no cost to the others" (
+  seed: u64,
+) {
+  var rng = random.new(seed)
+  var marks = drawn_marks(edit rng)
+  plan = drawn_plan(edit rng)
+  frame = Frame { width: 100_000, height: rng.between(300, 800) }
+  options = Options { gap_percent: u16(rng.between(1, 100)) }
+  wall = arrange_sections(marks, frame, plan, options)
+  for section in wall.sections {
+    room = section.band.height - (section.heading?.height else 0)
+    for placed in wall.placements {
+      if marks[placed.mark].tier == section.tier and rng.chance(0.4) {
+        marks[placed.mark].least_height = room - 2 * placed.clear_space - rng.below(3)
+      }
+    }
+  }
+
+  expect_no_harm(marks, frame, plan, options, as_listed(wall.placements))
 }
