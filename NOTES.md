@@ -7,7 +7,7 @@
 ## Rules that always hold
 1. Every mark is on the wall exactly once, or the whole wall is refused with a reason.
 2. No mark is stretched, and none of its ink is cut off.
-3. Nothing enters a mark's clear space: not another mark or its clear space, and not the frame's edge.
+3. Nothing enters a mark's clear space: not another mark or its clear space, and not the frame's edge. That holds where a gap gives way too.
 4. Identical artwork in one tier gets an identical size, however much empty border it came with.
 5. Tiers never share a row, and a higher tier is always above a lower one.
 6. The marks in a row have their centers of ink on one line.
@@ -27,7 +27,7 @@
 - The wall grows until it fills what the headings and spaces leave of the frame, across or down, or until a size limit would leave half or more of some tier too small. So in a tier of one or two marks, none falls short, and the one that stopped the wall is flagged with a shortfall of 0.
 - A mark's thickness is a whole number of units. It isn't flagged for what that rounding takes off its weight.
 - A least height is that of a mark's trimmed ink. A mark that its weight would leave shorter is raised to the least whole thickness that's tall enough, and may then look larger than its tier or a higher one.
-- A raised mark's clear space and row go by its raised size, and its gap is still its tier's, so one that nearly spans the frame leaves the wall little room to grow. The other marks are sized by weight, and fill the room that's left.
+- A raised mark's clear space and row go by its raised size, and its gap is still its tier's. The other marks are sized by weight, and fill the room that's left.
 - Least heights that a wall already meets change nothing.
 - A shortfall is measured against the tier's median mark, at the sizes on the wall. Of two middle marks, that's the lighter. A raised mark counts there at the size that its weight would have given it.
 - A raised mark that's as large as a limit allows is flagged as held back too.
@@ -46,6 +46,7 @@
 - Bands are exactly the given space apart, and the stack of them is centered in the frame's height. In centering a heading or the stack, an odd unit goes to the right or the bottom.
 - Each row is centered across the frame, and then shifted by as much as its marks' centers of ink are off their middles, on average. Spare width widens a row's gaps, to at most double.
 - A mark keeps half its tier's gap from the frame's edge, its band's edges and its heading, or its clear space if that's more.
+- For a raised mark that half gap gives way, as far as its clear space. Across, it does if the mark is too wide for the frame with it. Down, it does if the mark's row is the only one in its band and the wall would be too tall, by no more on each side than the mark was raised. Gaps between a tier's marks never give way.
 - A clear space in percent is of the trimmed mark's height on the wall, rounded up.
 - No marks make an empty wall with no sections, which isn't a failure.
 - If several things are wrong, the first bad grid is named, or else the first mark that the limits leave under one unit thick or under its own least height, or else the highest tier whose heading is wider than the frame. After those, a wall whose headings, spaces, clear spaces and least heights can't fit together has no room. If they fit but leave nothing for another mark, that mark is too thin.

@@ -3,6 +3,7 @@
 part proofs/fitting
 
 import ../logowall { Frame, Mark, Options, Placement, Plan, SectionProblem, Wall }
+import ./edges
 import ./placing
 import ./rows { Aim, Row }
 import ./rules
@@ -191,7 +192,8 @@ fn fit_at(
   }
 
   proof column_has_room_for_each(measured, frame, plan, options)
-  sized = try tiles.at_scale(measured, scale_at(step), plan, options)
+  sized =
+    edges.eased_across(try tiles.at_scale(measured, scale_at(step), plan, options), frame.width)
   proof if step == 0 and fit_in_a_column(measured, frame, plan, options) {
     bare_tiles_fit(sized, measured)
   }
@@ -208,7 +210,7 @@ fn fit_at(
   prove rows.is_in_order(rows.tiles_in(stack), plan)
   proof tiers_match(stack, measured)
   proof rows.is_no_taller_than_a_column(stack)
-  wall = try placing.place(stack, frame, plan)
+  wall = try placing.place(edges.eased_down(stack, frame, plan), frame, plan)
   proof placements_match_tiles(wall.placements, stack, sized, measured)
   proof placements_follow_plan(wall, stack, measured, plan)
   Fit { step, stack, wall }

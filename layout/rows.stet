@@ -135,7 +135,7 @@ fn height_of(hands: [List<Tile>]) -> Int { hands.sum(hand => height(hand)) }
 fn pack(tiles: [Tile], width: Length) -> List<List<Tile>>? {
   claim if result is some(hands) { is_dealt(hands, tiles) and hands_fit(hands, width) }
 
-  least_margin = try tiles.map(tile => tile.margin).min()
+  least_margin = try tiles.map(tile => tile.margin_y).min()
   deck = tiles.sorted_by(tile => (-fixed_height(tile), -tile.outer_height()))
   var hands = List<List<Tile>>(), widths = List<Int>(), rest = List<Tile>()
   for at, tile in deck {
@@ -163,7 +163,7 @@ fn pack(tiles: [Tile], width: Length) -> List<List<Tile>>? {
 
 // The height that a tile needs apart from what its weight gives it.
 fn fixed_height(tile: Tile) -> Int {
-  if tile.size.is_raised { tile.outer_height() } else { 2 * tile.margin }
+  if tile.size.is_raised { tile.outer_height() } else { 2 * tile.margin_y }
 }
 
 fn is_wide(tile: Tile) -> Bool { tile.crop.width >= 2 * tile.crop.height }

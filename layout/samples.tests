@@ -55,7 +55,8 @@ pub fn tile(width: Int, height: Int, tier: Int = 1, margin: Int = 0) -> Tile {
     center_x: width / 2,
     center_y: height / 2,
     clear_space: margin,
-    margin,
+    margin_x: margin,
+    margin_y: margin,
     bulk: width + 2 * margin,
   }
 }

@@ -26,20 +26,24 @@ pub data Tile {
   center_x: Length,
   center_y: Length,
   clear_space: Length,
-  // The empty space on each side of the ink.
-  margin: Length,
+  // The empty space on each side of the ink, across and down. They differ only where a raised
+  // mark's gap has given way.
+  margin_x: Length,
+  margin_y: Length,
+  // How much taller the ink is than its weight would make it.
+  raised_by: Length = 0,
   // The outer width before any rounding, in thousandths of the tier's prominence. Rows are dealt by
   // this, since it stays the same as a wall grows, apart from limits, least heights and clear
   // spaces in units.
   bulk: Int,
-} where margin >= clear_space and center_y <= size.height
+} where margin_x >= clear_space and margin_y >= clear_space and center_y <= size.height
 
-pub fn Tile.outer_width(self) -> Int { @size.width + 2 * @margin }
-pub fn Tile.outer_height(self) -> Int { @size.height + 2 * @margin }
+pub fn Tile.outer_width(self) -> Int { @size.width + 2 * @margin_x }
+pub fn Tile.outer_height(self) -> Int { @size.height + 2 * @margin_y }
 
 // How far the tile reaches above and below its center of ink.
-pub fn Tile.ascent(self) -> Int { @center_y + @margin }
-pub fn Tile.descent(self) -> Int { @size.height - @center_y + @margin }
+pub fn Tile.ascent(self) -> Int { @center_y + @margin_y }
+pub fn Tile.descent(self) -> Int { @size.height - @center_y + @margin_y }
 
 pub fn measure_all(marks: [Mark]) -> List<Measured> {
   claim if succeeds { are_measures_of(result, marks) }
@@ -142,6 +146,7 @@ fn tile_for(mark: Measured, prominence: F64, options: Options) -> Tile? {
   }
 
   half_gap = try (prominence * F64(options.gap_percent) / 200.0).round().to_int(0, max_length)
+  margin = max(clear_space, half_gap)
   (center_x, center_y) = mark.shape.center(size.width, size.height)
   Tile {
     mark: mark.mark,
@@ -151,9 +156,18 @@ fn tile_for(mark: Measured, prominence: F64, options: Options) -> Tile? {
     center_x,
     center_y,
     clear_space,
-    margin: max(clear_space, half_gap),
+    margin_x: margin,
+    margin_y: margin,
+    raised_by: raised_by(mark, size, prominence, options),
     bulk: bulk(mark, size, prominence, options),
   }
+}
+
+fn raised_by(mark: Measured, size: Sizing, prominence: F64, options: Options) -> Length {
+  if not size.is_raised { return 0 }
+  by_weight = sizing.size_for(mark.shape, prominence, options)
+    else panic("no mark is larger without its least height")
+  size.height - by_weight.height
 }
 
 fn bulk(mark: Measured, size: Sizing, prominence: F64, options: Options) -> Int {

@@ -144,3 +144,18 @@ test "with width to spare, marks can be raised to span their bands at no cost to
 
   expect_no_harm(marks, frame, plan, options, as_listed(wall.placements))
 }
+
+test "a gap gives way no further than it has to" {
+  wall = as_listed(arrange([square, solid(16, 1, 23)], column))
+  expect wall[1].rect.x == 16
+
+  // The square was raised by 2, and the gap above it was 17.
+  low = as_listed(arrange([solid(1, 1, 70), solid(4, 1)], Frame { width: 1_000, height: 100 }))
+  expect low[0].rect.y == 15 and low[1].rect.width == 136
+}
+
+test "a raised mark keeps its gap to the edges of a band that it doesn't span" {
+  marks = [square, solid(8, 1, 45)]
+  wall = arrange(marks, Frame { width: 420, height: 245 })
+  expect wall.map(placed => (placed.rect.y, placed.rect.height)) == [(25, 45), (120, 100)]
+}
