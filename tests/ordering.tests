@@ -122,3 +122,25 @@ test "as drawn, no split in as many rows is more even, whatever the clear spaces
       == splits(widths, drawn.size, frame.width).min_by(rows => rows.sum(row => row * row))
   }
 }
+
+fn spaced(entries: [(Int, Int, Int)]) -> List<Mark> {
+  entries.map(((width, height, units)) => Mark {
+    grid: block(width, height),
+    clear_space: :units(units),
+  })
+}
+
+test "a tier isn't refused if its most even rows only fit once its marks are larger" {
+  marks = spaced([(9, 1, 40), (1, 1, 0), (1, 4, 100), (1, 4, 100)])
+  options = each(gapless, Options {})
+  wall = arrange_sections(marks, Frame { width: 450, height: each(400, 399) }, in_order, options)
+  expect rows_of(wall) == [[0, 1], [2, 3]]
+  expect sizes(wall) == [(153, 17), (51, 51), (25, 100), (25, 100)]
+}
+
+test "a tier doesn't stop small if its most even rows fit again at a larger size" {
+  (units, least) = each((0, 234), (30, 162))
+  marks = spaced([(9, 1, units), (1, 4, 80), (1, 4, 80)])
+  wall = arrange_sections(marks, Frame { width: 400, height: 350 }, in_order, gapless)
+  expect rows_of(wall) == [[0], [1, 2]] and wall.placements[0].rect.width >= least
+}
