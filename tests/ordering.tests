@@ -144,3 +144,59 @@ test "a tier doesn't stop small if its most even rows fit again at a larger size
   wall = arrange_sections(marks, Frame { width: 400, height: 350 }, in_order, gapless)
   expect rows_of(wall) == [[0], [1, 2]] and wall.placements[0].rect.width >= least
 }
+
+// The width and height that each solid mark takes with its clear space, beside a square this large.
+fn boxes_at(side: Int, entries: [(Int, Int, Int)]) -> List<(Int, Int)> {
+  entries.map(((width, height, units)) => {
+    // One of a mark's sides is 1 cell, and the other is the square of a whole number.
+    thickness = (2 * side / (width * height).isqrt() + 1) / 2
+    (thickness * width + 2 * units, thickness * height + 2 * units)
+  })
+}
+
+// The height of the most even rows, in whichever number makes them shortest.
+fn even_height(boxes: [(Int, Int)], width: Int) -> Int? {
+  heights = List.filled_by(boxes.size, at => at + 1).filter_map(count => {
+    evenest =
+      try splits(boxes.map(box => box.0), count, width).min_by(rows => rows.sum(row => row * row))
+    var rest = copy boxes, total = 0
+    for row in evenest {
+      var used = 0, tallest = 0
+      while used < row {
+        (box_width, box_height) = rest.remove(0)
+        used += box_width
+        tallest = max(tallest, box_height)
+      }
+
+      total += tallest
+    }
+
+    total
+  })
+
+  heights.min()
+}
+
+// The search tries sizes a few units apart, so it needn't find rows that fit at just one of them.
+test "an ordered tier reaches any run of sizes at which its most even rows fit" (seed: u64) {
+  var rng = random.new(seed)
+  for _ in 0..10 {
+    entries = List.filled_by(rng.between(3, 5), _ => if rng.chance(0.5) {
+      (1, rng.between(1, 2).pow(2), rng.between(60, 100))
+    } else {
+      (rng.between(1, 3).pow(2), 1, rng.below(40))
+    })
+
+    side = rng.between(20, 80)
+    width = rng.between(400, 600)
+    run = [side, side + 1, side + 2, side + 3].map(each => boxes_at(each, entries))
+    heights = run.filter_map(boxes => even_height(boxes, width))
+    if heights.size < run.size { continue }
+
+    frame = Frame { width, height: heights.max() else panic("there's a run") }
+    wall = arrange_sections(spaced(entries), frame, in_order, gapless)
+    expect wall.placements.all(
+      placed => placed.rect.width + 2 * placed.clear_space >= run[0][placed.mark].0
+    )
+  }
+}
