@@ -36,9 +36,9 @@
 - A tier is dealt unless it keeps its order, and takes as few rows as dealing allows. A larger wall comes before mixed rows, so if the wall is then too tall, each dealt tier of up to 32 marks takes the number of rows that makes it shortest.
 - Wide marks are dealt first, each mark to the emptiest row. That goes by their widths before rounding, and of two rows that are equally full, the one with more marks gets the next. The caller's order only breaks ties between marks.
 - A wall with clear spaces in units or unmet least heights is packed if dealt rows would be refused, or if packing makes its marks half as large again. Then, in each dealt tier that it makes shorter, marks go in the first row with room, largest clear space first, and those left over with the least are dealt as usual. A raised mark's whole height counts there as if it were clear space.
-- A tier that keeps its order reads as the caller listed it, left to right and row by row. It's never mixed or packed. It takes as few rows as it can, unless more give a larger wall. As with dealt rows, a wall counts as larger even if only its gaps have grown.
+- A tier that keeps its order reads as the caller listed it, left to right and row by row. It's never mixed or packed. It takes as few rows as it can, unless more give a larger wall. As with dealt rows, a wall counts as larger even if only its gaps have grown, unless it's beyond a size that doesn't fit.
 - Its rows are as even in width as the order allows, counting what its marks keep clear. That means the least sum of the squares of their widths. Of equally even splits, the wider rows come first.
-- Its even rows come before a full frame. The wall stops growing where the most even split would be too tall, and is refused if only an uneven one would fit.
+- Its even rows come before a full frame. The wall has the largest size that's found at which a most even split fits, even if none fits at some smaller size, and is refused if only an uneven one would fit.
 - It tries one more row at a time, and gives up once a thousand more have saved no height, so that a huge tier takes seconds. If more rows in either of two such tiers would do, the higher tier takes them.
 - None of these is an exhaustive search, so a wall may be refused though some tighter arrangement exists.
 - Each tier that has marks gets a section, whose band is as wide as the frame. It runs from the top of the heading, or else of the first row, to the bottom of the last row. A row's height includes what its marks keep clear.

@@ -9,16 +9,10 @@ import ./rows { Aim, Row }
 import ./rules
 import ./shortfalls
 import ./sizing
+import ./steps { last_step, scale_at }
 import ./tiles { Measured, Tile }
 import ./twins
 import ./wrapping
-
-// The search counts scales in steps, as finely as an F64 can. At the last step, a solid square is
-// larger than any frame.
-const steps_per_unit = 1 << 23
-const last_step = 1 << 53
-
-fn scale_at(step: Int) -> F64 { F64(step) / F64(steps_per_unit) }
 
 // A wall that fits the frame, with the step and the rows that it was made from.
 data Fit { step: Int, stack: List<Row>, wall: Wall }
@@ -82,7 +76,7 @@ fn best_fit(measured: [Measured], frame: Frame, plan: Plan, options: Options) ->
   claim if fit_in_a_column(measured, frame, plan, options) { result is not none }
 
   if measured.any(mark => mark.least_height > 0)
-      and balanced_or_packed(without_least_heights(measured), frame, plan, options) is some(fit)
+      and largest_found(without_least_heights(measured), frame, plan, options) is some(fit)
       and fit.wall.placements.all(
         placed => placed.rect.height >= measured[placed.mark].least_height
       ) {
@@ -90,13 +84,100 @@ fn best_fit(measured: [Measured], frame: Frame, plan: Plan, options: Options) ->
     return fit
   }
 
-  balanced_or_packed(measured, frame, plan, options)
+  largest_found(measured, frame, plan, options)
 }
 
 fn without_least_heights(measured: [Measured]) -> List<Measured> {
   claim tiles.are_alike(result, measured) and result.all(mark => mark.least_height == 0)
 
   measured.map(mark => Measured { ..mark, least_height: 0 })
+}
+
+// Takes a second look where the first search may have stopped short.
+fn largest_found(measured: [Measured], frame: Frame, plan: Plan, options: Options) -> Fit? {
+  proved require are_in_order(measured)
+  claim if result is some(fit) { is_sound(fit, measured, frame, plan, options) }
+  claim if fit_in_a_column(measured, frame, plan, options) { result is not none }
+
+  var best = balanced_or_packed(measured, frame, plan, options)
+  if has_ordered_tier(measured, plan) {
+    best = improved(best, :shortest, measured, frame, plan, options)
+    if has_dealt_tier(measured, plan) and measured.any(has_fixed_needs) {
+      best = improved(best, :packed, measured, frame, plan, options)
+    }
+  }
+
+  best
+}
+
+fn has_ordered_tier(measured: [Measured], plan: Plan) -> Bool {
+  measured.any(mark => plan.for_tier(mark.tier).keeps_order)
+}
+
+fn has_dealt_tier(measured: [Measured], plan: Plan) -> Bool {
+  measured.any(mark => not plan.for_tier(mark.tier).keeps_order)
+}
+
+// Returns `best`, unless this aim gives a wall where that would be refused, or one that's enough
+// larger.
+fn improved(
+  take best: Fit?,
+  aim: Aim,
+  measured: [Measured],
+  frame: Frame,
+  plan: Plan,
+  options: Options,
+) -> Fit? {
+  proved require are_in_order(measured)
+  proved require if best is some(fit) { is_sound(fit, measured, frame, plan, options) }
+  claim if result is some(fit) { is_sound(fit, measured, frame, plan, options) }
+  claim if old best is not none { result is not none }
+
+  low = if best is some(fit) and is_visible(fit) {
+    if aim is :shortest { fit.step + 1 } else { step_worth_packing(fit) }
+  } else {
+    steps.first_visible(measured, plan, options)
+  }
+
+  high = steps.last_possible(measured, frame, plan, options)
+  start = highest_fit(low, high, :afresh(aim), measured, frame, plan, options) else return best
+  other = filled(start, aim, measured, frame, plan, options)
+
+  // Wider gaps alone aren't worth other rows.
+  if best is some(fit) and is_visible(fit) and total_height(other) == total_height(fit) {
+    return best
+  }
+
+  other
+}
+
+fn total_height(fit: Fit) -> Int { fit.wall.placements.sum(placed => placed.rect.height) }
+
+// A large wall gets fewer tries, since each takes longer, and any one split matters less to it.
+const most_tries = 128
+const most_tiles_to_try = 4_096
+
+// Which split of an ordered tier is most even changes as it grows, so it may fit at one step and
+// not at a lower one. This tries evenly spaced steps, from `high` down to `low`.
+fn highest_fit(
+  low: Int,
+  high: Int,
+  dealing: Dealing,
+  measured: [Measured],
+  frame: Frame,
+  plan: Plan,
+  options: Options,
+) -> Fit? {
+  proved require can_deal(dealing, measured, plan)
+  claim if result is some(fit) { is_sound(fit, measured, frame, plan, options) }
+
+  count = min(high - low, min(most_tries, most_tiles_to_try.ceil_div(measured.size)))
+  for at in reverse 0..count + 1 {
+    step = low + (high - low) * at / max(count, 1)
+    if fit_at(step, dealing, measured, frame, plan, options) is some(fit) { return fit }
+  }
+
+  none
 }
 
 // Least heights and clear spaces in units don't shrink with a wall. So balanced rows can use up the
@@ -119,12 +200,16 @@ fn has_fixed_needs(mark: Measured) -> Bool {
 
 // Balance is given up only to save a wall from being refused, or to make it half as large again.
 fn is_worth_packing(balanced: Fit, packed: Fit) -> Bool {
-  if balanced.wall.placements.any(has_vanished) {
-    packed.step > balanced.step
+  if is_visible(balanced) {
+    packed.step >= step_worth_packing(balanced)
   } else {
-    2 * packed.step >= 3 * balanced.step
+    packed.step > balanced.step
   }
 }
+
+fn step_worth_packing(balanced: Fit) -> Int { (3 * balanced.step).ceil_div(2) }
+
+fn is_visible(fit: Fit) -> Bool { not fit.wall.placements.any(has_vanished) }
 
 pub fn has_vanished(placed: Placement) -> Bool { placed.rect.width == 0 or placed.rect.height == 0 }
 
@@ -135,7 +220,22 @@ fn largest_fit(aim: Aim, measured: [Measured], frame: Frame, plan: Plan, options
   claim if fit_in_a_column(measured, frame, plan, options) { result is not none }
 
   smallest = try fit_at(0, :afresh(aim), measured, frame, plan, options)
-  largest = grown(smallest, :afresh(aim), measured, frame, plan, options)
+  filled(smallest, aim, measured, frame, plan, options)
+}
+
+// Grows a wall from one that fits, with new rows at each step and then with the rows that it has.
+fn filled(
+  take start: Fit,
+  aim: Aim,
+  measured: [Measured],
+  frame: Frame,
+  plan: Plan,
+  options: Options,
+) -> Fit {
+  proved require are_in_order(measured), is_sound(start, measured, frame, plan, options)
+  claim is_sound(result, measured, frame, plan, options)
+
+  largest = grown(start, :afresh(aim), measured, frame, plan, options)
   dealt = fit_at(largest.step, :afresh(:fewest), measured, frame, plan, options) else largest
 
   // With limits, least heights or clear spaces in units, the deal changes with the scale. So the

@@ -1,0 +1,42 @@
+// Counts a wall's scale in whole steps, and finds the steps that bound a search.
+
+import ../logowall { Frame, Options, Plan }
+import ./tiles { Measured, Tile }
+
+// Steps are as fine as an F64 can tell apart. At the last, a solid square is larger than any frame.
+const steps_per_unit = 1 << 23
+pub const last_step = 1 << 53
+
+pub fn scale_at(step: Int) -> F64 { F64(step) / F64(steps_per_unit) }
+
+// The first step at which every mark is at least one unit thick.
+pub fn first_visible(measured: [Measured], plan: Plan, options: Options) -> Int {
+  last_step.partition_point(step => {
+    sized = tiles.at_scale(measured, scale_at(step), plan, options) else return false
+    sized.any(tile => tile.size.width == 0 or tile.size.height == 0)
+  })
+}
+
+// Beyond this step, the marks and their clear spaces can't be in the frame, however they're
+// arranged. It's -1 if they never can.
+pub fn last_possible(measured: [Measured], frame: Frame, plan: Plan, options: Options) -> Int {
+  first_impossible = last_step.partition_point(step => {
+    sized = tiles.at_scale(measured, scale_at(step), plan, options) else return false
+    could_fit(sized, frame)
+  })
+
+  first_impossible - 1
+}
+
+fn could_fit(sized: [Tile], frame: Frame) -> Bool {
+  var free_area = frame.width * frame.height
+  for tile in sized {
+    // A raised mark's gap may give way.
+    margin = if tile.size.is_raised { tile.clear_space } else { tile.margin_x }
+    (width, height) = (tile.size.width + 2 * margin, tile.size.height + 2 * margin)
+    if width > frame.width or height > frame.height or width * height > free_area { return false }
+    free_area -= width * height
+  }
+
+  true
+}
