@@ -94,3 +94,18 @@ test "raised marks share a row, before a wall is refused or shrinks to specks" {
   expect rows_of(wall) == [[0, 2], [1, 3]]
   expect wall.map(placed => placed.rect.height) == [200, 200, 50, 50]
 }
+
+test "large clear spaces in percent share a row too" {
+  marks = List.filled_by(28, at => Mark {
+    grid: block(4, 1),
+    clear_space: :percent_of_height(if at < 4 { 100 } else { 0 }),
+  })
+
+  wall = arrange(marks, Frame { width: 1_200, height: 350 }, Options { gap_percent: 0 })
+  height = wall[0].rect.height
+  expect height >= 33
+  for placed in wall {
+    expect (placed.rect.width, placed.rect.height) == (4 * height, height)
+    expect placed.clear_space == if placed.mark < 4 { height } else { 0 }
+  }
+}
