@@ -1,6 +1,6 @@
 // Tries walls whose clear spaces differ widely, seeing only what a user would.
 
-import logowall { Frame, Mark, Options, Placement, arrange }
+import logowall { ClearSpace, Frame, Mark, Options, Placement, arrange }
 import random
 import ../layout/samples { block }
 
@@ -38,7 +38,8 @@ const shapes = [(4, 1), (2, 2), (1, 4)]
 data Puzzle { marks: List<Mark>, frame: Frame, scale: Int }
 
 // Lays out rows by hand, each of one tier and one clear space, and makes the frame just that tall.
-fn drawn_puzzle(edit rng: random.Rng) -> Puzzle {
+// A row's clear space is written in percent with this chance, and otherwise in units.
+fn drawn_puzzle(edit rng: random.Rng, percent_chance: F64) -> Puzzle {
   scale = rng.between(3, 20)
   kinds = rng.sample(shapes, rng.between(1, 3))
   widest = scale * (kinds.map(kind => kind.0).max() else panic("there's a kind"))
@@ -48,9 +49,15 @@ fn drawn_puzzle(edit rng: random.Rng) -> Puzzle {
   for _ in 0..rng.between(1, 5) {
     tier = rng.below(2)
     units = rng.below(if rng.chance(0.5) { 200 } else { 20 })
+    clear_space: ClearSpace = if rng.chance(percent_chance) {
+      :percent_of_height(u16(100 * units / tallest))
+    } else {
+      :units(units)
+    }
+
     for _ in 0..rng.between(1, frame.width / (widest + 2 * units)) {
       (width, height) = kinds[rng.below(kinds.size)]
-      marks.push(Mark { grid: block(width, height), tier, clear_space: :units(units) })
+      marks.push(Mark { grid: block(width, height), tier, clear_space })
     }
 
     frame.height += tallest + 2 * units
@@ -64,7 +71,7 @@ test "marks that are known to fit aren't refused, or drawn at under two thirds o
   seed: u64,
 ) {
   var rng = random.new(seed)
-  puzzle = drawn_puzzle(edit rng)
+  puzzle = drawn_puzzle(edit rng, each(0.0, 0.5, 1.0))
   for placed in arrange(puzzle.marks, puzzle.frame, Options { gap_percent: 0, tier_percent: 100 }) {
     cells = min(placed.crop.width, placed.crop.height)
     expect min(placed.rect.width, placed.rect.height) >= 2 * puzzle.scale * cells / 3
