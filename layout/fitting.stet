@@ -102,9 +102,10 @@ fn largest_found(measured: [Measured], frame: Frame, plan: Plan, options: Option
   var best = balanced_or_packed(measured, frame, plan, options)
   if has_ordered_tier(measured, plan) {
     best = improved(best, :shortest, measured, frame, plan, options)
-    if has_dealt_tier(measured, plan) and measured.any(has_fixed_needs) {
-      best = improved(best, :packed, measured, frame, plan, options)
-    }
+  }
+
+  if has_dealt_tier(measured, plan) and calls_for_packing(best, measured, frame, plan, options) {
+    best = improved(best, :packed, measured, frame, plan, options)
   }
 
   best
@@ -116,6 +117,33 @@ fn has_ordered_tier(measured: [Measured], plan: Plan) -> Bool {
 
 fn has_dealt_tier(measured: [Measured], plan: Plan) -> Bool {
   measured.any(mark => not plan.for_tier(mark.tier).keeps_order)
+}
+
+// Packing by clear spaces in percent also puts tall marks together, and a wall that's packed for
+// that would shrink in a larger frame. So it has to gain even if its marks were all of one size.
+fn calls_for_packing(
+  best: Fit?,
+  measured: [Measured],
+  frame: Frame,
+  plan: Plan,
+  options: Options,
+) -> Bool {
+  if measured.any(has_fixed_needs) { return true }
+  if not measured.any(mark => mark.clear_space is :percent_of_height(1..)) { return false }
+
+  step = step_to_beat(best, :packed, measured, plan, options)
+  tiles.at_scale(measured, scale_at(step), plan, options) is some(sized)
+    and rows.boxed_height(sized, frame.width) is some(height)
+    and height <= frame.height
+}
+
+// The least step at which rows with this aim would be an improvement.
+fn step_to_beat(best: Fit?, aim: Aim, measured: [Measured], plan: Plan, options: Options) -> Int {
+  if best is some(fit) and is_visible(fit) {
+    if aim is :shortest { fit.step + 1 } else { step_worth_packing(fit) }
+  } else {
+    steps.first_visible(measured, plan, options)
+  }
 }
 
 // Returns `best`, unless this aim gives a wall where that would be refused, or one that's enough
@@ -133,13 +161,15 @@ fn improved(
   claim if result is some(fit) { is_sound(fit, measured, frame, plan, options) }
   claim if old best is not none { result is not none }
 
-  low = if best is some(fit) and is_visible(fit) {
-    if aim is :shortest { fit.step + 1 } else { step_worth_packing(fit) }
+  low = step_to_beat(best, aim, measured, plan, options)
+
+  // Dealt rows that don't fit at one step seldom do at a higher one.
+  high = if has_ordered_tier(measured, plan) {
+    steps.last_possible(measured, frame, plan, options)
   } else {
-    steps.first_visible(measured, plan, options)
+    low
   }
 
-  high = steps.last_possible(measured, frame, plan, options)
   start = highest_fit(low, high, :afresh(aim), measured, frame, plan, options) else return best
   other = filled(start, aim, measured, frame, plan, options)
 

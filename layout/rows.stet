@@ -166,6 +166,28 @@ fn fixed_height(tile: Tile) -> Int {
   if tile.size.is_raised { tile.outer_height() } else { 2 * tile.margin_y }
 }
 
+// The height of the rows if each tier's marks were in boxes of one size, largest margin first.
+// Returns none if a box is wider than a row may be.
+pub fn boxed_height(tiles: [Tile], width: Length) -> Int? {
+  var total = 0
+  for _, tier in tiles.group_by(tile => tile.tier) {
+    box_width = try tier.map(tile => tile.size.width).max()
+    box_height = try tier.map(tile => tile.size.height).max()
+    var free = -1
+    for margin in tier.map(tile => tile.margin_y).sorted().reversed() {
+      if box_width + 2 * margin > width { return none }
+      if box_width + 2 * margin > free {
+        free = width
+        total += box_height + 2 * margin
+      }
+
+      free -= box_width + 2 * margin
+    }
+  }
+
+  total
+}
+
 fn is_wide(tile: Tile) -> Bool { tile.crop.width >= 2 * tile.crop.height }
 
 // Trying every number of rows takes time in the square of a tier's size, and gains little in a
