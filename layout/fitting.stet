@@ -108,6 +108,11 @@ fn largest_found(measured: [Measured], frame: Frame, plan: Plan, options: Option
     best = improved(best, :packed, measured, frame, plan, options)
   }
 
+  // The order of the list breaks ties in dealing and packing, and mustn't decide on a refusal.
+  if has_dealt_tier(measured, plan) and not (best is some(fit) and is_visible(fit)) {
+    best = improved(best, :tightest, measured, frame, plan, options)
+  }
+
   best
 }
 

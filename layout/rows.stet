@@ -1,6 +1,7 @@
 // Decides which tiles share a row, and in what order.
 
 import ../logowall { Length, Plan }
+import ./grouping
 import ./rules
 import ./tiles { Tile }
 
@@ -29,8 +30,8 @@ pub fn height(row: [Tile]) -> Int {
 
 // Fewer rows mix the marks better. But more rows can be shorter, if tall marks then share one.
 // Packed rows may be shorter still, since they give up balance to keep large margins and raised
-// marks together.
-pub type Aim = fewest | shortest | packed
+// marks together. The tightest are the shortest that a search finds, however they look.
+pub type Aim = fewest | shortest | packed | tightest
 
 // Returns the rows from top to bottom, or none if some tile is wider than a row may be. A tier
 // that keeps its order is left in one row, however wide, for `wrapping` to split.
@@ -116,6 +117,8 @@ fn add_tier(edit rows: List<Row>, tier: Int, hands: [List<Tile>]) {
 fn split_tier(tiles: [Tile], width: Length, aim: Aim) -> List<List<Tile>>? {
   claim if result is some(hands) { is_dealt(hands, tiles) and hands_fit(hands, width) }
   claim if each_fits(tiles, width) { result is not none }
+
+  if aim is :tightest { return grouping.tightest(tiles, width) }
 
   dealt = try deal_tier(tiles, width, aim)
   if aim is :packed
@@ -329,7 +332,7 @@ pub spec fn is_ranked(rows: [Row]) -> Bool {
 
 pub spec fn gathered(hands: [List<Tile>]) -> [Tile] { hands.flat_map(hand => hand) }
 
-spec fn is_dealt(hands: [List<Tile>], deck: [Tile]) -> Bool {
+pub spec fn is_dealt(hands: [List<Tile>], deck: [Tile]) -> Bool {
   is_permutation(gathered(hands), deck) and every hand in hands {
     hand.size > 0 and every tile in hand { deck.has(tile) }
   }

@@ -44,7 +44,7 @@ test "rows fit, are within one tile of each other, and share the wide tiles" (
 ) {
   tiles = sides.map(((width, height)) => samples.tile(width, height))
   widest_tile = tiles.map(tile => tile.outer_width()).max() else return
-  rows = rows_of(tiles, 40, each(Aim.all))
+  rows = rows_of(tiles, 40, each(Aim.fewest, Aim.shortest, Aim.packed))
   widths = rows.map(row => row.tiles.sum(tile => tile.outer_width()))
   expect widths.all(a => 0 < a <= 40 and widths.all(b => a - b <= widest_tile))
   expect rows.count(row => row.tiles.any(is_wide)) == min(rows.size, tiles.count(is_wide))
