@@ -151,6 +151,36 @@ test "least heights that a wall already meets change nothing" (seed: u64) {
   }
 }
 
+test "a least height that's already met doesn't get an ordered wall refused" {
+  frame = Frame { width: 600, height: 450 }
+  var marks = [solid(1, 1, 250), solid(1, 1, 250), solid(10, 1), solid(8, 1)]
+  wall = arrange_sections(marks, frame, in_order)
+  expect sizes(wall.placements)[..3] == [(250, 250, true), (250, 250, true), (290, 29, false)]
+
+  marks[2].least_height = each(11, 15, 20, 29)
+  expect arrange_sections(marks, frame, in_order) == wall
+}
+
+test "a least height that's already met doesn't get a dealt wall refused" {
+  frame = Frame { width: 1_200, height: 400 }
+  var marks = [solid(12, 1, 80), solid(10, 1, 85), solid(2, 1), solid(4, 3, 250)]
+  wall = arrange(marks, frame, gapless)
+  expect as_listed(wall)[2].rect.height >= 120
+
+  marks[2].least_height = 94
+  expect arrange(marks, frame, gapless) == wall
+}
+
+test "a least height that's already met doesn't shrink its mark" {
+  frame = Frame { width: 800, height: 600 }
+  var marks = [solid(1, 2), solid(3, 4, 360), solid(5, 1), solid(2, 3)]
+  wall = arrange(marks, frame)
+  expect as_listed(wall)[2].rect.height >= 74
+
+  marks[2].least_height = 64
+  expect arrange(marks, frame) == wall
+}
+
 test "twins are raised together, to the greatest of their least heights" {
   marks = [solid(16, 1, each(0, 30)), square, padded(solid(16, 1, 40))]
   wall = arrange(each(marks, marks.reversed()), Frame { width: 1_380, height: 100 }, gapless)
