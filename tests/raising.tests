@@ -151,6 +151,36 @@ test "least heights that a wall already meets change nothing" (seed: u64) {
   }
 }
 
+test "a wall is the same whatever least heights its unraised marks meet" (seed: u64) {
+  var rng = random.new(seed)
+  for _ in 0..3 {
+    count = if rng.chance(0.1) { rng.between(10, 40) } else { rng.between(3, 9) }
+    var marks = List.filled_by(count, _ => Mark {
+      ..solid(rng.between(1, 12), rng.between(1, 4), tier: if rng.chance(0.8) { 1 } else { 2 }),
+      clear_space: :units(if rng.chance(0.1) { rng.below(30) } else { 0 }),
+    })
+
+    frame = Frame { width: rng.between(400, 1_200), height: rng.between(400, 800) }
+    plan = if rng.chance(0.3) { in_order } else { Plan {} }
+    options = Options { gap_percent: u16(50 * rng.below(2)) }
+    for placed in arrange_sections(marks, frame, plan, options).placements {
+      if rng.chance(0.3) {
+        marks[placed.mark].least_height = placed.rect.height * rng.between(80, 160) / 100
+      }
+    }
+
+    wall = arrange_sections(marks, frame, plan, options) catch :no_room | :too_thin(_) { continue }
+    for placed in wall.placements {
+      height = placed.rect.height
+      if not placed.is_raised {
+        marks[placed.mark].least_height = if rng.chance(0.5) { height } else { rng.below(height) }
+      }
+    }
+
+    expect arrange_sections(marks, frame, plan, options) == wall
+  }
+}
+
 test "a least height that's already met doesn't get an ordered wall refused" {
   frame = Frame { width: 600, height: 450 }
   var marks = [solid(1, 1, 250), solid(1, 1, 250), solid(10, 1), solid(8, 1)]
