@@ -16,7 +16,7 @@
 9. Each mark, with its clear space, is inside its own tier's band and below its heading. Bands are inside the frame and never overlap, and each heading has exactly the size asked for.
 10. A tier that keeps its order is read in that order, in any frame.
 11. No mark on a wall is shorter than its least height.
-12. A wall with no least heights is exactly as it was before marks could have them.
+12. Least heights that a wall already meets change nothing, whether or not other marks are raised.
 
 ## Other rules
 - Only a cell of 0 is empty. Faint ink counts, so a caller has to clear any haze around a scan.
@@ -28,7 +28,7 @@
 - A mark's thickness is a whole number of units. It isn't flagged for what that rounding takes off its weight.
 - A least height is that of a mark's trimmed ink. A mark that its weight would leave shorter is raised to the least whole thickness that's tall enough, and may then look larger than its tier or a higher one.
 - A raised mark's clear space and row go by its raised size, and its gap is still its tier's. The other marks are sized by weight, and fill the room that's left.
-- Least heights that a wall already meets change nothing.
+- A wall never outgrows a least height that had a say in its rows. So where raising a mark leads to better rows, the wall may stop with room to spare, and that mark still raised.
 - A shortfall is measured against the tier's median mark, at the sizes on the wall. Of two middle marks, that's the lighter. A raised mark counts there at the size that its weight would have given it.
 - A raised mark that's as large as a limit allows is flagged as held back too.
 - A mark that falls short may look smaller than those of a lower tier. It's flagged, and the wall doesn't stop for it.

@@ -18,14 +18,30 @@ pub fn first_visible(measured: [Measured], plan: Plan, options: Options) -> Int 
 }
 
 // Beyond this step, the marks and their clear spaces can't be in the frame, however they're
-// arranged. It's -1 if they never can.
+// arranged.
 pub fn last_possible(measured: [Measured], frame: Frame, plan: Plan, options: Options) -> Int {
   first_impossible = last_step.partition_point(step => {
     sized = tiles.at_scale(measured, scale_at(step), plan, options) else return false
     could_fit(sized, frame)
   })
 
-  first_impossible - 1
+  max(first_impossible - 1, 0)
+}
+
+// The last step, up to `ceiling`, at which some mark is raised that has no least height in
+// `heeded`.
+pub fn last_raising_another(
+  ceiling: Int,
+  heeded: [Measured],
+  measured: [Measured],
+  plan: Plan,
+  options: Options,
+) -> Int {
+  // Every mark that has a least height is raised at step 0.
+  ceiling.partition_point(below => {
+    sized = tiles.at_scale(measured, scale_at(below + 1), plan, options) else return false
+    sized.any(tile => tile.size.is_raised and heeded[tile.mark].least_height == 0)
+  })
 }
 
 fn could_fit(sized: [Tile], frame: Frame) -> Bool {

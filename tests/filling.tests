@@ -121,12 +121,43 @@ test "no mark is smaller in a larger frame" (seed: u64) {
   }
 }
 
-test "a wall with least heights fills its frame too" (seed: u64) {
+// The side of a square in the top tier that weighs as much as this mark, if it were `extra`
+// thicker.
+fn weight(placed: Placement, extra: F64, marks: [Mark]) -> F64 {
+  (width, height) = (placed.crop.width, placed.crop.height)
+  thickness = F64(min(placed.rect.width, placed.rect.height)) + extra
+  step = if marks.any(mark => mark.tier < marks[placed.mark].tier) { 0.7 } else { 1.0 }
+  thickness * (F64(max(width, height)) / F64(min(width, height))).sqrt() / step
+}
+
+// Whether the marks that go by weight have caught up with a raised one, to within their rounding.
+fn has_caught_up(wall: [Placement], marks: [Mark]) -> Bool {
+  lightest = wall
+      .filter(placed => not placed.is_raised)
+      .map(placed => weight(placed, 0.5, marks))
+      .min_by(each => each)
+    else return false
+  wall.any(placed => placed.is_raised and weight(placed, -0.5, marks) <= lightest + 1e-6)
+}
+
+test "a wall doesn't outgrow a least height that led it to better rows" {
+  var marks = blocks([(8, 1), (2, 8), (3, 1), (2, 7)])
+  marks[0].least_height = 61
+  (frame, options) = (Frame { width: 1_295, height: 854 }, Options { gap_percent: 100 })
+  wall = arrange(marks, frame, options)
+  expect wall[0].rect.height == 61 and wall[0].is_raised
+  expect has_room_to_grow(wall, frame, options) and has_caught_up(wall, marks)
+}
+
+test "a wall with least heights fills its frame too, or stops where a mark is only just raised" (
+  seed: u64,
+) {
   var rng = random.new(seed)
   for _ in 0..5 {
     marks = drawn_marks(edit rng, 0).map(mark => Mark { ..mark, least_height: rng.below(75) })
     frame = drawn_frame(edit rng)
     options = Options { gap_percent: u16(50 * rng.below(3)) }
-    expect not has_room_to_grow(arrange(marks, frame, options), frame, options)
+    wall = arrange(marks, frame, options)
+    expect not has_room_to_grow(wall, frame, options) or has_caught_up(wall, marks)
   }
 }
