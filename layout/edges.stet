@@ -1,14 +1,18 @@
 // Lets a raised mark's gap to an edge give way, so that the other marks don't shrink for it. A
 // clear space never gives way, and nor does the gap between two marks of a tier.
 
-import ../logowall { Frame, Length, Plan }
+import ../logowall { Frame, Length, Plan, Wall }
 import ./placing { spare_height }
-import ./rows { Row }
+import ./rows { Row, is_ranked, tiles_in }
+import ./rules
 import ./tiles { Tile }
 
 // A raised tile that's too wide for the frame keeps only the side margins that there's room for. It
 // then fills its row, so it has no neighbor to come closer to.
 pub fn eased_across(take sized: List<Tile>, width: Length) -> List<Tile> {
+  claim is_easing_of(result, old sized)
+  claim if rows.each_fits(old sized, width) { result == old sized }
+
   for edit tile in sized {
     if tile.size.is_raised and tile.outer_width() > width {
       tile.margin_x = max(tile.clear_space, (width - tile.size.width) / 2)
@@ -18,9 +22,37 @@ pub fn eased_across(take sized: List<Tile>, width: Length) -> List<Tile> {
   sized
 }
 
+// Places the stack as `placing.place` does, once its gaps have given way above and below.
+pub fn place(stack: [Row], frame: Frame, plan: Plan) -> Wall? {
+  proved require is_ranked(stack)
+  claim if result is some(wall) {
+    placing.shows_rows(wall.placements, stack)
+      and rules.is_in_rows(wall.placements)
+      and every placed in wall.placements { rules.is_inside(placed, frame) }
+  }
+
+  claim if result is some(wall) {
+    wall.sections.map(section => section.tier) == rows.tiers_in(stack)
+      and rules.are_laid_out(wall.sections, frame, plan)
+      and placing.are_in_sections(wall.placements, wall.sections, stack)
+  }
+
+  claim if rows.all_fit(stack, frame.width) and placing.stack_height(stack, plan) <= frame.height {
+    result is not none
+  }
+
+  lower = eased_down(stack, frame, plan)
+  proof tiles_are_eased(lower, stack)
+  prove lower.map(row => row.tier) == stack.map(row => row.tier)
+  placing.place(lower, frame, plan)
+}
+
 // If the stack is too tall, the raised tiles that span their bands give up as little of their
 // margins above and below as will make it fit.
-pub fn eased_down(take stack: List<Row>, frame: Frame, plan: Plan) -> List<Row> {
+fn eased_down(take stack: List<Row>, frame: Frame, plan: Plan) -> List<Row> {
+  claim has_rows_of(result, old stack)
+  claim if placing.stack_height(old stack, plan) <= frame.height { result == old stack }
+
   if spare_height(stack, frame, plan) >= 0 { return stack }
 
   var most = 0
@@ -42,6 +74,8 @@ fn is_whole_band(stack: [Row], at: Int) -> Bool {
 fn most_to_give(tile: Tile) -> Int { min(tile.raised_by, tile.margin_y - tile.clear_space) }
 
 fn eased(stack: [Row], units: Size) -> List<Row> {
+  claim has_rows_of(result, stack)
+
   List.filled_by(stack.size, at => {
     most = if is_whole_band(stack, at) { units } else { 0 }
     Row {
@@ -52,4 +86,37 @@ fn eased(stack: [Row], units: Size) -> List<Row> {
       }),
     }
   })
+}
+
+// Only the margins differ.
+pub spec fn is_easing_of(after: [Tile], before: [Tile]) -> Bool {
+  after.size == before.size and every at, tile in before {
+    other = after[at]
+    other.mark == tile.mark
+      and other.tier == tile.tier
+      and other.crop == tile.crop
+      and other.size == tile.size
+      and other.center_x == tile.center_x
+      and other.center_y == tile.center_y
+      and other.clear_space == tile.clear_space
+  }
+}
+
+pub spec fn has_rows_of(after: [Row], before: [Row]) -> Bool {
+  after.size == before.size and every at, row in before {
+    after[at].tier == row.tier and is_easing_of(after[at].tiles, row.tiles)
+  }
+}
+
+proof fn tiles_are_eased(after: [Row], before: [Row]) {
+  require has_rows_of(after, before)
+  decreases before.size
+  claim is_easing_of(tiles_in(after), tiles_in(before))
+
+  if before.size > 0 {
+    last = before.size - 1
+    tiles_are_eased(after[..last], before[..last])
+    prove tiles_in(after) == tiles_in(after[..last]) + after[last].tiles
+    prove tiles_in(before) == tiles_in(before[..last]) + before[last].tiles
+  }
 }

@@ -79,8 +79,13 @@ fn best_fit(measured: [Measured], frame: Frame, plan: Plan, options: Options) ->
 
   var heeded = without_least_heights(measured), ceiling = last_step
   while heeded != measured {
+    invariant heeds_some_of(heeded, measured)
+
     found = largest_within(ceiling, heeded, frame, plan, options)
-    if found is some(fit) and is_tall_enough(fit, measured) { return fit }
+    if found is some(fit) and is_tall_enough(fit, measured) {
+      proof tall_enough_is_sound(fit, heeded, measured, frame, plan, options)
+      return fit
+    }
 
     if ceiling == last_step {
       ceiling = steps.last_possible(measured, frame, plan, options)
@@ -107,6 +112,10 @@ fn next_ceiling(highest: Int, reached: Int, mark_count: Size) -> Int {
 }
 
 fn heeding_raised(measured: [Measured], sized: [Tile]) -> List<Measured> {
+  claim every options: Options {
+    if tiles.are_tiles_of(sized, measured, options) { heeds_some_of(result, measured) }
+  }
+
   List.filled_by(measured.size, at => Measured {
     ..measured[at],
     least_height: if sized[at].size.is_raised { measured[at].least_height } else { 0 },
@@ -375,6 +384,7 @@ fn fit_at(
   proof column_has_room_for_each(measured, frame, plan, options)
   sized =
     edges.eased_across(try tiles.at_scale(measured, scale_at(step), plan, options), frame.width)
+  prove tiles.are_tiles_of(sized, measured, options)
   proof if step == 0 and fit_in_a_column(measured, frame, plan, options) {
     bare_tiles_fit(sized, measured)
   }
@@ -391,7 +401,7 @@ fn fit_at(
   prove rows.is_in_order(rows.tiles_in(stack), plan)
   proof tiers_match(stack, measured)
   proof rows.is_no_taller_than_a_column(stack)
-  wall = try placing.place(edges.eased_down(stack, frame, plan), frame, plan)
+  wall = try edges.place(stack, frame, plan)
   proof placements_match_tiles(wall.placements, stack, sized, measured)
   proof placements_follow_plan(wall, stack, measured, plan)
   Fit { step, stack, wall }

@@ -17,7 +17,12 @@ pub fn tightest(tiles: [Tile], width: Length) -> List<List<Tile>>? {
   chosen = shortest_choice(deck.map(tile => Extent(tile)), width)
   var hands = List<List<Tile>>()
   for at, tile in deck {
-    if chosen[at] == hands.size { hands.push([tile]) } else { hands[chosen[at]].push(tile) }
+    invariant is_permutation(rows.gathered(hands), deck[..at])
+    invariant every hand in hands { hand.size > 0 }
+
+    row = chosen[at]
+    proof rows.dealing_adds_one(hands, row, tile)
+    if row == hands.size { hands.push([tile]) } else { hands[row].push(tile) }
   }
 
   // The search isn't proved, so its rows are checked here.

@@ -344,7 +344,7 @@ proof fn deals_join(hands: [List<Tile>], others: [List<Tile>], rest: [Tile], dec
   claim is_dealt(hands + others, deck)
 }
 
-proof fn dealing_adds_one(hands: [List<Tile>], row: Size, tile: Tile) {
+pub proof fn dealing_adds_one(hands: [List<Tile>], row: Size, tile: Tile) {
   decreases hands.size
   claim if row < hands.size {
     is_permutation(gathered(hands.with_item_at(row, hands[row] + [tile])), gathered(hands) + [tile])

@@ -133,23 +133,34 @@ proof fn shortfalls_keep_rules(
   claim is_wall_of(after, measured, frame, options)
 }
 
+// Each mark has its least height or none, and twins are treated alike.
+spec fn heeds_some_of(heeded: [Measured], measured: [Measured]) -> Bool {
+  tiles.are_alike(heeded, measured) and every i, a in measured {
+    (heeded[i].least_height == 0 or heeded[i].least_height == a.least_height)
+      and every j, b in measured {
+        if a.tier == b.tier and identical(a.shape, b.shape) and a.least_height == b.least_height {
+          heeded[i].least_height == heeded[j].least_height
+        }
+      }
+  }
+}
+
 proof fn tall_enough_is_sound(
   fit: Fit,
-  plain: [Measured],
+  heeded: [Measured],
   measured: [Measured],
   frame: Frame,
   plan: Plan,
   options: Options,
 ) {
-  require tiles.are_alike(plain, measured), every mark in plain { mark.least_height == 0 }
-  require is_sound(fit, plain, frame, plan, options)
+  require heeds_some_of(heeded, measured), is_sound(fit, heeded, frame, plan, options)
   require every placed in fit.wall.placements {
     measured.get(placed.mark) is some(mark) and placed.rect.height >= mark.least_height
   }
 
   claim is_sound(fit, measured, frame, plan, options)
 
-  prove plain.map(mark => mark.tier) == measured.map(mark => mark.tier)
+  prove heeded.map(mark => mark.tier) == measured.map(mark => mark.tier)
 }
 
 spec fn are_allowed(measured: [Measured], options: Options) -> Bool {
