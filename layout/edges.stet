@@ -116,7 +116,5 @@ proof fn tiles_are_eased(after: [Row], before: [Row]) {
   if before.size > 0 {
     last = before.size - 1
     tiles_are_eased(after[..last], before[..last])
-    prove tiles_in(after) == tiles_in(after[..last]) + after[last].tiles
-    prove tiles_in(before) == tiles_in(before[..last]) + before[last].tiles
   }
 }

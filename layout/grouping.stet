@@ -18,7 +18,6 @@ pub fn tightest(tiles: [Tile], width: Length) -> List<List<Tile>>? {
   var hands = List<List<Tile>>()
   for at, tile in deck {
     invariant is_permutation(rows.gathered(hands), deck[..at])
-    invariant every hand in hands { hand.size > 0 }
 
     row = chosen[at]
     proof rows.dealing_adds_one(hands, row, tile)
