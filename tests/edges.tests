@@ -159,3 +159,11 @@ test "a raised mark keeps its gap to the edges of a band that it doesn't span" {
   wall = arrange(marks, Frame { width: 420, height: 245 })
   expect wall.map(placed => (placed.rect.y, placed.rect.height)) == [(25, 45), (120, 100)]
 }
+
+test "a raised mark that nearly fills the frame gives way on the side that has no other row" {
+  // The 100 units that are left hold a mark of 4 x 1, half a gap above it and a gap below.
+  wall = arrange([solid(1, 1, 400), solid(4, 1)], Frame { width: 400, height: 500 })
+  [wide, raised] = wall else panic("there are two marks")
+  expect (wide.rect.y, wide.rect.height) == (20, 40)
+  expect is_raised_to(raised, 400, 400) and raised.rect.y == 100
+}
