@@ -48,7 +48,7 @@
 - Bands are exactly the given space apart, and the stack of them is centered in the frame's height. In centering a heading or the stack, an odd unit goes to the right or the bottom.
 - Each row is centered across the frame, and then shifted by as much as its marks' centers of ink are off their middles, on average. Spare width widens a row's gaps, to at most double.
 - A mark keeps half its tier's gap from the frame's edge, its band's edges and its heading, or its clear space if that's more.
-- For a raised mark that half gap gives way, as far as its clear space. Across, it does if the mark is too wide for the frame with it. Down, it does if the mark's row is the only one in its band and the wall would be too tall, by no more on each side than the mark was raised. Gaps between a tier's marks never give way.
+- For a raised mark that half gap gives way, as far as its clear space. Across, it does if the mark is too wide for the frame with it. Down, it does if the wall would be too tall and the mark's row is at least four fifths of the height of its tier's rows, by no more on each side than the mark was raised. Gaps between a tier's marks never give way.
 - A clear space in percent is of the trimmed mark's height on the wall, rounded up.
 - No marks make an empty wall with no sections, which isn't a failure.
 - If several things are wrong, the first bad grid is named, or else the first mark that the limits leave under one unit thick or under its own least height, or else the highest tier whose heading is wider than the frame. After those, a wall whose headings, spaces, clear spaces and least heights can't fit together has no room. If they fit but leave nothing for another mark, that mark is too thin.

@@ -47,44 +47,64 @@ pub fn place(stack: [Row], frame: Frame, plan: Plan) -> Wall? {
   placing.place(lower, frame, plan)
 }
 
-// If the stack is too tall, the raised tiles that span their bands give up as little of their
-// margins above and below as will make it fit.
+// If the stack is too tall, the raised tiles that nearly span their bands give up as little of
+// their margins above and below as will make it fit.
 fn eased_down(take stack: List<Row>, frame: Frame, plan: Plan) -> List<Row> {
   claim has_rows_of(result, old stack)
   claim if placing.stack_height(old stack, plan) <= frame.height { result == old stack }
 
   if spare_height(stack, frame, plan) >= 0 { return stack }
 
+  sides = open_sides(stack)
   var most = 0
   for at, row in stack {
-    if not is_whole_band(stack, at) { continue }
+    if not sides[at].is_open_above and not sides[at].is_open_below { continue }
     for tile in row.tiles { most = max(most, most_to_give(tile)) }
   }
 
   if most == 0 { return stack }
-  eased(stack, most.partition_point(units => spare_height(eased(stack, units), frame, plan) < 0))
+  units = most.partition_point(each => spare_height(eased(stack, sides, each), frame, plan) < 0)
+  eased(stack, sides, units)
 }
 
-fn is_whole_band(stack: [Row], at: Int) -> Bool {
-  stack.get(at - 1)?.tier != stack[at].tier and stack.get(at + 1)?.tier != stack[at].tier
+data Sides { is_open_above: Bool, is_open_below: Bool }
+
+// A row can give way if it takes up at least four fifths of its band, and only toward an edge.
+fn open_sides(stack: [Row]) -> List<Sides> {
+  var band_heights = Map<Int, Int>()
+  for row in stack {
+    band_heights.get_or_insert(row.tier, 0) += rows.height(row.tiles)
+  }
+
+  List.filled_by(stack.size, at => {
+    tier = stack[at].tier
+    is_tall = 5 * rows.height(stack[at].tiles) >= 4 * band_heights[tier]
+    Sides {
+      is_open_above: is_tall and stack.get(at - 1)?.tier != tier,
+      is_open_below: is_tall and stack.get(at + 1)?.tier != tier,
+    }
+  })
 }
 
 // A gap makes up for what a mark was raised by, and no more. Otherwise a mark that was barely
 // raised would be pushed up against the edge, so that the others could grow.
-fn most_to_give(tile: Tile) -> Int { min(tile.raised_by, tile.margin_y - tile.clear_space) }
+fn most_to_give(tile: Tile) -> Int {
+  min(tile.raised_by, min(tile.margin_above, tile.margin_below) - tile.clear_space)
+}
 
-fn eased(stack: [Row], units: Size) -> List<Row> {
+fn eased(stack: [Row], sides: [Sides], units: Size) -> List<Row> {
   claim has_rows_of(result, stack)
 
-  List.filled_by(stack.size, at => {
-    most = if is_whole_band(stack, at) { units } else { 0 }
-    Row {
-      tier: stack[at].tier,
-      tiles: stack[at].tiles.map(tile => Tile {
+  List.filled_by(stack.size, at => Row {
+    tier: stack[at].tier,
+    tiles: stack[at].tiles.map(tile => {
+      given = min(units, most_to_give(tile))
+      Tile {
         ..tile,
-        margin_y: tile.margin_y - min(most, most_to_give(tile)),
-      }),
-    }
+        margin_above: tile.margin_above - if sides[at].is_open_above { given } else { 0 },
+        margin_below: tile.margin_below - if sides[at].is_open_below { given } else { 0 },
+      }
+    }),
   })
 }
 

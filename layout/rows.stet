@@ -138,7 +138,7 @@ fn height_of(hands: [List<Tile>]) -> Int { hands.sum(hand => height(hand)) }
 fn pack(tiles: [Tile], width: Length) -> List<List<Tile>>? {
   claim if result is some(hands) { is_dealt(hands, tiles) and hands_fit(hands, width) }
 
-  least_margin = try tiles.map(tile => tile.margin_y).min()
+  least_margin = try tiles.map(tile => tile.margin_above).min()
   deck = tiles.sorted_by(tile => (-fixed_height(tile), -tile.outer_height()))
   var hands = List<List<Tile>>(), widths = List<Int>(), rest = List<Tile>()
   for at, tile in deck {
@@ -166,7 +166,7 @@ fn pack(tiles: [Tile], width: Length) -> List<List<Tile>>? {
 
 // The height that a tile needs apart from what its weight gives it.
 fn fixed_height(tile: Tile) -> Int {
-  if tile.size.is_raised { tile.outer_height() } else { 2 * tile.margin_y }
+  if tile.size.is_raised { tile.outer_height() } else { 2 * tile.margin_above }
 }
 
 // The height of the rows if each tier's marks were in boxes of one size, largest margin first.
@@ -177,7 +177,7 @@ pub fn boxed_height(tiles: [Tile], width: Length) -> Int? {
     box_width = try tier.map(tile => tile.size.width).max()
     box_height = try tier.map(tile => tile.size.height).max()
     var free = -1
-    for margin in tier.map(tile => tile.margin_y).sorted().reversed() {
+    for margin in tier.map(tile => tile.margin_above).sorted().reversed() {
       if box_width + 2 * margin > width { return none }
       if box_width + 2 * margin > free {
         free = width

@@ -56,7 +56,8 @@ pub fn tile(width: Int, height: Int, tier: Int = 1, margin: Int = 0) -> Tile {
     center_y: height / 2,
     clear_space: margin,
     margin_x: margin,
-    margin_y: margin,
+    margin_above: margin,
+    margin_below: margin,
     bulk: width + 2 * margin,
   }
 }

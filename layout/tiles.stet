@@ -26,24 +26,29 @@ pub data Tile {
   center_x: Length,
   center_y: Length,
   clear_space: Length,
-  // The empty space on each side of the ink, across and down. They differ only where a raised
-  // mark's gap has given way.
+  // The empty space on each side of the ink. These differ only where a raised mark's gap has given
+  // way.
   margin_x: Length,
-  margin_y: Length,
+  margin_above: Length,
+  margin_below: Length,
   // How much taller the ink is than its weight would make it.
   raised_by: Length = 0,
   // The outer width before any rounding, in thousandths of the tier's prominence. Rows are dealt by
   // this, since it stays the same as a wall grows, apart from limits, least heights and clear
   // spaces in units.
   bulk: Int,
-} where margin_x >= clear_space and margin_y >= clear_space and center_y <= size.height
+}
+  where margin_x >= clear_space
+    and margin_above >= clear_space
+    and margin_below >= clear_space
+    and center_y <= size.height
 
 pub fn Tile.outer_width(self) -> Int { @size.width + 2 * @margin_x }
-pub fn Tile.outer_height(self) -> Int { @size.height + 2 * @margin_y }
+pub fn Tile.outer_height(self) -> Int { @size.height + @margin_above + @margin_below }
 
 // How far the tile reaches above and below its center of ink.
-pub fn Tile.ascent(self) -> Int { @center_y + @margin_y }
-pub fn Tile.descent(self) -> Int { @size.height - @center_y + @margin_y }
+pub fn Tile.ascent(self) -> Int { @center_y + @margin_above }
+pub fn Tile.descent(self) -> Int { @size.height - @center_y + @margin_below }
 
 pub fn measure_all(marks: [Mark]) -> List<Measured> {
   claim if succeeds { are_measures_of(result, marks) }
@@ -157,7 +162,8 @@ fn tile_for(mark: Measured, prominence: F64, options: Options) -> Tile? {
     center_y,
     clear_space,
     margin_x: margin,
-    margin_y: margin,
+    margin_above: margin,
+    margin_below: margin,
     raised_by: raised_by(mark, size, prominence, options),
     bulk: bulk(mark, size, prominence, options),
   }
