@@ -1,6 +1,6 @@
 // Searches for the scale at which a wall fills its frame.
 
-part proofs/fitting
+part heeding, improving, proofs/fitting
 
 import ../logowall { Frame, Mark, Options, Placement, Plan, SectionProblem, Wall }
 import ./edges
@@ -66,208 +66,6 @@ pub fn largest_wall(marks: [Mark], frame: Frame, plan: Plan, options: Options) -
 
 fn has_wide_heading(tier: Int, frame: Frame, plan: Plan) -> Bool {
   plan.for_tier(tier).heading is some(heading) and heading.width > frame.width
-}
-
-// A least height that the finished wall meets anyway must have no say in it, though the search
-// passes through smaller scales where its mark would be raised. So the first round heeds none. Each
-// later one lowers a ceiling on the scale, and heeds just the marks that are raised there, which
-// are still raised on any wall that's left.
-fn best_fit(measured: [Measured], frame: Frame, plan: Plan, options: Options) -> Fit? {
-  proved require are_in_order(measured)
-  claim if result is some(fit) { is_sound(fit, measured, frame, plan, options) }
-  claim if fit_in_a_column(measured, frame, plan, options) { result is not none }
-
-  var heeded = without_least_heights(measured), ceiling = last_step
-  while heeded != measured {
-    invariant heeds_some_of(heeded, measured)
-
-    found = largest_within(ceiling, heeded, frame, plan, options)
-    if found is some(fit) and is_tall_enough(fit, measured) {
-      proof tall_enough_is_sound(fit, heeded, measured, frame, plan, options)
-      return fit
-    }
-
-    if ceiling == last_step {
-      ceiling = steps.last_possible(measured, frame, plan, options)
-    }
-
-    highest = steps.last_raising_another(ceiling, heeded, measured, plan, options)
-    ceiling = next_ceiling(highest, min(found?.step else 0, highest), measured.size)
-    sized = tiles.at_scale(measured, scale_at(ceiling), plan, options) else break
-    heeded = heeding_raised(measured, sized)
-  }
-
-  largest_within(ceiling, measured, frame, plan, options)
-}
-
-fn is_tall_enough(fit: Fit, measured: [Measured]) -> Bool {
-  fit.wall.placements.all(placed => placed.rect.height >= measured[placed.mark].least_height)
-}
-
-// The highest ceiling cuts off the fewest walls, but it adds only one mark in each round. So the
-// more marks there are, the nearer it drops to the step that the last round reached.
-fn next_ceiling(highest: Int, reached: Int, mark_count: Size) -> Int {
-  dozens = mark_count / 12
-  highest - (highest - reached) / (dozens + 10) * dozens
-}
-
-fn heeding_raised(measured: [Measured], sized: [Tile]) -> List<Measured> {
-  claim every options: Options {
-    if tiles.are_tiles_of(sized, measured, options) { heeds_some_of(result, measured) }
-  }
-
-  List.filled_by(measured.size, at => Measured {
-    ..measured[at],
-    least_height: if sized[at].size.is_raised { measured[at].least_height } else { 0 },
-  })
-}
-
-// A raised mark can lead to rows that would hold a wall too large for it to be raised. That wall is
-// scaled down to the ceiling.
-fn largest_within(
-  ceiling: Int,
-  measured: [Measured],
-  frame: Frame,
-  plan: Plan,
-  options: Options,
-) -> Fit? {
-  proved require are_in_order(measured)
-  claim if result is some(fit) { is_sound(fit, measured, frame, plan, options) }
-  claim if fit_in_a_column(measured, frame, plan, options) { result is not none }
-
-  fit = try largest_found(measured, frame, plan, options)
-  if fit.step <= ceiling { return fit }
-
-  highest_fit(0, ceiling, :keep(fit.stack), measured, frame, plan, options)
-    else fit_at(0, :afresh(:shortest), measured, frame, plan, options)
-}
-
-fn without_least_heights(measured: [Measured]) -> List<Measured> {
-  claim tiles.are_alike(result, measured) and result.all(mark => mark.least_height == 0)
-
-  measured.map(mark => Measured { ..mark, least_height: 0 })
-}
-
-// Takes a second look where the first search may have stopped short.
-fn largest_found(measured: [Measured], frame: Frame, plan: Plan, options: Options) -> Fit? {
-  proved require are_in_order(measured)
-  claim if result is some(fit) { is_sound(fit, measured, frame, plan, options) }
-  claim if fit_in_a_column(measured, frame, plan, options) { result is not none }
-
-  var best = balanced_or_packed(measured, frame, plan, options)
-  if has_ordered_tier(measured, plan) {
-    best = improved(best, :shortest, measured, frame, plan, options)
-  }
-
-  if has_dealt_tier(measured, plan) and calls_for_packing(best, measured, frame, plan, options) {
-    best = improved(best, :packed, measured, frame, plan, options)
-  }
-
-  // The order of the list breaks ties in dealing and packing, and mustn't decide on a refusal.
-  if has_dealt_tier(measured, plan) and not (best is some(fit) and is_visible(fit)) {
-    best = improved(best, :tightest, measured, frame, plan, options)
-  }
-
-  best
-}
-
-fn has_ordered_tier(measured: [Measured], plan: Plan) -> Bool {
-  measured.any(mark => plan.for_tier(mark.tier).keeps_order)
-}
-
-fn has_dealt_tier(measured: [Measured], plan: Plan) -> Bool {
-  measured.any(mark => not plan.for_tier(mark.tier).keeps_order)
-}
-
-// Packing by clear spaces in percent also puts tall marks together, and a wall that's packed for
-// that would shrink in a larger frame. So it has to gain even if its marks were all of one size.
-fn calls_for_packing(
-  best: Fit?,
-  measured: [Measured],
-  frame: Frame,
-  plan: Plan,
-  options: Options,
-) -> Bool {
-  if measured.any(has_fixed_needs) { return true }
-  if not measured.any(mark => mark.clear_space is :percent_of_height(1..)) { return false }
-
-  step = step_to_beat(best, :packed, measured, plan, options)
-  tiles.at_scale(measured, scale_at(step), plan, options) is some(sized)
-    and rows.boxed_height(sized, frame.width) is some(height)
-    and height <= frame.height
-}
-
-// The least step at which rows with this aim would be an improvement.
-fn step_to_beat(best: Fit?, aim: Aim, measured: [Measured], plan: Plan, options: Options) -> Int {
-  if best is some(fit) and is_visible(fit) {
-    if aim is :shortest { fit.step + 1 } else { step_worth_packing(fit) }
-  } else {
-    steps.first_visible(measured, plan, options)
-  }
-}
-
-// Returns `best`, unless this aim gives a wall where that would be refused, or one that's enough
-// larger.
-fn improved(
-  take best: Fit?,
-  aim: Aim,
-  measured: [Measured],
-  frame: Frame,
-  plan: Plan,
-  options: Options,
-) -> Fit? {
-  proved require are_in_order(measured)
-  proved require if best is some(fit) { is_sound(fit, measured, frame, plan, options) }
-  claim if result is some(fit) { is_sound(fit, measured, frame, plan, options) }
-  claim if old best is not none { result is not none }
-
-  low = step_to_beat(best, aim, measured, plan, options)
-
-  // Dealt rows that don't fit at one step seldom do at a higher one.
-  high = if has_ordered_tier(measured, plan) {
-    steps.last_possible(measured, frame, plan, options)
-  } else {
-    low
-  }
-
-  start = highest_fit(low, high, :afresh(aim), measured, frame, plan, options) else return best
-  other = filled(start, aim, measured, frame, plan, options)
-
-  // Wider gaps alone aren't worth other rows.
-  if best is some(fit) and is_visible(fit) and total_height(other) == total_height(fit) {
-    return best
-  }
-
-  other
-}
-
-fn total_height(fit: Fit) -> Int { fit.wall.placements.sum(placed => placed.rect.height) }
-
-// A large wall gets fewer tries, since each takes longer, and any one split matters less to it.
-const most_tries = 128
-const most_tiles_to_try = 4_096
-
-// Which split of an ordered tier is most even changes as it grows, so it may fit at one step and
-// not at a lower one. This tries evenly spaced steps, from `high` down to `low`.
-fn highest_fit(
-  low: Int,
-  high: Int,
-  dealing: Dealing,
-  measured: [Measured],
-  frame: Frame,
-  plan: Plan,
-  options: Options,
-) -> Fit? {
-  proved require can_deal(dealing, measured, plan)
-  claim if result is some(fit) { is_sound(fit, measured, frame, plan, options) }
-
-  count = min(high - low, min(most_tries, most_tiles_to_try.ceil_div(measured.size)))
-  for at in reverse 0..count + 1 {
-    step = low + (high - low) * at / max(count, 1)
-    if fit_at(step, dealing, measured, frame, plan, options) is some(fit) { return fit }
-  }
-
-  none
 }
 
 // Least heights and clear spaces in units don't shrink with a wall. So balanced rows can use up the
