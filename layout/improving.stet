@@ -35,7 +35,7 @@ fn has_dealt_tier(measured: [Measured], plan: Plan) -> Bool {
 }
 
 // Packing by clear spaces in percent also puts tall marks together, and a wall that's packed for
-// that would shrink in a larger frame. So it has to gain even if its marks were all of one size.
+// that would shrink in a larger frame. So it has to gain even if its marks were all of one height.
 fn calls_for_packing(
   best: Fit?,
   measured: [Measured],
@@ -48,7 +48,7 @@ fn calls_for_packing(
 
   step = step_to_beat(best, :packed, measured, plan, options)
   tiles.at_scale(measured, scale_at(step), plan, options) is some(sized)
-    and rows.boxed_height(sized, frame.width) is some(height)
+    and rows.leveled_height(sized, frame.width) is some(height)
     and height <= frame.height
 }
 

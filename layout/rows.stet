@@ -169,22 +169,21 @@ fn fixed_height(tile: Tile) -> Int {
   if tile.size.is_raised { tile.outer_height() } else { 2 * tile.margin_above }
 }
 
-// The height of the rows if each tier's marks were in boxes of one size, largest margin first.
-// Returns none if a box is wider than a row may be.
-pub fn boxed_height(tiles: [Tile], width: Length) -> Int? {
+// The height of rows that are filled largest margin first, if each mark were as tall as the tallest
+// in its tier. Returns none if some tile is wider than a row may be.
+pub fn leveled_height(tiles: [Tile], width: Length) -> Int? {
   var total = 0
   for _, tier in tiles.group_by(tile => tile.tier) {
-    box_width = try tier.map(tile => tile.size.width).max()
-    box_height = try tier.map(tile => tile.size.height).max()
+    tallest = try tier.map(tile => tile.size.height).max()
     var free = -1
-    for margin in tier.map(tile => tile.margin_above).sorted().reversed() {
-      if box_width + 2 * margin > width { return none }
-      if box_width + 2 * margin > free {
+    for tile in tier.sorted_by(each => -each.margin_above) {
+      if tile.outer_width() > width { return none }
+      if tile.outer_width() > free {
         free = width
-        total += box_height + 2 * margin
+        total += tallest + 2 * tile.margin_above
       }
 
-      free -= box_width + 2 * margin
+      free -= tile.outer_width()
     }
   }
 
