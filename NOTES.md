@@ -36,7 +36,7 @@
 - A tier is dealt unless it keeps its order, and takes as few rows as dealing allows. A larger wall comes before mixed rows, so if the wall is then too tall, each dealt tier of up to 32 marks takes the number of rows that makes it shortest.
 - Wide marks are dealt first, each mark to the emptiest row. That goes by their widths before rounding, and of two rows that are equally full, the one with more marks gets the next. The caller's order only breaks ties between marks.
 - A wall with clear spaces or raised marks is packed if dealt rows would be refused, or if packing makes its marks half as large again. Then, in each dealt tier that it makes shorter, marks go in the first row with room, largest clear space first, and those left over with the least are dealt as usual. A raised mark's whole height counts there as if it were clear space.
-- If its clear spaces are all in percent and no mark is raised, it's only packed where that would pay even if each tier's marks were all as tall as its tallest.
+- If its clear spaces are all in percent, and under 60, and no mark is raised, it's only packed where that would pay even if each tier's marks were all as tall as its tallest.
 - Before a wall is refused, its dealt tiers are searched for their shortest rows, with no regard for balance or for the order of the list. So that order may choose between walls, but not whether there is one.
 - A tier that keeps its order reads as the caller listed it, left to right and row by row. It's never mixed or packed. It takes as few rows as it can, unless more give a larger wall. As with dealt rows, a wall counts as larger even if only its gaps have grown, unless it's beyond a size that doesn't fit.
 - Its rows are as even in width as the order allows, counting what its marks keep clear. That means the least sum of the squares of their widths. Of equally even splits, the wider rows come first.

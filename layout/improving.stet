@@ -34,8 +34,11 @@ fn has_dealt_tier(measured: [Measured], plan: Plan) -> Bool {
   measured.any(mark => not plan.for_tier(mark.tier).keeps_order)
 }
 
-// Packing by clear spaces in percent also puts tall marks together, and a wall that's packed for
-// that would shrink in a larger frame. So it has to gain even if its marks were all of one height.
+// A wall that's packed can shrink in a larger frame. Below this percent, clear spaces seldom crowd
+// out any marks, and packing by them would mostly gain by putting tall marks together. So there it
+// has to pay even if the marks were all of one height.
+const large_percent = 60
+
 fn calls_for_packing(
   best: Fit?,
   measured: [Measured],
@@ -43,13 +46,17 @@ fn calls_for_packing(
   plan: Plan,
   options: Options,
 ) -> Bool {
-  if measured.any(has_fixed_needs) { return true }
-  if not measured.any(mark => mark.clear_space is :percent_of_height(1..)) { return false }
+  if measured.any(has_fixed_needs) or has_percent(large_percent, measured) { return true }
+  if not has_percent(1, measured) { return false }
 
   step = step_to_beat(best, :packed, measured, plan, options)
   tiles.at_scale(measured, scale_at(step), plan, options) is some(sized)
     and rows.leveled_height(sized, frame.width) is some(height)
     and height <= frame.height
+}
+
+fn has_percent(least: Int, measured: [Measured]) -> Bool {
+  measured.any(mark => mark.clear_space is :percent_of_height(percent) and percent >= least)
 }
 
 // The least step at which rows with this aim would be an improvement.
