@@ -23,6 +23,11 @@ fn check_wall(marks: [Mark], frame: Frame, plan: Plan = Plan {}) {
   if not ordered.is_sorted() { panic("a mark is out of order") }
 }
 
+fn check_no_room(marks: [Mark], frame: Frame) {
+  _ = arrange_sections(marks, frame, Plan {}) catch :no_room { return }
+  panic("the marks can't have fit")
+}
+
 fn main() {
   many = List.filled_by(10_000, n => Mark {
     grid: block(5 + n % 37, 4 + n % 11, u8(100 + n % 156)),
@@ -34,8 +39,18 @@ fn main() {
   spaced = List.filled_by(many.size, n => Mark { ..many[n], clear_space: :units(n % 50) })
   check_wall(spaced, Frame { width: 40_000, height: 20_000 })
 
+  relative = List.filled_by(many.size, n => Mark {
+    ..many[n],
+    clear_space: :percent_of_height(if n % 50 == 0 { 200 } else { 0 }),
+  })
+
+  check_wall(relative, Frame { width: 40_000, height: 20_000 })
+
   raised = List.filled_by(many.size, n => Mark { ..many[n], least_height: n % 150 })
   check_wall(raised, Frame { width: 40_000, height: 20_000 })
+
+  // These leave every search to fail, including the one through a tier's groupings.
+  check_no_room(raised, Frame { width: 40_000, height: 3_600 })
 
   // A poster has few rows to choose among, and a page that scrolls has thousands.
   one_tier = many.map(mark => Mark { ..mark, tier: 1 })
