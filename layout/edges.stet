@@ -41,19 +41,20 @@ pub fn place(stack: [Row], frame: Frame, plan: Plan) -> Wall? {
     result is not none
   }
 
-  lower = eased_down(stack, frame, plan)
+  lower = eased_down(stack, frame, plan) else return placing.place(stack, frame, plan)
   proof tiles_are_eased(lower, stack)
   prove lower.map(row => row.tier) == stack.map(row => row.tier)
   placing.place(lower, frame, plan)
 }
 
 // If the stack is too tall, the raised tiles that nearly span their bands give up as little of
-// their margins above and below as will make it fit.
-fn eased_down(take stack: List<Row>, frame: Frame, plan: Plan) -> List<Row> {
-  claim has_rows_of(result, old stack)
-  claim if placing.stack_height(old stack, plan) <= frame.height { result == old stack }
+// their margins above and below as will make it fit. Returns none if nothing gives way.
+fn eased_down(stack: [Row], frame: Frame, plan: Plan) -> List<Row>? {
+  claim if result is some(lower) {
+    has_rows_of(lower, stack) and placing.stack_height(stack, plan) > frame.height
+  }
 
-  if spare_height(stack, frame, plan) >= 0 { return stack }
+  if spare_height(stack, frame, plan) >= 0 { return none }
 
   sides = open_sides(stack)
   var most = 0
@@ -62,7 +63,7 @@ fn eased_down(take stack: List<Row>, frame: Frame, plan: Plan) -> List<Row> {
     for tile in row.tiles { most = max(most, most_to_give(tile)) }
   }
 
-  if most == 0 { return stack }
+  if most == 0 { return none }
   units = most.partition_point(each => spare_height(eased(stack, sides, each), frame, plan) < 0)
   eased(stack, sides, units)
 }
