@@ -1,8 +1,8 @@
 # Notes
 
 ## Open questions
-- **Should identical artwork in one tier share a least height?** Here it does. The ticket raises only a mark that's shorter than its own, but rule 4 gives such twins one size, and the ticket doesn't name that rule. So they all go by the greatest of their least heights, each says that it was raised, and the wall has no room if they don't all fit.
-- **Must a pattern that lists every field of `Mark` or `Placement` still build?** Here it needs a `..`. Each has gained a field with a default, so code that builds or reads them is unaffected. Sparing such patterns would take a second kind of mark and of placement.
+- **Is the edge between two bands a gap between marks?** Here it's a band's edge, so it gives way for a raised mark, and only the gaps within a tier stay. With no `spacing` or heading between them, raised marks in two tiers can come as close as their clear spaces allow.
+- **Should walls with raised marks be packed sooner?** A least height that a packed wall meets can't be the reason that it's packed. So some are dealt, or stop short, that would be larger packed. Here the bar stays at half as large again. A lower one would enlarge some of them, and cost other walls their mixed rows.
 
 ## Rules that always hold
 1. Every mark is on the wall exactly once, or the whole wall is refused with a reason.
@@ -42,7 +42,7 @@
 - Its rows are as even in width as the order allows, counting what its marks keep clear. That means the least sum of the squares of their widths. Of equally even splits, the wider rows come first.
 - Its even rows come before a full frame. The wall has the largest size that's found at which a most even split fits, even if none fits at some smaller size, and is refused if only an uneven one would fit.
 - It tries one more row at a time, and gives up once a thousand more have saved no height, so that a huge tier takes seconds. If more rows in either of two such tiers would do, the higher tier takes them.
-- None of these is an exhaustive search, so a wall may be refused though some tighter arrangement exists.
+- Apart from the search of a small dealt tier's groupings, none of these is exhaustive, so a wall may be refused though some tighter arrangement exists.
 - Each tier that has marks gets a section, whose band is as wide as the frame. It runs from the top of the heading, or else of the first row, to the bottom of the last row. A row's height includes what its marks keep clear.
 - A heading is never scaled. It's at the top of its band, centered across the frame, and the first row starts right below it.
 - Bands are exactly the given space apart, and the stack of them is centered in the frame's height. In centering a heading or the stack, an odd unit goes to the right or the bottom.

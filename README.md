@@ -135,8 +135,12 @@ mark 0: 72 x 72
 - Its clear space and its row go by that size. The other marks are sized by weight, and fill the room that's left. A raised mark may look larger than its tier or a higher one, and no other is held back for that.
 - Identical artwork in one tier still gets one size, so it all goes by the greatest of its least heights.
 - The wall is refused as `:too_thin` if `max_width` or `max_height` doesn't allow a mark its least height, and with `:no_room` if the least heights don't fit the frame.
+- A least height that the wall already meets changes nothing.
+- If a raised mark is too wide or too tall to keep half a gap from the frame's edges, or from its band's edges and heading, that gap gives way, as far as the mark's clear space. The other marks don't shrink for it. Above and below, that's for a mark whose row is at least four fifths of its tier's rows.
 
-Leave room for the gaps, which grow with the tier's weight. A raised mark that's nearly as wide as the frame leaves only a small gap beside it, and that keeps the other marks small unless you lower `gap_percent`.
+The gaps between a tier's marks never give way, and they grow with its weight. So several raised marks can still keep the rest small, with no flag, if they have to share a row that they nearly fill across, or are in rows that nearly fill the frame down. Two squares with least heights of 200 in a frame of 400 x 300 leave a 4 x 1 mark at 4 x 1, where a `gap_percent` of 0 gives it 400 x 100.
+
+`Mark.least_height` and `Placement.is_raised` are newer than the other fields. A caller that lists every field, in any language, may need to add them. That includes a Stet pattern with no `..`, a Rust struct literal, and Python that unpacks a `Placement`.
 
 ## What's proved
 
@@ -147,7 +151,7 @@ For every wall that `arrange` or `arrange_sections` returns:
 - No mark is shorter than its least height.
 - A mark that has `is_raised` set has the smallest size that's tall enough for it and for any identical artwork in its tier.
 - Each mark's crop has all of its ink and none of its empty border, and its rectangle has the crop's proportions, to half a unit on the long side. Even the faintest cell is ink, so haze around a scan counts toward a least height.
-- Each mark has at least the clear space that it asked for, inside the frame and apart from every other mark's.
+- Each mark has at least the clear space that it asked for, inside the frame and apart from every other mark's, even where a gap gives way.
 - Identical artwork in one tier gets the same size. Identical means cell for cell, once it's cropped.
 - Tiers never share a row, and each mark is wholly above those of lower tiers.
 - `ink_center` is where the mark's ink balances when its crop fills its rectangle, to half a unit each way.
@@ -168,30 +172,44 @@ For every refusal:
 - `:no_room` is never given if the marks would fit one above another, at their least heights and with their clear spaces, along with any headings and spaces. Identical artwork in a tier counts at the greatest of its least heights.
 
 What the proofs leave out:
-- **That a wall which would fit is accepted.** Marks that have to share rows may get `:no_room` though they'd fit, and a mark may be called `:too_thin` in a frame with room to spare. REVIEWS.md has examples of both.
+- **That a wall which would fit is accepted.** Marks that have to share rows may get `:no_room` though they'd fit, and a mark may be called `:too_thin` in a frame with room to spare.
 - **That the marks look equally prominent, or fill the frame.** No proof says how large a mark is by its weight.
-- **That a call ends, and doesn't panic.** Indexes and arithmetic that aren't proved are checked at run time. The search for an ordered tier's rows isn't proved either, so every call checks that each of those rows has marks and fits the frame's width.
+- **That a call ends, and doesn't panic.** Indexes and arithmetic that aren't proved are checked at run time. The searches for an ordered tier's rows and for a dealt tier's tightest aren't proved either, so every call checks that each of those rows fits the frame's width, and that an ordered one has marks.
 
 ## What's only tested
 
-- That a wall with no least heights is as it was before marks could have them, and that it stays the same if its marks are then given least heights that it already meets. On a wall that has a raised mark, that isn't tested and doesn't always hold (see REVIEWS.md).
+- That least heights which a wall already meets change nothing, whether or not other marks are raised.
+- That a raised mark's gap to an edge gives way without shrinking the other marks, and that the gaps between a tier's marks stay.
+- That the order of a dealt tier of up to nine marks doesn't decide whether there's a wall.
+- That an ordered tier reaches a size at which its most even rows fit, if they also fit at the next three.
+- That a thousand walls with no least heights are as they've always been.
 - That `is_raised` is set on just the marks that their weight would leave too short. That's proved of the function that sizes one mark, but not of the whole wall.
 - That a tier's marks weigh the same, apart from rounding and those that were raised, and that tiers and gaps follow the options and the plan. The weight is an estimate, which knows nothing of color.
 - That `shortfall_percent` is what a mark lacks beside its tier's median, that raised marks don't add to it, and that only a minority of a tier falls short.
-- That a tier's rows are within about one mark's width of each other, and mix wide and compact marks. That needn't hold where raised marks or those with large clear spaces are kept together, or in a tier that keeps its order.
+- That a tier's rows are within about one mark's width of each other, and mix wide and compact marks. That needn't hold where raised marks or those with large clear spaces are kept together, where nothing else would fit, or in a tier that keeps its order.
 - That a tier that keeps its order has the most even rows, the wider ones first, and no more of them than the wall's size calls for.
 - That a band is no taller than its heading and rows, and that the marks are as large as in a frame that's shorter by the headings and spaces.
-- That a wall with no limits and no ordered tier fills its frame: its rows wouldn't fit if every mark were one unit thicker.
-- That no mark is smaller in a larger frame, for small walls with no limits, no ordered tier, no least heights and no clear spaces in units.
+- That a wall with no limits and no ordered tier fills its frame: its rows wouldn't fit if every mark were one unit thicker. A wall may also stop where a mark is only just raised, which about 1 in 250 small ones with a raised mark do.
+- That no mark is smaller in a larger frame, for small walls with no limits, no ordered tier, no least heights, and clear spaces only in percent and under 60.
 - That a mark that's refused as too thin for its frame really is under one unit, that equal clear spaces or equal marks with one least height are refused only if they can't fit, and that a roomy frame isn't refused. The first two are only tried without a plan, and the first without least heights.
-- That marks aren't refused if they'd fit in boxes of one size, in rows of one clear space each, and that they get at least two thirds of that size. That doesn't hold for a tier that keeps its order, and isn't tried with least heights.
+- That marks aren't refused if they'd fit in boxes of one size, in rows of one clear space each, and that they get at least two thirds of that size, with clear spaces in units or in percent. That doesn't hold for a tier that keeps its order, and isn't tried with least heights.
 
 ## What isn't promised
 
 The wall isn't always the largest possible. Marks are dealt into balanced, mixed rows, and some other grouping may allow much larger ones.
 
-With limits, least heights or clear spaces in units, a larger frame can give a smaller wall. With limits alone that's rare and slight. Where clear spaces in units differ widely, the marks drop by about a third once the frame has room for balanced rows. In tight random walls of that kind, 50 more units of width shrank the marks 3% of the time, at worst by half.
+With limits, least heights or large clear spaces, a larger frame can give a smaller wall. With limits alone that's rare and slight. Where clear spaces differ widely, the marks drop by about a third once the frame has room for balanced rows. In tight random walls of that kind, in units, 50 more units of width shrank the marks 3% of the time, at worst by half.
 
-A tier that keeps its order always has its most even rows, even if uneven ones would allow a larger wall, or fit clear spaces that are otherwise refused. So it can leave a frame not quite full, and a wider frame can give a smaller wall, which happened to about 1 in 1,000 random ones. Ten thousand marks in order usually take 1 to 5 seconds, and the slowest that were tried took 15.
+A tier that keeps its order always has its most even rows, even if uneven ones would allow a larger wall, or fit clear spaces that are otherwise refused. So it can leave a frame not quite full, and a wider frame can give a smaller wall, which happened to about 1 in 2,000 random ones. Ten thousand marks in order usually take 1 to 5 seconds, and the slowest that were tried took 15.
 
-Least heights that only just fit may be refused, since the search doesn't try every grouping. In small random walls with least heights of 80% to 140% of the marks' own, that happened to about 1 in 140 of those that some grouping could fit. A wall with least heights is searched up to four times, so ten thousand marks take 2 to 5 seconds.
+A wall with raised marks is searched several times over. Fifty marks take a few hundredths of a second. Ten thousand take 2 to 10 seconds, or up to 90 if they're in order.
+
+The search isn't exhaustive, so a wall that fits can still be refused or drawn small in these ways:
+
+| What can happen | How often, in random walls |
+|-|-|
+| The gaps between several raised marks keep the rest small | In about 1 in 70 small walls with two or more raised, the rest had under a quarter of their size at a `gap_percent` of 0, or were too thin |
+| In a dealt tier of more than nine marks, least heights that only just fit are refused, or are in some orders and not in others | In the lowest frame that one order fit, the order decided for none of 3,000 tiers of 10 to 14 marks, 1 in 300 of 15 to 30, and 1 in 80 of 31 to 80 |
+| An ordered tier's most even rows fit only in a narrow range of sizes, and that's missed. The search tries about 128 sizes for up to 32 marks, and fewer for more | Of 37,000 tight walls of 3 to 6 marks that had such rows, 1 was refused and 10 were drawn smaller, 4 of them by over a tenth |
+
+A met least height changed none of 17,000 walls, and none of 60,000 with clear spaces in percent got under two thirds.

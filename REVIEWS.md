@@ -1,5 +1,7 @@
 # Reviews
 
+Each review describes the commit that it names. The four bugs below have since been fixed, as has the first review's question 1. The owner has kept the answers to the other questions as they were.
+
 ## 2027-01-09, of 5c54e6b (least heights)
 
 I found one bug. Below, marks are solid, in one tier, numbered from 0 and given as width x height in cells. Options are the defaults unless they're named.
