@@ -1,9 +1,5 @@
 # Notes
 
-## Open questions
-- **Is the edge between two bands a gap between marks?** Here it's a band's edge, so it gives way for a raised mark, and only the gaps within a tier stay. With no `spacing` or heading between them, raised marks in two tiers can come as close as their clear spaces allow.
-- **Should walls with raised marks be packed sooner?** A least height that a packed wall meets can't be the reason that it's packed. So some are dealt, or stop short, that would be larger packed. Here the bar stays at half as large again. A lower one would enlarge some of them, and cost other walls their mixed rows.
-
 ## Rules that always hold
 1. Every mark is on the wall exactly once, or the whole wall is refused with a reason.
 2. No mark is stretched, and none of its ink is cut off.

@@ -137,6 +137,7 @@ mark 0: 72 x 72
 - The wall is refused as `:too_thin` if `max_width` or `max_height` doesn't allow a mark its least height, and with `:no_room` if the least heights don't fit the frame.
 - A least height that the wall already meets changes nothing.
 - If a raised mark is too wide or too tall to keep half a gap from the frame's edges, or from its band's edges and heading, that gap gives way, as far as the mark's clear space. The other marks don't shrink for it. Above and below, that's for a mark whose row is at least four fifths of its tier's rows.
+- The edge between two bands gives way too, so raised marks in two tiers can touch. `spacing` or a clear space keeps them apart.
 
 The gaps between a tier's marks never give way, and they grow with its weight. So several raised marks can still keep the rest small, with no flag, if they have to share a row that they nearly fill across, or are in rows that nearly fill the frame down. Two squares with least heights of 200 in a frame of 400 x 300 leave a 4 x 1 mark at 4 x 1, where a `gap_percent` of 0 gives it 400 x 100.
 
