@@ -1,5 +1,5 @@
 import random
-import ./samples
+import ./samples { row_width, stacked_height }
 
 // Every way to group the tiles into rows.
 fn all_groupings(tiles: [Tile]) -> List<List<List<Tile>>> {
@@ -18,8 +18,6 @@ fn all_groupings(tiles: [Tile]) -> List<List<List<Tile>>> {
   groupings
 }
 
-fn total_height(hands: [List<Tile>]) -> Int { hands.sum(hand => rows.height(hand)) }
-
 test "a grouping is as short as trying them all would find" (seed: u64) {
   var rng = random.new(seed)
   width = rng.between(3, 12)
@@ -30,9 +28,9 @@ test "a grouping is as short as trying them all would find" (seed: u64) {
     Tile { ..samples.tile(height * rng.between(1, 2), height), center_y: rng.below(height + 1) }
   })
 
-  expect tightest(tiles, width).map(hands => total_height(hands))
+  expect tightest(tiles, width).map(hands => stacked_height(hands))
     == all_groupings(tiles)
-      .filter(hands => hands.all(hand => hand.sum(tile => tile.outer_width()) <= width))
-      .map(hands => total_height(hands))
+      .filter(hands => hands.all(hand => row_width(hand) <= width))
+      .map(hands => stacked_height(hands))
       .min()
 }

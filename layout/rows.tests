@@ -9,12 +9,12 @@ fn spelled(letters: Str) -> List<Tile> {
   })
 }
 
-fn rows_of(tiles: [Tile], width: Length, aim: Aim = :fewest) -> List<Row> {
+fn formed(tiles: [Tile], width: Length, aim: Aim = :fewest) -> List<Row> {
   form(tiles, width, aim, Plan {}) else panic("each tile fits")
 }
 
 fn pattern(letters: Str, width: Length) -> Text {
-  rows = rows_of(spelled(letters), width)
+  rows = formed(spelled(letters), width)
   rows.map(row => row.tiles.map(tile => if is_wide(tile) { "W" } else { "c" }).join("")).join(" ")
 }
 
@@ -31,7 +31,7 @@ test "wide and compact marks are mixed, within rows and among them" {
 }
 
 test "tiers get their own rows in order, even if one row has room for all" {
-  rows = rows_of([3, -1, 3, 2].map(tier => samples.tile(1, 1, tier)), 999)
+  rows = formed([3, -1, 3, 2].map(tier => samples.tile(1, 1, tier)), 999)
   expect rows.map(row => row.tiles.map(tile => tile.tier)) == [[-1], [2], [3, 3]]
 }
 
@@ -44,7 +44,7 @@ test "rows fit, are within one tile of each other, and share the wide tiles" (
 ) {
   tiles = sides.map(((width, height)) => samples.tile(width, height))
   widest_tile = tiles.map(tile => tile.outer_width()).max() else return
-  rows = rows_of(tiles, 40, each(Aim.fewest, Aim.shortest, Aim.packed))
+  rows = formed(tiles, 40, each(Aim.fewest, Aim.shortest, Aim.packed))
   widths = rows.map(row => row.tiles.sum(tile => tile.outer_width()))
   expect widths.all(a => 0 < a <= 40 and widths.all(b => a - b <= widest_tile))
   expect rows.count(row => row.tiles.any(is_wide)) == min(rows.size, tiles.count(is_wide))
@@ -52,14 +52,14 @@ test "rows fit, are within one tile of each other, and share the wide tiles" (
 
 test "no number of rows is shorter than the one that's chosen" (sides: List<(Side, Side)>) {
   tiles = sides.first_items(32).map(((width, height)) => samples.tile(width, height))
-  chosen = rows_of(tiles, 40, :shortest).sum(row => height(row.tiles))
+  chosen = formed(tiles, 40, :shortest).sum(row => height(row.tiles))
   for narrower in 16..=40 {
-    expect chosen <= rows_of(tiles, narrower).sum(row => height(row.tiles))
+    expect chosen <= formed(tiles, narrower).sum(row => height(row.tiles))
   }
 }
 
 test "more rows aren't taken if they're no shorter" {
   tiles =
     [(40, 10), (40, 10), (10, 20), (10, 20)].map(((width, height)) => samples.tile(width, height))
-  expect rows_of(tiles, 50, :shortest).size == 2
+  expect formed(tiles, 50, :shortest).size == 2
 }

@@ -1,6 +1,7 @@
 // Artwork and tiles for the tests.
 
 import ../logowall { Grid, Rect }
+import ./rows
 import ./sizing { Sizing }
 import ./tiles { Tile }
 
@@ -61,3 +62,7 @@ pub fn tile(width: Int, height: Int, tier: Int = 1, margin: Int = 0) -> Tile {
     bulk: width + 2 * margin,
   }
 }
+
+// The slow models measure their rows with these.
+pub fn row_width(row: [Tile]) -> Int { row.sum(each => each.outer_width()) }
+pub fn stacked_height(hands: [List<Tile>]) -> Int { hands.sum(hand => rows.height(hand)) }

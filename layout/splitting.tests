@@ -1,9 +1,7 @@
 import random
-import ./samples
+import ./samples { row_width, stacked_height }
 
 fn tiles_of(widths: [Int]) -> List<Tile> { widths.map(width => samples.tile(width, 10)) }
-
-fn row_width(row: [Tile]) -> Int { row.sum(tile => tile.outer_width()) }
 
 fn widths_in(widths: [Int], width: Length) -> List<Int>? {
   (try split(tiles_of(widths), width)).map(row => row_width(row))
@@ -53,8 +51,6 @@ test "a split is the one that trying them all would choose" (seed: u64) {
   }
 }
 
-fn total_height(split: [List<Tile>]) -> Int { split.sum(row => rows.height(row)) }
-
 test "more rows are taken just as far as the height calls for" (seed: u64) {
   var rng = random.new(seed)
   for _ in 0..5 {
@@ -67,9 +63,9 @@ test "more rows are taken just as far as the height calls for" (seed: u64) {
         count => splits.filter(each => each.size == count).min_by(each => unevenness(each))
       )
 
-    for room in [-1] + evenest.map(each => total_height(each)) {
-      expected = evenest.first_where(each => total_height(each) <= room)
-        else evenest.min_by(each => total_height(each))
+    for room in [-1] + evenest.map(each => stacked_height(each)) {
+      expected = evenest.first_where(each => stacked_height(each) <= room)
+        else evenest.min_by(each => stacked_height(each))
       expect split(tiles, width, room) == expected
     }
   }

@@ -5,15 +5,9 @@ import logowall {
 }
 import random
 import ../layout/samples { block }
+import ./helpers { as_listed, headed, solid, square }
 
-const square = solid(1, 1)
 const column = Frame { width: 400, height: 1_000 }
-
-fn solid(width: Int, height: Int, least_height: Int = 0, units: Int = 0) -> Mark {
-  Mark { grid: block(width, height), least_height, clear_space: :units(units) }
-}
-
-fn as_listed(wall: [Placement]) -> List<Placement> { wall.sorted_by(placed => placed.mark) }
 
 fn is_raised_to(placed: Placement, width: Int, height: Int) -> Bool {
   placed.is_raised and placed.rect.width == width and placed.rect.height == height
@@ -21,7 +15,7 @@ fn is_raised_to(placed: Placement, width: Int, height: Int) -> Bool {
 
 test "a raised mark that's nearly as wide as the frame doesn't shrink the others" {
   (least, units) = each((23, 0), (24, 0), (25, 0), (24, 8))
-  wall = as_listed(arrange([square, solid(16, 1, least, units)], column))
+  wall = as_listed(arrange([square, solid(16, 1, least, units: units)], column))
   expect is_raised_to(wall[1], 16 * least, least) and wall[1].rect.x >= units
   expect wall[0].rect.width >= 90
 }
@@ -44,11 +38,7 @@ test "a mark that spans the frame doesn't leave another too thin" {
 }
 
 test "a raised mark that's as tall as the frame, or reaches its heading, doesn't shrink the others" {
-  headed = Plan {
-    tiers: Map.of_pairs([(1, TierOptions { heading: Heading { width: 200, height: 30 } })]),
-  }
-
-  (height, plan) = each((100, Plan {}), (130, headed))
+  (height, plan) = each((100, Plan {}), (130, headed([1], 200, 30)))
   frame = Frame { width: 1_000, height }
   wall = as_listed(arrange_sections([solid(1, 1, 100), solid(4, 1)], frame, plan).placements)
   expect is_raised_to(wall[0], 100, 100) and wall[0].rect.y == height - 100
@@ -56,7 +46,7 @@ test "a raised mark that's as tall as the frame, or reaches its heading, doesn't
 }
 
 // No two of these marks are twins, and none is upright, so each can be raised to any height.
-fn drawn_marks(edit rng: random.Rng) -> List<Mark> {
+fn marks_without_twins(edit rng: random.Rng) -> List<Mark> {
   List.filled_by(rng.between(2, 7), at => Mark {
     grid: block((at + 1) * rng.between(1, 12), at + 1),
     tier: rng.below(3),
@@ -110,7 +100,7 @@ test "with height to spare, marks can be raised to span the frame at no cost to 
   seed: u64,
 ) {
   var rng = random.new(seed)
-  var marks = drawn_marks(edit rng)
+  var marks = marks_without_twins(edit rng)
   plan = drawn_plan(edit rng)
   frame = Frame { width: rng.between(300, 1_200), height: 50_000 }
   options = Options { gap_percent: u16(rng.between(1, 100)) }
@@ -128,7 +118,7 @@ test "with width to spare, marks can be raised to span their bands at no cost to
   seed: u64,
 ) {
   var rng = random.new(seed)
-  var marks = drawn_marks(edit rng)
+  var marks = marks_without_twins(edit rng)
   plan = drawn_plan(edit rng)
   frame = Frame { width: 100_000, height: rng.between(300, 800) }
   options = Options { gap_percent: u16(rng.between(1, 100)) }

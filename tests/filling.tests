@@ -3,10 +3,7 @@
 import logowall { Frame, Mark, Options, Placement, arrange }
 import random
 import ../layout/samples { block }
-
-fn blocks(sides: [(Int, Int)]) -> List<Mark> {
-  sides.map(((width, height)) => Mark { grid: block(width, height) })
-}
+import ./helpers { blocks, row_members, spaced }
 
 fn width_of(mark: Int, wall: [Placement]) -> Int {
   wall.first_where(placed => placed.mark == mark)?.rect.width else panic("no mark is missing")
@@ -20,11 +17,7 @@ test "a wall doesn't stop growing where another deal would be too tall" {
 }
 
 test "rows keep growing when clear spaces in units would change the deal" {
-  marks = [(3, 1, 0), (6, 1, 50), (1, 3, 100), (2, 1, 100)].map(((width, height, units)) => Mark {
-    grid: block(width, height),
-    clear_space: :units(units),
-  })
-
+  marks = spaced([(3, 1, 0), (6, 1, 50), (1, 3, 100), (2, 1, 100)])
   frame = Frame { width: 900, height: 600 }
   wall = arrange(marks, frame)
   expect width_of(0, wall) == 243 and not has_room_to_grow(wall, frame, Options {})
@@ -39,20 +32,16 @@ test "a mark that's held back doesn't stop the wall, however large it would have
   expect wall.all(placed => placed.rect.width == side)
 }
 
-fn rows_of(wall: [Placement]) -> List<List<Int>> {
-  wall.chunks_by(placed => placed.row).map(row => row.map(placed => Int(placed.mark)).sorted())
-}
-
 test "tall marks get a row of their own only if that makes the wall larger" {
   marks = blocks([(9, 1), (9, 1), (1, 9), (1, 9)])
   frame = Frame { width: each(720, 900, 1_100), height: 1_033 }
-  expect rows_of(arrange(marks, frame)) == [[0], [1], [2, 3]]
+  expect row_members(arrange(marks, frame)) == [[0], [1], [2, 3]]
   expect width_of(0, arrange(marks, frame)) == 594
-  expect rows_of(arrange(marks, frame, Options { max_width: 432 })) == [[0, 2], [1, 3]]
+  expect row_members(arrange(marks, frame, Options { max_width: 432 })) == [[0, 2], [1, 3]]
 }
 
 // Short lists of small whole sides make many ties, which are what a search can trip over.
-fn drawn_marks(edit rng: random.Rng, most_space: Int) -> List<Mark> {
+fn marks_with_ties(edit rng: random.Rng, most_space: Int) -> List<Mark> {
   tier_count = 1 + rng.below(2)
   List.filled_by(1 + rng.below(10), _ => {
     long = 1 + rng.below(9)
@@ -100,7 +89,7 @@ fn has_room_to_grow(wall: [Placement], frame: Frame, options: Options) -> Bool {
 test "a wall fills its frame, across or down" (seed: u64) {
   var rng = random.new(seed)
   for _ in 0..10 {
-    marks = drawn_marks(edit rng, 70 * rng.below(2))
+    marks = marks_with_ties(edit rng, 70 * rng.below(2))
     frame = drawn_frame(edit rng)
     options = Options { gap_percent: u16(50 * rng.below(3)) }
     expect not has_room_to_grow(arrange(marks, frame, options), frame, options)
@@ -109,7 +98,7 @@ test "a wall fills its frame, across or down" (seed: u64) {
 
 test "no mark is smaller in a larger frame" (seed: u64) {
   var rng = random.new(seed)
-  marks = drawn_marks(edit rng, 0)
+  marks = marks_with_ties(edit rng, 0)
     .map(mark => Mark { ..mark, clear_space: :percent_of_height(u16(rng.below(60))) })
 
   var frame = drawn_frame(edit rng), before = arrange(marks, frame)
@@ -154,7 +143,7 @@ test "a wall with least heights fills its frame too, or stops where a mark is on
 ) {
   var rng = random.new(seed)
   for _ in 0..5 {
-    marks = drawn_marks(edit rng, 0).map(mark => Mark { ..mark, least_height: rng.below(75) })
+    marks = marks_with_ties(edit rng, 0).map(mark => Mark { ..mark, least_height: rng.below(75) })
     frame = drawn_frame(edit rng)
     options = Options { gap_percent: u16(50 * rng.below(3)) }
     wall = arrange(marks, frame, options)

@@ -2,11 +2,7 @@
 
 import logowall { Frame, Mark, Options, arrange }
 import random
-import ../layout/samples { block }
-
-fn solid(width: Int, height: Int, least_height: Int) -> Mark {
-  Mark { grid: block(width, height), least_height }
-}
+import ./helpers { solid }
 
 fn orders(marks: [Mark]) -> List<List<Mark>> {
   if marks.is_empty() { return [[]] }
@@ -40,7 +36,7 @@ fn has_wall(marks: [Mark], frame: Frame, options: Options) -> Bool {
 }
 
 // Marks of only two heights make the ties that an order breaks.
-fn drawn_marks(edit rng: random.Rng) -> List<Mark> {
+fn marks_of_two_heights(edit rng: random.Rng) -> List<Mark> {
   List.filled_by(rng.between(4, 9), _ => {
     mark = solid(rng.between(1, 6), 1, 0)
     if rng.chance(0.2) {
@@ -53,7 +49,7 @@ fn drawn_marks(edit rng: random.Rng) -> List<Mark> {
 
 test "the order of a dealt tier never decides whether there's a wall" (seed: u64) {
   var rng = random.new(seed)
-  var marks = drawn_marks(edit rng)
+  var marks = marks_of_two_heights(edit rng)
   width = rng.between(400, 600)
   options = Options { gap_percent: u16(50 * rng.below(2)) }
 

@@ -3,48 +3,35 @@
 import logowall { Frame, Mark, Options, Plan, TierOptions, Wall, arrange_sections }
 import random
 import ../layout/samples { block }
-
-const gapless = Options { gap_percent: 0 }
-const in_order = Plan { tiers: Map.of_pairs([(1, TierOptions { keeps_order: true })]) }
-
-fn blocks(sides: [(Int, Int)], tier: Int = 1) -> List<Mark> {
-  sides.map(((width, height)) => Mark { grid: block(width, height), tier })
-}
-
-fn rows_of(wall: Wall) -> List<List<Int>> {
-  wall.placements.chunks_by(placed => placed.row).map(row => row.map(placed => Int(placed.mark)))
-}
-
-fn sizes(wall: Wall) -> List<(Int, Int)> {
-  wall.placements.map(placed => (placed.rect.width, placed.rect.height))
-}
+import ./helpers { blocks, gapless, in_order, rows_of, sizes, spaced }
 
 test "rows are as even as the order allows, and the wider ones come first" {
   marks = blocks(List.filled(7, (1, 1)))
   wall = arrange_sections(marks, Frame { width: 300, height: 300 }, in_order, gapless)
-  expect rows_of(wall) == [[0, 1, 2], [3, 4], [5, 6]]
-  expect sizes(wall) == List.filled(7, (100, 100))
+  expect rows_of(wall.placements) == [[0, 1, 2], [3, 4], [5, 6]]
+  expect sizes(wall.placements) == List.filled(7, (100, 100))
 }
 
 test "order comes before mixing shapes" {
   marks = blocks([(4, 1), (4, 1), (1, 1), (1, 1)])
   wall = arrange_sections(marks, Frame { width: 400, height: 150 }, in_order, gapless)
-  expect rows_of(wall) == [[0, 1], [2, 3]]
-  expect sizes(wall) == [(200, 50), (200, 50), (100, 100), (100, 100)]
+  expect rows_of(wall.placements) == [[0, 1], [2, 3]]
+  expect sizes(wall.placements) == [(200, 50), (200, 50), (100, 100), (100, 100)]
 }
 
 test "order comes before keeping large clear spaces together" {
   marks = [100, 10, 100].map(units => Mark { grid: block(1, 1), clear_space: :units(units) })
   tight = Frame { width: 418, height: 399 }
-  expect rows_of(arrange_sections(marks, tight, Plan {})) == [[0, 2], [1]]
+  expect rows_of(arrange_sections(marks, tight, Plan {}).placements) == [[0, 2], [1]]
   expect arrange_sections(marks, tight, in_order) fails :no_room
-  expect rows_of(arrange_sections(marks, Frame { ..tight, height: 420 }, in_order)) == [[0, 1], [2]]
+  expect rows_of(arrange_sections(marks, Frame { ..tight, height: 420 }, in_order).placements)
+    == [[0, 1], [2]]
 }
 
 test "rows stay even, though an uneven split would fit clear spaces that are refused" {
   marks = [100, 100, 10].map(units => Mark { grid: block(1, 1), clear_space: :units(units) })
   expect arrange_sections(marks, Frame { width: 418, height: 399 }, in_order) fails :no_room
-  expect rows_of(arrange_sections(marks, Frame { width: 418, height: 450 }, in_order))
+  expect rows_of(arrange_sections(marks, Frame { width: 418, height: 450 }, in_order).placements)
     == [[0], [1, 2]]
 }
 
@@ -56,23 +43,25 @@ test "the other tiers are still dealt" {
     max_height: 100,
   })
 
-  expect rows_of(wall) == [[0, 2, 1, 3], [4, 5, 6, 7]]
+  expect rows_of(wall.placements) == [[0, 2, 1, 3], [4, 5, 6, 7]]
 }
 
 test "more rows are taken only if they give a larger wall" {
   marks = blocks([(9, 1), (1, 9), (1, 9), (9, 1)])
   frame = Frame { width: 1_000, height: 990 }
   wall = arrange_sections(marks, frame, in_order, gapless)
-  expect rows_of(wall) == [[0], [1, 2], [3]] and sizes(wall)[0] == (810, 90)
+  expect rows_of(wall.placements) == [[0], [1, 2], [3]] and sizes(wall.placements)[0] == (810, 90)
 
   limited = arrange_sections(marks, frame, in_order, Options { ..gapless, max_width: 495 })
-  expect rows_of(limited) == [[0, 1], [2, 3]] and sizes(limited)[0] == (495, 55)
+  expect rows_of(limited.placements) == [[0, 1], [2, 3]]
+    and sizes(limited.placements)[0] == (495, 55)
 }
 
 test "a long tier takes more rows too, however many that is" {
   marks = blocks(List.filled(100, [(9, 1), (1, 9), (1, 9), (9, 1)]).flat_map(four => copy four))
   wall = arrange_sections(marks, Frame { width: 1_000, height: 99_000 }, in_order, gapless)
-  expect rows_of(wall).size == 300 and sizes(wall)[0] == (810, 90)
+  rows = rows_of(wall.placements)
+  expect rows.size == 300 and rows[0] == [0] and sizes(wall.placements)[0] == (810, 90)
 }
 
 test "a tier doesn't take more rows if another tier's are enough" {
@@ -83,7 +72,8 @@ test "a tier doesn't take more rows if another tier's are enough" {
   options = Options { ..gapless, tier_percent: 100, max_width: 324 }
   (height, counts) = each((936, (2, 2)), (935, (3, 2)), (863, (2, 3)), (683, (3, 3)))
   wall = arrange_sections(upper + lower, Frame { width: 410, height }, plan, options)
-  expect (rows_of(wall).count(row => row[0] < 4), rows_of(wall).count(row => row[0] >= 4)) == counts
+  rows = rows_of(wall.placements)
+  expect (rows.count(row => row[0] < 4), rows.count(row => row[0] >= 4)) == counts
 }
 
 // The rows' widths, for every way to split `widths` into `count` rows that fit. Wider first rows
@@ -117,32 +107,25 @@ test "as drawn, no split in as many rows is more even, whatever the clear spaces
     options = Options { ..gapless, max_height: rng.between(100, 900) }
     wall = arrange_sections(marks, frame, in_order, options)
     widths = wall.placements.map(placed => placed.rect.width + 2 * placed.clear_space)
-    drawn = rows_of(wall).map(row => row.sum(mark => widths[mark]))
+    drawn = rows_of(wall.placements).map(row => row.sum(mark => widths[mark]))
     expect drawn
       == splits(widths, drawn.size, frame.width).min_by(rows => rows.sum(row => row * row))
   }
-}
-
-fn spaced(entries: [(Int, Int, Int)]) -> List<Mark> {
-  entries.map(((width, height, units)) => Mark {
-    grid: block(width, height),
-    clear_space: :units(units),
-  })
 }
 
 test "a tier isn't refused if its most even rows only fit once its marks are larger" {
   marks = spaced([(9, 1, 40), (1, 1, 0), (1, 4, 100), (1, 4, 100)])
   options = each(gapless, Options {})
   wall = arrange_sections(marks, Frame { width: 450, height: each(400, 399) }, in_order, options)
-  expect rows_of(wall) == [[0, 1], [2, 3]]
-  expect sizes(wall) == [(153, 17), (51, 51), (25, 100), (25, 100)]
+  expect rows_of(wall.placements) == [[0, 1], [2, 3]]
+  expect sizes(wall.placements) == [(153, 17), (51, 51), (25, 100), (25, 100)]
 }
 
 test "a tier doesn't stop small if its most even rows fit again at a larger size" {
   (units, least) = each((0, 234), (30, 162))
   marks = spaced([(9, 1, units), (1, 4, 80), (1, 4, 80)])
   wall = arrange_sections(marks, Frame { width: 400, height: 350 }, in_order, gapless)
-  expect rows_of(wall) == [[0], [1, 2]] and wall.placements[0].rect.width >= least
+  expect rows_of(wall.placements) == [[0], [1, 2]] and wall.placements[0].rect.width >= least
 }
 
 // The width and height that each solid mark takes with its clear space, beside a square this large.

@@ -3,17 +3,7 @@
 import logowall { ClearSpace, Frame, Mark, Options, Placement, arrange }
 import random
 import ../layout/samples { block }
-
-fn spaced(entries: [(Int, Int, Int)]) -> List<Mark> {
-  entries.map(((width, height, units)) => Mark {
-    grid: block(width, height),
-    clear_space: :units(units),
-  })
-}
-
-fn rows_of(wall: [Placement]) -> List<List<Int>> {
-  wall.chunks_by(placed => placed.row).map(row => row.map(placed => Int(placed.mark)).sorted())
-}
+import ./helpers { gapless, row_members, spaced }
 
 // In two balanced rows, these clear spaces are 400 tall. In one row, they're 420 wide.
 const squares = spaced([(1, 1, 100), (1, 1, 100), (1, 1, 10)])
@@ -21,7 +11,7 @@ const squares = spaced([(1, 1, 100), (1, 1, 100), (1, 1, 10)])
 test "large clear spaces share a row, before a wall is refused or shrinks to specks" {
   (width, side) = each((418, 9), (420, 10), (423, 11))
   wall = arrange(squares, Frame { width, height: 399 })
-  expect rows_of(wall) == [[0, 1], [2]]
+  expect row_members(wall) == [[0, 1], [2]]
   expect wall.all(placed => placed.rect.width == side)
 }
 
@@ -80,25 +70,23 @@ test "marks that are known to fit aren't refused, or drawn at under two thirds o
 
 test "rows stay balanced unless packing makes the marks half as large again" {
   // One row has (width - 420) / 3 for each square, and two rows have (width - 400) / 2.
-  options = Options { gap_percent: 0 }
-  packed = arrange(squares, Frame { width: 570, height: 399 }, options)
-  expect rows_of(packed) == [[0, 1], [2]] and packed[0].rect.width == 85
-  balanced = arrange(squares, Frame { width: 600, height: 399 }, options)
-  expect rows_of(balanced) == [[0, 1, 2]] and balanced[0].rect.width == 60
+  packed = arrange(squares, Frame { width: 570, height: 399 }, gapless)
+  expect row_members(packed) == [[0, 1], [2]] and packed[0].rect.width == 85
+  balanced = arrange(squares, Frame { width: 600, height: 399 }, gapless)
+  expect row_members(balanced) == [[0, 1, 2]] and balanced[0].rect.width == 60
 }
 
 test "marks that are left over from packed rows are still dealt evenly" {
   marks = spaced([(1, 1, 100), (1, 1, 100)] + List.filled(15, (1, 1, 10)))
   wall = arrange(marks, Frame { width: 420, height: 399 })
-  expect rows_of(wall).map(row => row.size) == [2, 8, 7]
+  expect row_members(wall).map(row => row.size) == [2, 8, 7]
 }
 
 test "raised marks share a row, before a wall is refused or shrinks to specks" {
   tall = Mark { grid: block(1, 1), least_height: 200 }
   wide = Mark { grid: block(4, 1), least_height: each(0, 40) }
-  wall =
-    arrange([tall, wide, tall, wide], Frame { width: 400, height: 250 }, Options { gap_percent: 0 })
-  expect rows_of(wall) == [[0, 2], [1, 3]]
+  wall = arrange([tall, wide, tall, wide], Frame { width: 400, height: 250 }, gapless)
+  expect row_members(wall) == [[0, 2], [1, 3]]
   expect wall.map(placed => placed.rect.height) == [200, 200, 50, 50]
 }
 
@@ -108,7 +96,7 @@ test "large clear spaces in percent share a row too" {
     clear_space: :percent_of_height(if at < 4 { 100 } else { 0 }),
   })
 
-  wall = arrange(marks, Frame { width: 1_200, height: 350 }, Options { gap_percent: 0 })
+  wall = arrange(marks, Frame { width: 1_200, height: 350 }, gapless)
   height = wall[0].rect.height
   expect height >= 33
   for placed in wall {

@@ -6,41 +6,24 @@ import logowall {
 }
 import random
 import ../layout/samples { Border, block, bordered, sketch }
-
-const gapless = Options { gap_percent: 0 }
-const square = solid(1, 1)
-const in_order = Plan { tiers: Map.of_pairs([(1, TierOptions { keeps_order: true })]) }
-
-fn solid(width: Int, height: Int, least_height: Int = 0, tier: Int = 1) -> Mark {
-  Mark { grid: block(width, height), tier, least_height }
+import ./helpers {
+  as_listed, card, gapless, headed, held_back, in_order, sizes_and_raised, solid, square,
 }
 
 fn padded(mark: Mark) -> Mark {
   Mark { ..mark, grid: bordered(mark.grid, Border { left: 1, top: 2, right: 3, bottom: 4 }) }
 }
 
-fn as_listed(wall: [Placement]) -> List<Placement> { wall.sorted_by(placed => placed.mark) }
-
-// Returns each mark's width and height and whether it was raised, in the order that they were
-// given.
-fn sizes(wall: [Placement]) -> List<(Int, Int, Bool)> {
-  as_listed(wall).map(placed => (placed.rect.width, placed.rect.height, placed.is_raised))
-}
-
-fn held_back(wall: [Placement]) -> List<HeldBack?> {
-  as_listed(wall).map(placed => placed.held_back)
-}
-
 test "a mark is raised only if its ink would be too short" {
   (least, expected) = each((40, (640, 40, true)), (25, (400, 25, false)))
   wordmark = each(solid(16, 1, least), padded(solid(16, 1, least)))
   wall = arrange([square, wordmark], Frame { width: 1_000, height: 100 }, gapless)
-  expect sizes(wall) == [(100, 100, false), expected]
+  expect sizes_and_raised(wall) == [(100, 100, false), expected]
 }
 
 test "the rest of the wall fills the room that a raised mark leaves" {
   wall = arrange([square, solid(16, 1, 28)], Frame { width: 500, height: 100 }, gapless)
-  expect sizes(wall) == [(72, 72, false), (448, 28, true)]
+  expect sizes_and_raised(wall) == [(72, 72, false), (448, 28, true)]
   expect wall[0].row != wall[1].row and held_back(wall) == [none, none]
 }
 
@@ -48,13 +31,12 @@ test "an upright mark is raised to a whole thickness" {
   marks = [square, solid(1, 3, 100, tier: 2)]
   wall =
     arrange(marks, Frame { width: 1_000, height: 300 }, Options { ..gapless, tier_percent: 25 })
-  expect sizes(wall) == [(198, 198, false), (34, 102, true)]
+  expect sizes_and_raised(wall) == [(198, 198, false), (34, 102, true)]
 }
 
 test "a clear space and a section go by the raised size" {
   marks = [square, Mark { ..solid(4, 1, 80, tier: 2), clear_space: :percent_of_height(25) }]
-  heading = Heading { width: 200, height: 30 }
-  plan = Plan { tiers: Map.of_pairs([(2, TierOptions { heading })]) }
+  plan = headed([2], 200, 30)
   options = Options { ..gapless, tier_percent: 50 }
   wall = arrange_sections(marks, Frame { width: 1_000, height: 300 }, plan, options)
   expect wall.sections[1].heading == Rect { x: 400, y: 150, width: 200, height: 30 }
@@ -68,7 +50,7 @@ test "an ordered tier's rows go by the raised size" {
   marks = [square, solid(8, 1, 50), solid(4, 1)]
   wall = arrange_sections(marks, Frame { width: 400, height: 200 }, in_order, gapless).placements
   expect wall.map(placed => (placed.mark, placed.row)) == [(0, 0), (1, 1), (2, 2)]
-  expect sizes(wall) == [(100, 100, false), (400, 50, true), (200, 50, false)]
+  expect sizes_and_raised(wall) == [(100, 100, false), (400, 50, true), (200, 50, false)]
 }
 
 const roomy = Frame { width: 1_000, height: 1_000 }
@@ -77,14 +59,14 @@ const narrow = Options { ..gapless, max_width: 400 }
 test "a least height that the limits don't allow is refused" {
   expect arrange([square, solid(16, 1, 26)], roomy, narrow) fails :too_thin(1)
   wall = arrange([square, solid(16, 1, 25)], roomy, narrow)
-  expect sizes(wall) == [(100, 100, false), (400, 25, false)]
+  expect sizes_and_raised(wall) == [(100, 100, false), (400, 25, false)]
   expect held_back(wall) == [none, HeldBack { limit: :max_width, shortfall_percent: 0 }]
 }
 
 test "a least height that's within the limit is refused if no whole thickness is" {
   options = Options { max_height: 101 }
   expect arrange([solid(1, 3, 100)], roomy, options) fails :too_thin(0)
-  expect sizes(arrange([solid(1, 3, 99)], roomy, options)) == [(33, 99, false)]
+  expect sizes_and_raised(arrange([solid(1, 3, 99)], roomy, options)) == [(33, 99, false)]
 }
 
 test "the first mark that the limits rule out is named, whichever kind it is" {
@@ -94,24 +76,19 @@ test "the first mark that the limits rule out is named, whichever kind it is" {
 
   // That comes after a bad grid, and before a wide heading or a lack of room.
   expect arrange(marks + [Mark { grid: block(1, 1, 0) }], roomy, narrow) fails :no_ink(3)
-  plan = Plan {
-    tiers: Map.of_pairs([(1, TierOptions { heading: Heading { width: 9, height: 9 } })]),
-  }
-
+  plan = headed([1], 9, 9)
   expect arrange_sections(marks, Frame { width: 8, height: 8 }, plan, narrow) fails :too_thin(1)
 }
 
-const card = Frame { width: 400, height: 300 }
-
 test "a least height that's too wide for the frame has no room" {
   expect arrange([solid(16, 1, each(26, logowall.max_length))], card, gapless) fails :no_room
-  expect sizes(arrange([solid(16, 1, 25)], card, gapless)) == [(400, 25, false)]
+  expect sizes_and_raised(arrange([solid(16, 1, 25)], card, gapless)) == [(400, 25, false)]
 }
 
 test "least heights have to fit together" {
   top = solid(1, 1, 200)
   expect arrange([top, solid(2, 1, 101, tier: 2)], card, gapless) fails :no_room
-  expect sizes(arrange([top, solid(2, 1, 100, tier: 2)], card, gapless))
+  expect sizes_and_raised(arrange([top, solid(2, 1, 100, tier: 2)], card, gapless))
     == [(200, 200, false), (200, 100, true)]
 }
 
@@ -121,7 +98,7 @@ test "least heights that fill the frame leave another mark too thin" {
 
 test "a least height shows a mark whose tier has no size" {
   wall = arrange([square, solid(2, 1, 50, tier: 2)], card, Options { ..gapless, tier_percent: 0 })
-  expect sizes(wall) == [(250, 250, false), (100, 50, true)]
+  expect sizes_and_raised(wall) == [(250, 250, false), (100, 50, true)]
 }
 
 test "a lack of room mentions the least heights" {
@@ -185,7 +162,8 @@ test "a least height that's already met doesn't get an ordered wall refused" {
   frame = Frame { width: 600, height: 450 }
   var marks = [solid(1, 1, 250), solid(1, 1, 250), solid(10, 1), solid(8, 1)]
   wall = arrange_sections(marks, frame, in_order)
-  expect sizes(wall.placements)[..3] == [(250, 250, true), (250, 250, true), (290, 29, false)]
+  expect sizes_and_raised(wall.placements)[..3]
+    == [(250, 250, true), (250, 250, true), (290, 29, false)]
 
   marks[2].least_height = each(11, 15, 20, 29)
   expect arrange_sections(marks, frame, in_order) == wall
@@ -214,7 +192,7 @@ test "a least height that's already met doesn't shrink its mark" {
 test "twins are raised together, to the greatest of their least heights" {
   marks = [solid(16, 1, each(0, 30)), square, padded(solid(16, 1, 40))]
   wall = arrange(each(marks, marks.reversed()), Frame { width: 1_380, height: 100 }, gapless)
-  expect sizes(wall) == [(640, 40, true), (100, 100, false), (640, 40, true)]
+  expect sizes_and_raised(wall) == [(640, 40, true), (100, 100, false), (640, 40, true)]
 }
 
 test "a least height isn't shared with another tier, or with other artwork that measures the same" {
@@ -222,7 +200,7 @@ test "a least height isn't shared with another tier, or with other artwork that 
   cross = Mark { grid: sketch(["#.#", "...", "#.#"]) }
   lower = Mark { grid: plus.grid, tier: 2 }
   options = Options { ..gapless, tier_percent: 100 }
-  expect sizes(arrange([plus, cross, lower], Frame { width: 300, height: 300 }, options))
+  expect sizes_and_raised(arrange([plus, cross, lower], Frame { width: 300, height: 300 }, options))
     == [(200, 200, true), (100, 100, false), (100, 100, false)]
 }
 
@@ -238,7 +216,8 @@ test "a mark at its limit isn't said to fall short of marks that were raised" {
   marks = [square, solid(16, 1, 40), solid(25, 1, 40), solid(1, 1, tier: 2)]
   options = Options { ..gapless, tier_percent: 100, max_height: 100 }
   wall = arrange(marks, roomy, options)
-  expect sizes(wall) == [(100, 100, false), (640, 40, true), (1_000, 40, true), (100, 100, false)]
+  expect sizes_and_raised(wall)
+    == [(100, 100, false), (640, 40, true), (1_000, 40, true), (100, 100, false)]
   at_limit = HeldBack { limit: :max_height, shortfall_percent: 0 }
   expect held_back(wall) == [at_limit, none, none, at_limit]
 }
@@ -247,12 +226,13 @@ test "a mark still falls short of what its tier weighs without being raised" {
   marks = [square, solid(16, 1, 40), solid(25, 1, 40), solid(16, 1, tier: 2)]
   options = Options { ..gapless, tier_percent: 100, max_height: 50 }
   wall = arrange(marks, Frame { width: 1_000, height: 115 }, options)
-  expect sizes(wall) == [(50, 50, false), (640, 40, true), (1_000, 40, true), (400, 25, false)]
+  expect sizes_and_raised(wall)
+    == [(50, 50, false), (640, 40, true), (1_000, 40, true), (400, 25, false)]
   expect held_back(wall)[0] == HeldBack { limit: :max_height, shortfall_percent: 50 }
 }
 
 test "a mark that's raised to a limit is flagged, with no shortfall" {
   wall = arrange([square, solid(16, 1, 25)], Frame { width: 1_000, height: 50 }, narrow)
-  expect sizes(wall) == [(50, 50, false), (400, 25, true)]
+  expect sizes_and_raised(wall) == [(50, 50, false), (400, 25, true)]
   expect held_back(wall) == [none, HeldBack { limit: :max_width, shortfall_percent: 0 }]
 }

@@ -2,8 +2,8 @@
 
 import logowall { Frame, Mark, Placement, arrange }
 import ../layout/samples { Doodle, Side, block }
+import ./helpers { Tier }
 
-type Tier = Int where 1 <= it <= 3
 type Extent = Int where 0 <= it <= 40
 data Bar { length: Side, is_upright: Bool, tier: Tier }
 

@@ -5,8 +5,8 @@ import logowall {
   Wall, arrange, arrange_sections,
 }
 import ../layout/samples { Border, Doodle, bordered }
+import ./helpers { Tier, as_listed }
 
-type Tier = Int where 1 <= it <= 3
 type Space = Int where 0 <= it <= 60
 type Extent = Int where 5_000 <= it <= 20_000
 
@@ -172,7 +172,7 @@ test "as drawn, a tier's marks weigh the same, and more than a lower tier's" (
   ink_percent: Percent,
 ) {
   marks = sponsors.map(sponsor => sponsor.mark())
-  wall = arrange(marks, poster, Options { ink_percent }).sorted_by(placed => placed.mark)
+  wall = as_listed(arrange(marks, poster, Options { ink_percent }))
   weights = wall.map(placed => prominence(marks[placed.mark].grid, placed, ink_percent))
   for a in wall {
     for b in wall {
@@ -409,7 +409,7 @@ test "a mark is raised just far enough, and only if its weight leaves it too sho
   expect_rules(marks, frame, wall.placements)
   expect_sections(marks, frame, plan, wall)
 
-  listed = wall.placements.sorted_by(placed => placed.mark)
+  listed = as_listed(wall.placements)
   for placed in listed {
     mark = marks[placed.mark]
     gauge = listed[mark.tier - 1]

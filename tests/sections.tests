@@ -5,9 +5,7 @@ import logowall {
   arrange_sections,
 }
 import ../layout/samples { block }
-
-const square = Mark { grid: block(1, 1) }
-const gapless = Options { gap_percent: 0 }
+import ./helpers { card, gapless, headed, square }
 
 fn squares_in(tiers: [Int]) -> List<Mark> { tiers.map(tier => Mark { ..square, tier }) }
 
@@ -15,12 +13,6 @@ fn rect(width: Int, height: Int, x: Int, y: Int) -> Rect { Rect { x, y, width, h
 fn rects(wall: Wall) -> List<Rect> { wall.placements.map(placed => placed.rect) }
 fn bands(wall: Wall) -> List<Rect> { wall.sections.map(section => section.band) }
 fn headings(wall: Wall) -> List<Rect?> { wall.sections.map(section => section.heading) }
-
-// Gives each of these tiers a heading of one size.
-fn headed(tiers: [Int], width: Int, height: Int, spacing: Int = 0) -> Plan {
-  heading = Heading { width, height }
-  Plan { tiers: Map.of(tiers, tier => (tier, TierOptions { heading })), spacing }
-}
 
 test "a band holds all of its tier's rows, and the marks fill what the spaces leave" {
   options = Options { ..gapless, tier_percent: 50 }
@@ -40,8 +32,6 @@ test "spaces that are taller than the frame leave no room" {
   frame = Frame { width: 90, height: 90 }
   expect arrange_sections(squares_in([1, 2, 3]), frame, Plan { spacing: 46 }) fails :no_room
 }
-
-const card = Frame { width: 400, height: 300 }
 
 test "a mark keeps from its heading what it keeps from the frame's edge" {
   (units, gap_percent, expected) = each(
