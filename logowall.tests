@@ -70,6 +70,13 @@ test "a lower tier doesn't catch up with a lone top sponsor that's at its limit"
     == [(100, 100), (70, 70), (70, 70), (70, 70)]
 }
 
+test "a mark that reaches both limits is held back by the greatest width" {
+  options = Options { max_width: 100, max_height: 100 }
+  wall = arrange([emblem], Frame { width: 1_000, height: 1_000 }, options)
+  expect wall.map(placed => placed.rect) == [Rect { x: 450, y: 450, width: 100, height: 100 }]
+  expect held_back(wall) == [HeldBack { limit: :max_width, shortfall_percent: 0 }]
+}
+
 test "no marks make an empty wall" {
   expect arrange([], Frame { width: each(0, 100), height: 0 }).is_empty()
 }

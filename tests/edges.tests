@@ -5,7 +5,7 @@ import logowall {
 }
 import random
 import ../layout/samples { block }
-import ./helpers { as_listed, headed, solid, square }
+import ./helpers { as_listed, card, gapless, headed, sizes_and_raised, solid, square }
 
 const column = Frame { width: 400, height: 1_000 }
 
@@ -156,4 +156,30 @@ test "a raised mark that nearly fills the frame gives way on the side that has n
   [wide, raised] = wall else panic("there are two marks")
   expect (wide.rect.y, wide.rect.height) == (20, 40)
   expect is_raised_to(raised, 400, 400) and raised.rect.y == 100
+}
+
+test "the edge between two bands gives way, and only the spacing keeps their raised marks apart" {
+  marks = [solid(1, 1, 100), solid(4, 1), solid(1, 1, 100, tier: 2), solid(4, 1, tier: 2)]
+  spacing = each(0, 30)
+  frame = Frame { width: 1_000, height: 200 + spacing }
+  wall = as_listed(arrange_sections(marks, frame, Plan { spacing }).placements)
+  expect sizes_and_raised(wall)
+    == [(100, 100, true), (160, 40, false), (100, 100, true), (112, 28, false)]
+  expect (wall[0].rect.y, wall[2].rect.y) == (0, 100 + spacing)
+}
+
+test "a clear space in percent doesn't give way either" {
+  wordmark = Mark { ..solid(16, 1, 24), clear_space: :percent_of_height(33) }
+  wall = as_listed(arrange([square, wordmark], column))
+  expect sizes_and_raised(wall) == [(94, 94, false), (384, 24, true)]
+  expect (wall[1].rect.x, wall[1].clear_space) == (8, 8)
+
+  wider = Mark { ..wordmark, clear_space: :percent_of_height(34) }
+  expect arrange([square, wider], column) fails :no_room
+}
+
+test "the gap between two raised marks can keep the rest small, with no flag" {
+  (options, width, height) = each((Options {}, 4, 1), (gapless, 400, 100))
+  wall = as_listed(arrange([solid(1, 1, 200), solid(1, 1, 200), solid(4, 1)], card, options))
+  expect sizes_and_raised(wall)[2] == (width, height, false) and wall[2].held_back is none
 }

@@ -3,7 +3,7 @@
 import logowall { ClearSpace, Frame, Mark, Options, Placement, arrange }
 import random
 import ../layout/samples { block }
-import ./helpers { gapless, row_members, spaced }
+import ./helpers { gapless, row_members, sizes, solid, spaced, square }
 
 // In two balanced rows, these clear spaces are 400 tall. In one row, they're 420 wide.
 const squares = spaced([(1, 1, 100), (1, 1, 100), (1, 1, 10)])
@@ -103,4 +103,16 @@ test "large clear spaces in percent share a row too" {
     expect (placed.rect.width, placed.rect.height) == (4 * height, height)
     expect placed.clear_space == if placed.mark < 4 { height } else { 0 }
   }
+}
+
+fn beside_wordmarks(percent: u16) -> List<Placement> {
+  emblem = Mark { ..square, clear_space: :percent_of_height(percent) }
+  arrange([emblem, emblem, solid(4, 1), solid(4, 1)], Frame { width: 600, height: 300 }, gapless)
+}
+
+test "a clear space of 60 percent is packed where one of 59 isn't" {
+  expect row_members(beside_wordmarks(59)) == [[0, 1, 2, 3]]
+  expect sizes(beside_wordmarks(59)) == [(71, 71), (71, 71), (144, 36), (144, 36)]
+  expect row_members(beside_wordmarks(60)) == [[0, 1], [2, 3]]
+  expect sizes(beside_wordmarks(60)) == [(111, 111), (111, 111), (220, 55), (220, 55)]
 }

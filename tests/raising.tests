@@ -204,6 +204,12 @@ test "a least height isn't shared with another tier, or with other artwork that 
     == [(200, 200, true), (100, 100, false), (100, 100, false)]
 }
 
+test "a least height isn't shared with the same artwork at another resolution" {
+  marks = [square, solid(16, 1, 40), solid(32, 2)]
+  expect sizes_and_raised(arrange(marks, Frame { width: 1_380, height: 100 }, gapless))
+    == [(100, 100, false), (640, 40, true), (400, 25, false)]
+}
+
 test "twins that can't both be raised have no room" {
   expect arrange([solid(1, 1, 201), square], card, gapless) fails :no_room
 }
@@ -235,4 +241,15 @@ test "a mark that's raised to a limit is flagged, with no shortfall" {
   wall = arrange([square, solid(16, 1, 25)], Frame { width: 1_000, height: 50 }, narrow)
   expect sizes_and_raised(wall) == [(50, 50, false), (400, 25, true)]
   expect held_back(wall) == [none, HeldBack { limit: :max_width, shortfall_percent: 0 }]
+}
+
+test "one faint cell counts toward a least height" {
+  var grid = block(160, 40, 0)
+  for at in 0..160 * 10 { grid.coverage[at] = 255 }
+  frame = Frame { width: 300, height: 60 }
+  expect arrange([square, Mark { grid, least_height: 28 }], frame, gapless) fails :no_room
+
+  grid.coverage[160 * 40 - 1] = 1
+  expect sizes_and_raised(arrange([square, Mark { grid, least_height: 28 }], frame, gapless))
+    == [(54, 54, false), (152, 38, false)]
 }

@@ -57,6 +57,13 @@ test "each section starts with its heading, and is the given space from the next
   expect rects(wall) == [rect(200, 200, 400, 30), rect(100, 100, 450, 300)]
 }
 
+test "a heading of no size still gets a box, and takes no room" {
+  wall = arrange_sections([square], card, headed([1], 0, 0), gapless)
+  expect headings(wall) == [rect(0, 0, 200, 0)]
+  expect bands(wall) == [rect(400, 300, 0, 0)]
+  expect rects(wall) == [rect(300, 300, 50, 0)]
+}
+
 test "in centering a heading or the stack, an odd unit goes to the right or the bottom" {
   options = Options { ..gapless, max_height: 100 }
   wall =
