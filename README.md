@@ -183,7 +183,7 @@ What the proofs leave out:
 - That a raised mark's gap to an edge gives way without shrinking the other marks, and that the gaps between a tier's marks stay.
 - That the order of a dealt tier of up to nine marks doesn't decide whether there's a wall.
 - That an ordered tier reaches a size at which its most even rows fit, if they also fit at the next three.
-- That a thousand walls with no least heights are as they've always been.
+- That 1,460 random walls, with and without least heights, have the answers that are pinned in tests/pinned.
 - That `is_raised` is set on just the marks that their weight would leave too short. That's proved of the function that sizes one mark, but not of the whole wall.
 - That a tier's marks weigh the same, apart from rounding and those that were raised, and that tiers and gaps follow the options and the plan. The weight is an estimate, which knows nothing of color.
 - That `shortfall_percent` is what a mark lacks beside its tier's median, that raised marks don't add to it, and that only a minority of a tier falls short.
