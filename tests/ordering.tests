@@ -3,7 +3,7 @@
 import logowall { Frame, Mark, Options, Plan, TierOptions, Wall, arrange_sections }
 import random
 import ../layout/samples { block }
-import ./helpers { blocks, gapless, in_order, rows_of, sizes, spaced }
+import ./helpers { blocks, gapless, in_order, row_members, rows_of, sizes, spaced }
 
 test "rows are as even as the order allows, and the wider ones come first" {
   marks = blocks(List.filled(7, (1, 1)))
@@ -74,6 +74,14 @@ test "a tier doesn't take more rows if another tier's are enough" {
   wall = arrange_sections(upper + lower, Frame { width: 410, height }, plan, options)
   rows = rows_of(wall.placements)
   expect (rows.count(row => row[0] < 4), rows.count(row => row[0] >= 4)) == counts
+}
+
+test "an ordered tier doesn't take more rows so that a dealt one can have fewer" {
+  dealt = blocks([(9, 1), (9, 16), (9, 16), (9, 1)], tier: 0)
+  ordered = blocks([(9, 1), (1, 9), (1, 9), (9, 1)])
+  options = Options { ..gapless, tier_percent: 100, max_width: 324 }
+  wall = arrange_sections(dealt + ordered, Frame { width: 410, height: 935 }, in_order, options)
+  expect row_members(wall.placements) == [[0], [3], [1, 2], [4, 5], [6, 7]]
 }
 
 // The rows' widths, for every way to split `widths` into `count` rows that fit. Wider first rows

@@ -116,3 +116,17 @@ test "a clear space of 60 percent is packed where one of 59 isn't" {
   expect row_members(beside_wordmarks(60)) == [[0, 1], [2, 3]]
   expect sizes(beside_wordmarks(60)) == [(111, 111), (111, 111), (220, 55), (220, 55)]
 }
+
+test "packed rows are found by growing them, though they don't fit where they'd first pay" {
+  marks = spaced([(3, 1, 10), (8, 1, 70), (7, 1, 10), (1, 6, 0)])
+  wall = arrange(marks, Frame { width: 300, height: 200 })
+  expect row_members(wall) == [[1, 3], [0, 2]]
+  expect sizes(wall) == [(72, 24), (120, 15), (112, 16), (17, 102)]
+}
+
+test "packed rows are found where they'd first pay, though growing them stops short of that" {
+  marks = spaced([(6, 1, 0), (1, 1, 100), (1, 6, 0), (5, 1, 20)])
+  wall = arrange(marks, Frame { width: 700, height: 550 }, gapless)
+  expect row_members(wall) == [[3], [0], [1, 2]]
+  expect sizes(wall) == [(378, 63), (155, 155), (63, 378), (345, 69)]
+}
