@@ -9,7 +9,8 @@ import ./rows { Aim, Row }
 import ./rules
 import ./shortfalls
 import ./sizing
-import ./steps { last_step, scale_at }
+import ./search/jobs { Job }
+import ./search/steps { last_step, scale_at }
 import ./tiles { Measured, Tile }
 import ./twins
 import ./wrapping
@@ -54,13 +55,14 @@ pub fn largest_wall(marks: [Mark], frame: Frame, plan: Plan, options: Options) -
   matched = twins.sharing_least_heights(measured, marks)
   proof twins_are_allowed(marks, measured, matched, options)
   proof columns_match(marks, measured, matched)
-  best = best_fit(matched, frame, plan, options) else fail SectionProblem.no_room
+  job = Job(matched, frame, plan, options)
+  best = best_fit(job) else fail SectionProblem.no_room
   unraised = tiles.at_scale(without_least_heights(measured), scale_at(best.step), plan, options)
     else panic("no mark is larger without its least height")
   placements = shortfalls.filled_in(best.wall.placements, unraised, measured, options)
-  proof shortfalls_keep_rules(best.wall.placements, placements, matched, frame, options)
-  proof marks_keep_rules(placements, marks, measured, matched, frame, options)
-  proof shortfalls_keep_plan(best.wall, placements, marks, measured, matched, frame, plan)
+  proof shortfalls_keep_rules(best.wall.placements, placements, job.measured, frame, options)
+  proof marks_keep_rules(placements, marks, measured, job.measured, frame, options)
+  proof shortfalls_keep_plan(best.wall, placements, marks, measured, job.measured, frame, plan)
   Wall { ..best.wall, placements }
 }
 
@@ -70,15 +72,14 @@ fn has_wide_heading(tier: Int, frame: Frame, plan: Plan) -> Bool {
 
 // Least heights and clear spaces in units don't shrink with a wall. So balanced rows can use up the
 // frame on them alone, and it's worth trying packed ones.
-fn balanced_or_packed(measured: [Measured], frame: Frame, plan: Plan, options: Options) -> Fit? {
-  proved require are_in_order(measured)
-  claim if result is some(fit) { is_sound(fit, measured, frame, plan, options) }
-  claim if fit_in_a_column(measured, frame, plan, options) { result is not none }
+fn balanced_or_packed(job: Job) -> Fit? {
+  claim if result is some(fit) { is_sound(fit, job) }
+  claim if fit_in_a_column(job) { result is not none }
 
-  balanced = largest_fit(:shortest, measured, frame, plan, options)
-  if not measured.any(has_fixed_needs) { return balanced }
+  balanced = largest_fit(:shortest, job)
+  if not job.measured.any(has_fixed_needs) { return balanced }
 
-  packed = largest_fit(:packed, measured, frame, plan, options) else return balanced
+  packed = largest_fit(:packed, job) else return balanced
   if balanced is some(fit) and not is_worth_packing(fit, packed) { fit } else { packed }
 }
 
@@ -102,35 +103,27 @@ fn is_visible(fit: Fit) -> Bool { not fit.wall.placements.any(has_vanished) }
 pub fn has_vanished(placed: Placement) -> Bool { placed.rect.width == 0 or placed.rect.height == 0 }
 
 // Grows a wall until it fills the frame. Returns none if it doesn't fit even at the first step.
-fn largest_fit(aim: Aim, measured: [Measured], frame: Frame, plan: Plan, options: Options) -> Fit? {
-  proved require are_in_order(measured)
-  claim if result is some(fit) { is_sound(fit, measured, frame, plan, options) }
-  claim if fit_in_a_column(measured, frame, plan, options) { result is not none }
+fn largest_fit(aim: Aim, job: Job) -> Fit? {
+  claim if result is some(fit) { is_sound(fit, job) }
+  claim if fit_in_a_column(job) { result is not none }
 
-  smallest = try fit_at(0, :afresh(aim), measured, frame, plan, options)
-  filled(smallest, aim, measured, frame, plan, options)
+  smallest = try fit_at(0, :afresh(aim), job)
+  filled(smallest, aim, job)
 }
 
 // Grows a wall from one that fits, with new rows at each step and then with the rows that it has.
-fn filled(
-  take start: Fit,
-  aim: Aim,
-  measured: [Measured],
-  frame: Frame,
-  plan: Plan,
-  options: Options,
-) -> Fit {
-  proved require are_in_order(measured), is_sound(start, measured, frame, plan, options)
-  claim is_sound(result, measured, frame, plan, options)
+fn filled(take start: Fit, aim: Aim, job: Job) -> Fit {
+  proved require is_sound(start, job)
+  claim is_sound(result, job)
 
-  largest = grown(start, :afresh(aim), measured, frame, plan, options)
-  dealt = fit_at(largest.step, :afresh(:fewest), measured, frame, plan, options) else largest
+  largest = grown(start, :afresh(aim), job)
+  dealt = fit_at(largest.step, :afresh(:fewest), job) else largest
 
   // With limits, least heights or clear spaces in units, the deal changes with the scale. So the
   // next one may be far too tall, while the rows of this one still have room to grow.
   kept = Dealing.keep(dealt.stack)
-  larger = fit_at(dealt.step + 1, kept, measured, frame, plan, options) else return dealt
-  grown(larger, kept, measured, frame, plan, options)
+  larger = fit_at(dealt.step + 1, kept, job) else return dealt
+  grown(larger, kept, job)
 }
 
 // Where a wall's rows come from.
@@ -138,70 +131,48 @@ type Dealing = afresh(Aim) | keep(List<Row>)
 
 // Finds a step at which the wall fits, and beyond which it doesn't. The range that's halved is the
 // same for every frame, so that a larger frame can't be sent to a smaller step by chance.
-fn grown(
-  take start: Fit,
-  dealing: Dealing,
-  measured: [Measured],
-  frame: Frame,
-  plan: Plan,
-  options: Options,
-) -> Fit {
-  proved require can_deal(dealing, measured, plan), is_sound(start, measured, frame, plan, options)
-  claim is_sound(result, measured, frame, plan, options)
+fn grown(take start: Fit, dealing: Dealing, job: Job) -> Fit {
+  proved require can_deal(dealing, job), is_sound(start, job)
+  claim is_sound(result, job)
 
   var best = start, too_large = last_step
   while too_large - best.step > 1 {
     // Whatever path the search takes, it only ever keeps a wall that follows the rules.
-    invariant is_sound(best, measured, frame, plan, options)
+    invariant is_sound(best, job)
 
     step = (best.step + too_large) / 2
-    if fit_at(step, dealing, measured, frame, plan, options) is some(fit) {
-      best = fit
-    } else {
-      too_large = step
-    }
+    if fit_at(step, dealing, job) is some(fit) { best = fit } else { too_large = step }
   }
 
   best
 }
 
-fn fit_at(
-  step: Int,
-  dealing: Dealing,
-  measured: [Measured],
-  frame: Frame,
-  plan: Plan,
-  options: Options,
-) -> Fit? {
-  proved require can_deal(dealing, measured, plan)
-  claim if result is some(fit) { is_sound(fit, measured, frame, plan, options) }
-  claim if step == 0 and dealing is :afresh(_) and fit_in_a_column(measured, frame, plan, options) {
-    result is not none
-  }
+fn fit_at(step: Int, dealing: Dealing, job: Job) -> Fit? {
+  proved require can_deal(dealing, job)
+  claim if result is some(fit) { is_sound(fit, job) }
+  claim if step == 0 and dealing is :afresh(_) and fit_in_a_column(job) { result is not none }
 
-  proof column_has_room_for_each(measured, frame, plan, options)
-  sized =
-    edges.eased_across(try tiles.at_scale(measured, scale_at(step), plan, options), frame.width)
-  prove tiles.are_tiles_of(sized, measured, options)
-  proof if step == 0 and fit_in_a_column(measured, frame, plan, options) {
-    bare_tiles_fit(sized, measured)
-  }
+  proof column_has_room_for_each(job)
+  sized = edges.eased_across(try steps.tiles_at(step, job), job.frame.width)
+  prove tiles.are_tiles_of(sized, job.measured, job.options)
+  proof if step == 0 and fit_in_a_column(job) { bare_tiles_fit(sized, job.measured) }
 
   if not is_fair(sized) { return none }
   dealt = match dealing {
-    :afresh(aim) => try rows.form(sized, frame.width, aim, plan)
+    :afresh(aim) => try rows.form(sized, job.frame.width, aim, job.plan)
     :keep(earlier) => rows.resized(earlier, sized)
   }
 
   // A tier that keeps its order never keeps its rows, which might no longer be the most even.
-  stack = try wrapping.wrapped(dealt, frame, plan, may_add_rows: dealing is not :afresh(:fewest))
-  prove is_stack_of(stack, measured)
-  prove rows.is_in_order(rows.tiles_in(stack), plan)
-  proof tiers_match(stack, measured)
+  stack =
+    try wrapping.wrapped(dealt, job.frame, job.plan, may_add_rows: dealing is not :afresh(:fewest))
+  prove is_stack_of(stack, job.measured)
+  prove rows.is_in_order(rows.tiles_in(stack), job.plan)
+  proof tiers_match(stack, job.measured)
   proof rows.is_no_taller_than_a_column(stack)
-  wall = try edges.place(stack, frame, plan)
-  proof placements_match_tiles(wall.placements, stack, sized, measured)
-  proof placements_follow_plan(wall, stack, measured, plan)
+  wall = try edges.place(stack, job.frame, job.plan)
+  proof placements_match_tiles(wall.placements, stack, sized, job.measured)
+  proof placements_follow_plan(wall, stack, job.measured, job.plan)
   Fit { step, stack, wall }
 }
 

@@ -27,8 +27,9 @@ test "a second look changes a wall only to enlarge its marks, or to save it from
     }
 
     options = Options { gap_percent: u16(50 * rng.below(2)) }
-    first = balanced_or_packed(measured, frame, plan, options)
-    final = largest_found(measured, frame, plan, options)
+    job = Job(measured, frame, plan, options)
+    first = balanced_or_packed(job)
+    final = largest_found(job)
     if final == first { continue }
 
     after = final else panic("a wall was lost")

@@ -6,32 +6,29 @@ part of fitting
 // passes through smaller scales where its mark would be raised. So the first round heeds none. Each
 // later one lowers a ceiling on the scale, and heeds just the marks that are raised there, which
 // are still raised on any wall that's left.
-fn best_fit(measured: [Measured], frame: Frame, plan: Plan, options: Options) -> Fit? {
-  proved require are_in_order(measured)
-  claim if result is some(fit) { is_sound(fit, measured, frame, plan, options) }
-  claim if fit_in_a_column(measured, frame, plan, options) { result is not none }
+fn best_fit(job: Job) -> Fit? {
+  claim if result is some(fit) { is_sound(fit, job) }
+  claim if fit_in_a_column(job) { result is not none }
 
-  var heeded = without_least_heights(measured), ceiling = last_step
-  while heeded != measured {
-    invariant heeds_some_of(heeded, measured)
+  var heeded = heeding_none(job), ceiling = last_step
+  while heeded.measured != job.measured {
+    invariant heeds_some_of(heeded, job)
 
-    found = largest_within(ceiling, heeded, frame, plan, options)
-    if found is some(fit) and is_tall_enough(fit, measured) {
-      proof tall_enough_is_sound(fit, heeded, measured, frame, plan, options)
+    found = largest_within(ceiling, heeded)
+    if found is some(fit) and is_tall_enough(fit, job.measured) {
+      proof tall_enough_is_sound(fit, heeded, job)
       return fit
     }
 
-    if ceiling == last_step {
-      ceiling = steps.last_possible(measured, frame, plan, options)
-    }
+    if ceiling == last_step { ceiling = steps.last_possible(job) }
 
-    highest = steps.last_raising_another(ceiling, heeded, measured, plan, options)
-    ceiling = next_ceiling(highest, min(found?.step else 0, highest), measured.size)
-    sized = tiles.at_scale(measured, scale_at(ceiling), plan, options) else break
-    heeded = heeding_raised(measured, sized)
+    highest = steps.last_raising_another(ceiling, heeded, job)
+    ceiling = next_ceiling(highest, min(found?.step else 0, highest), job.measured.size)
+    sized = steps.tiles_at(ceiling, job) else break
+    heeded = heeding_raised(job, sized)
   }
 
-  largest_within(ceiling, measured, frame, plan, options)
+  largest_within(ceiling, job)
 }
 
 fn is_tall_enough(fit: Fit, measured: [Measured]) -> Bool {
@@ -45,35 +42,33 @@ fn next_ceiling(highest: Int, reached: Int, mark_count: Size) -> Int {
   highest - (highest - reached) / (dozens + 10) * dozens
 }
 
-fn heeding_raised(measured: [Measured], sized: [Tile]) -> List<Measured> {
-  claim every options: Options {
-    if tiles.are_tiles_of(sized, measured, options) { heeds_some_of(result, measured) }
-  }
+fn heeding_none(job: Job) -> Job {
+  claim heeds_some_of(result, job)
 
-  List.filled_by(measured.size, at => Measured {
-    ..measured[at],
-    least_height: if sized[at].size.is_raised { measured[at].least_height } else { 0 },
+  Job(without_least_heights(job.measured), job.frame, job.plan, job.options)
+}
+
+fn heeding_raised(job: Job, sized: [Tile]) -> Job {
+  claim if tiles.are_tiles_of(sized, job.measured, job.options) { heeds_some_of(result, job) }
+
+  measured = List.filled_by(job.measured.size, at => Measured {
+    ..job.measured[at],
+    least_height: if sized[at].size.is_raised { job.measured[at].least_height } else { 0 },
   })
+
+  Job(measured, job.frame, job.plan, job.options)
 }
 
 // A raised mark can lead to rows that would hold a wall too large for it to be raised. That wall is
 // scaled down to the ceiling.
-fn largest_within(
-  ceiling: Int,
-  measured: [Measured],
-  frame: Frame,
-  plan: Plan,
-  options: Options,
-) -> Fit? {
-  proved require are_in_order(measured)
-  claim if result is some(fit) { is_sound(fit, measured, frame, plan, options) }
-  claim if fit_in_a_column(measured, frame, plan, options) { result is not none }
+fn largest_within(ceiling: Int, job: Job) -> Fit? {
+  claim if result is some(fit) { is_sound(fit, job) }
+  claim if fit_in_a_column(job) { result is not none }
 
-  fit = try largest_found(measured, frame, plan, options)
+  fit = try largest_found(job)
   if fit.step <= ceiling { return fit }
 
-  highest_fit(0, ceiling, :keep(fit.stack), measured, frame, plan, options)
-    else fit_at(0, :afresh(:shortest), measured, frame, plan, options)
+  highest_fit(0, ceiling, :keep(fit.stack), job) else fit_at(0, :afresh(:shortest), job)
 }
 
 fn without_least_heights(measured: [Measured]) -> List<Measured> {

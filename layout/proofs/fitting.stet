@@ -2,29 +2,18 @@
 
 part of fitting
 
-spec fn is_sound(
-  fit: Fit,
-  measured: [Measured],
-  frame: Frame,
-  plan: Plan,
-  options: Options,
-) -> Bool {
-  is_stack_of(fit.stack, measured)
-    and rows.is_in_order(rows.tiles_in(fit.stack), plan)
-    and is_wall_of(fit.wall.placements, measured, frame, options)
-    and has_sections(fit.wall, measured, frame, plan)
-    and keeps_to_plan(fit.wall, measured, plan)
+spec fn is_sound(fit: Fit, job: Job) -> Bool {
+  is_stack_of(fit.stack, job.measured)
+    and rows.is_in_order(rows.tiles_in(fit.stack), job.plan)
+    and is_wall_of(fit.wall.placements, job.measured, job.frame, job.options)
+    and has_sections(fit.wall, job.measured, job.frame, job.plan)
+    and keeps_to_plan(fit.wall, job.measured, job.plan)
 }
 
-spec fn are_in_order(measured: [Measured]) -> Bool {
-  every at, each in measured { each.mark == at }
-}
-
-spec fn can_deal(dealing: Dealing, measured: [Measured], plan: Plan) -> Bool {
-  are_in_order(measured)
-    and (if dealing is :keep(stack) {
-      is_stack_of(stack, measured) and rows.is_in_order(rows.tiles_in(stack), plan)
-    })
+spec fn can_deal(dealing: Dealing, job: Job) -> Bool {
+  if dealing is :keep(stack) {
+    is_stack_of(stack, job.measured) and rows.is_in_order(rows.tiles_in(stack), job.plan)
+  }
 }
 
 // The rows have one tile for each mark, in its own tier.
@@ -133,8 +122,16 @@ proof fn shortfalls_keep_rules(
   claim is_wall_of(after, measured, frame, options)
 }
 
+// The jobs differ only in their least heights.
+spec fn heeds_some_of(heeded: Job, job: Job) -> Bool {
+  heeded.frame == job.frame
+    and identical(heeded.plan, job.plan)
+    and heeded.options == job.options
+    and has_some_least_heights(heeded.measured, job.measured)
+}
+
 // Each mark has its least height or none, and twins are treated alike.
-spec fn heeds_some_of(heeded: [Measured], measured: [Measured]) -> Bool {
+spec fn has_some_least_heights(heeded: [Measured], measured: [Measured]) -> Bool {
   tiles.are_alike(heeded, measured) and every i, a in measured {
     (heeded[i].least_height == 0 or heeded[i].least_height == a.least_height)
       and every j, b in measured {
@@ -145,22 +142,15 @@ spec fn heeds_some_of(heeded: [Measured], measured: [Measured]) -> Bool {
   }
 }
 
-proof fn tall_enough_is_sound(
-  fit: Fit,
-  heeded: [Measured],
-  measured: [Measured],
-  frame: Frame,
-  plan: Plan,
-  options: Options,
-) {
-  require heeds_some_of(heeded, measured), is_sound(fit, heeded, frame, plan, options)
+proof fn tall_enough_is_sound(fit: Fit, heeded: Job, job: Job) {
+  require heeds_some_of(heeded, job), is_sound(fit, heeded)
   require every placed in fit.wall.placements {
-    measured.get(placed.mark) is some(mark) and placed.rect.height >= mark.least_height
+    job.measured.get(placed.mark) is some(mark) and placed.rect.height >= mark.least_height
   }
 
-  claim is_sound(fit, measured, frame, plan, options)
+  claim is_sound(fit, job)
 
-  prove heeded.map(mark => mark.tier) == measured.map(mark => mark.tier)
+  prove heeded.measured.map(mark => mark.tier) == job.measured.map(mark => mark.tier)
 }
 
 spec fn are_allowed(measured: [Measured], options: Options) -> Bool {
@@ -192,11 +182,11 @@ proof fn marks_keep_rules(
   claim rules.all_hold(wall, marks, frame, options)
 }
 
-spec fn fit_in_a_column(measured: [Measured], frame: Frame, plan: Plan, options: Options) -> Bool {
-  reserved = rules.reserved_height(tiers_of(measured), plan)
-  are_allowed(measured, options)
-    and (every mark in measured { tiles.least_extent(mark).width <= frame.width })
-    and measured.sum(mark => tiles.least_extent(mark).height) + reserved <= frame.height
+spec fn fit_in_a_column(job: Job) -> Bool {
+  reserved = rules.reserved_height(tiers_of(job.measured), job.plan)
+  are_allowed(job.measured, job.options)
+    and (every mark in job.measured { tiles.least_extent(mark).width <= job.frame.width })
+    and job.measured.sum(mark => tiles.least_extent(mark).height) + reserved <= job.frame.height
 }
 
 proof fn columns_match(marks: [Mark], measured: [Measured], matched: [Measured]) {
@@ -210,17 +200,12 @@ proof fn columns_match(marks: [Mark], measured: [Measured], matched: [Measured])
     == marks.sum(mark => rules.extent_among(mark, marks).height)
 }
 
-proof fn column_has_room_for_each(
-  measured: [Measured],
-  frame: Frame,
-  plan: Plan,
-  options: Options,
-) {
-  claim if fit_in_a_column(measured, frame, plan, options) {
-    measured.all(mark => tiles.can_be_bare(mark, options))
+proof fn column_has_room_for_each(job: Job) {
+  claim if fit_in_a_column(job) {
+    job.measured.all(mark => tiles.can_be_bare(mark, job.options))
   }
 
-  prove rules.reserved_height(tiers_of(measured), plan) >= 0
+  prove rules.reserved_height(tiers_of(job.measured), job.plan) >= 0
 }
 
 proof fn bare_tiles_fit(sized: [Tile], measured: [Measured]) {

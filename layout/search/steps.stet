@@ -1,7 +1,8 @@
 // Counts a wall's scale in whole steps, and finds the steps that bound a search.
 
-import ../logowall { Frame, Options, Plan }
-import ./tiles { Measured, Tile }
+import ../../logowall { Frame }
+import ../tiles { Tile }
+import ./jobs { Job }
 
 // Steps are as fine as an F64 can tell apart. At the last, a solid square is larger than any frame.
 const steps_per_unit = 1 << 23
@@ -9,20 +10,25 @@ pub const last_step = 1 << 53
 
 pub fn scale_at(step: Int) -> F64 { F64(step) / F64(steps_per_unit) }
 
+// Returns none if a tile is too large for any frame.
+pub fn tiles_at(step: Int, job: Job) -> List<Tile>? {
+  tiles.at_scale(job.measured, scale_at(step), job.plan, job.options)
+}
+
 // The first step at which every mark is at least one unit thick.
-pub fn first_visible(measured: [Measured], plan: Plan, options: Options) -> Int {
+pub fn first_visible(job: Job) -> Int {
   last_step.partition_point(step => {
-    sized = tiles.at_scale(measured, scale_at(step), plan, options) else return false
+    sized = tiles_at(step, job) else return false
     sized.any(tile => tile.size.width == 0 or tile.size.height == 0)
   })
 }
 
 // Beyond this step, the marks and their clear spaces can't be in the frame, however they're
 // arranged.
-pub fn last_possible(measured: [Measured], frame: Frame, plan: Plan, options: Options) -> Int {
+pub fn last_possible(job: Job) -> Int {
   first_impossible = last_step.partition_point(step => {
-    sized = tiles.at_scale(measured, scale_at(step), plan, options) else return false
-    could_fit(sized, frame)
+    sized = tiles_at(step, job) else return false
+    could_fit(sized, job.frame)
   })
 
   max(first_impossible - 1, 0)
@@ -30,17 +36,11 @@ pub fn last_possible(measured: [Measured], frame: Frame, plan: Plan, options: Op
 
 // The last step, up to `ceiling`, at which some mark is raised that has no least height in
 // `heeded`.
-pub fn last_raising_another(
-  ceiling: Int,
-  heeded: [Measured],
-  measured: [Measured],
-  plan: Plan,
-  options: Options,
-) -> Int {
+pub fn last_raising_another(ceiling: Int, heeded: Job, job: Job) -> Int {
   // Every mark that has a least height is raised at step 0.
   ceiling.partition_point(below => {
-    sized = tiles.at_scale(measured, scale_at(below + 1), plan, options) else return false
-    sized.any(tile => tile.size.is_raised and heeded[tile.mark].least_height == 0)
+    sized = tiles_at(below + 1, job) else return false
+    sized.any(tile => tile.size.is_raised and heeded.measured[tile.mark].least_height == 0)
   })
 }
 
