@@ -28,8 +28,8 @@ test "a second look changes a wall only to enlarge its marks, or to save it from
 
     options = Options { gap_percent: u16(50 * rng.below(2)) }
     job = Job(measured, frame, plan, options)
-    first = balanced_or_packed(job)
-    final = largest_found(job)
+    first = first_look(job)
+    final = choose_rows(job)
     if final == first { continue }
 
     after = final else panic("a wall was lost")
@@ -39,4 +39,11 @@ test "a second look changes a wall only to enlarge its marks, or to save it from
       for at, height in by_mark(before) { expect by_mark(after)[at] >= height }
     }
   }
+}
+
+test next_ceiling {
+  10_000, 1_000, 11     => 10_000
+  10_000, 1_000, 12     => 9_182
+  10_000, 1_000, 120    => 5_500
+  10_000, 1_000, 10_680 => 1_100
 }

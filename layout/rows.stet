@@ -169,27 +169,6 @@ fn fixed_height(tile: Tile) -> Int {
   if tile.size.is_raised { tile.outer_height() } else { 2 * tile.margin_above }
 }
 
-// The height of rows that are filled largest margin first, if each mark were as tall as the tallest
-// in its tier. Returns none if some tile is wider than a row may be.
-pub fn leveled_height(tiles: [Tile], width: Length) -> Int? {
-  var total = 0
-  for _, tier in tiles.group_by(tile => tile.tier) {
-    tallest = try tier.map(tile => tile.size.height).max()
-    var free = -1
-    for tile in tier.sorted_by(each => -each.margin_above) {
-      if tile.outer_width() > width { return none }
-      if tile.outer_width() > free {
-        free = width
-        total += tallest + 2 * tile.margin_above
-      }
-
-      free -= tile.outer_width()
-    }
-  }
-
-  total
-}
-
 fn is_wide(tile: Tile) -> Bool { tile.crop.width >= 2 * tile.crop.height }
 
 // Trying every number of rows takes time in the square of a tier's size, and gains little in a

@@ -1,4 +1,4 @@
-// Decides which least heights the search for a wall takes account of.
+// The search's first stage, which decides which least heights the others take account of.
 
 part of fitting
 
@@ -6,7 +6,7 @@ part of fitting
 // passes through smaller scales where its mark would be raised. So the first round heeds none. Each
 // later one lowers a ceiling on the scale, and heeds just the marks that are raised there, which
 // are still raised on any wall that's left.
-fn best_fit(job: Job) -> Fit? {
+fn heed_least_heights(job: Job) -> Fit? {
   claim if result is some(fit) { is_sound(fit, job) }
   claim if fit_in_a_column(job) { result is not none }
 
@@ -14,7 +14,7 @@ fn best_fit(job: Job) -> Fit? {
   while heeded.measured != job.measured {
     invariant heeds_some_of(heeded, job)
 
-    found = largest_within(ceiling, heeded)
+    found = run_round(ceiling, heeded)
     if found is some(fit) and is_tall_enough(fit, job.measured) {
       proof tall_enough_is_sound(fit, heeded, job)
       return fit
@@ -28,18 +28,24 @@ fn best_fit(job: Job) -> Fit? {
     heeded = heeding_raised(job, sized)
   }
 
-  largest_within(ceiling, job)
+  run_round(ceiling, job)
 }
 
 fn is_tall_enough(fit: Fit, measured: [Measured]) -> Bool {
   fit.wall.placements.all(placed => placed.rect.height >= measured[placed.mark].least_height)
 }
 
-// The highest ceiling cuts off the fewest walls, but it adds only one mark in each round. So the
-// more marks there are, the nearer it drops to the step that the last round reached.
+// Each round is a whole search. The highest ceiling cuts off the fewest walls, but it may add only
+// one mark, and then there's a round for every mark. That's quick enough below a dozen marks. For
+// more, the ceiling drops toward the step that the last round reached: halfway for ten dozen, and
+// nearly all the way for thousands. Both numbers only trade size for time. Nothing else relies on
+// them, but changing either changes a few large walls.
+const marks_to_start_dropping = 12
+const multiple_to_drop_halfway = 10
+
 fn next_ceiling(highest: Int, reached: Int, mark_count: Size) -> Int {
-  dozens = mark_count / 12
-  highest - (highest - reached) / (dozens + 10) * dozens
+  multiple = mark_count / marks_to_start_dropping
+  highest - (highest - reached) / (multiple + multiple_to_drop_halfway) * multiple
 }
 
 fn heeding_none(job: Job) -> Job {
@@ -61,14 +67,14 @@ fn heeding_raised(job: Job, sized: [Tile]) -> Job {
 
 // A raised mark can lead to rows that would hold a wall too large for it to be raised. That wall is
 // scaled down to the ceiling.
-fn largest_within(ceiling: Int, job: Job) -> Fit? {
+fn run_round(ceiling: Int, job: Job) -> Fit? {
   claim if result is some(fit) { is_sound(fit, job) }
   claim if fit_in_a_column(job) { result is not none }
 
-  fit = try largest_found(job)
+  fit = try choose_rows(job)
   if fit.step <= ceiling { return fit }
 
-  highest_fit(0, ceiling, :keep(fit.stack), job) else fit_at(0, :afresh(:shortest), job)
+  scan_down(0, ceiling, :keep(fit.stack), job) else fit_at(0, :afresh(:shortest), job)
 }
 
 fn without_least_heights(measured: [Measured]) -> List<Measured> {
