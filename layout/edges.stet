@@ -3,7 +3,8 @@
 
 import ../logowall { Frame, Length, Plan, Wall }
 import ./placing { spare_height }
-import ./rows { Row, is_ranked, tiles_in }
+import ./row_terms { all_fit, each_fits, is_ranked, tiers_in, tiles_in }
+import ./rows { Row }
 import ./rules
 import ./tiles { Tile }
 
@@ -11,7 +12,7 @@ import ./tiles { Tile }
 // then fills its row, so it has no neighbor to come closer to.
 pub fn eased_across(take sized: List<Tile>, width: Length) -> List<Tile> {
   claim is_easing_of(result, old sized)
-  claim if rows.each_fits(old sized, width) { result == old sized }
+  claim if each_fits(old sized, width) { result == old sized }
 
   for edit tile in sized {
     if tile.size.is_raised and tile.outer_width() > width {
@@ -32,12 +33,12 @@ pub fn place(stack: [Row], frame: Frame, plan: Plan) -> Wall? {
   }
 
   claim if result is some(wall) {
-    wall.sections.map(section => section.tier) == rows.tiers_in(stack)
+    wall.sections.map(section => section.tier) == tiers_in(stack)
       and rules.are_laid_out(wall.sections, frame, plan)
       and placing.are_in_sections(wall.placements, wall.sections, stack)
   }
 
-  claim if rows.all_fit(stack, frame.width) and placing.stack_height(stack, plan) <= frame.height {
+  claim if all_fit(stack, frame.width) and placing.stack_height(stack, plan) <= frame.height {
     result is not none
   }
 

@@ -12,6 +12,7 @@ part search/heeding, search/choosing, search/crowding, search/growing, search/tr
 import ../logowall { Frame, Length, Mark, Options, Placement, Plan, SectionProblem, Wall }
 import ./edges
 import ./placing
+import ./row_terms { is_in_order, is_no_taller_than_a_column, is_ranked, tiers_in, tiles_in }
 import ./rows { Aim, Row }
 import ./rules
 import ./shortfalls

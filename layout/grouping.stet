@@ -2,7 +2,7 @@
 // nothing for balance, or for the order that the marks were listed in.
 
 import ../logowall { Length }
-import ./rows { each_fits, hands_fit, is_dealt }
+import ./row_terms { dealing_adds_one, each_fits, gathered, hands_fit, is_dealt }
 import ./tiles { Tile }
 
 // Returns none if some tile is wider than a row may be.
@@ -17,10 +17,10 @@ pub fn tightest(tiles: [Tile], width: Length) -> List<List<Tile>>? {
   chosen = shortest_choice(deck.map(tile => Extent(tile)), width)
   var hands = List<List<Tile>>()
   for at, tile in deck {
-    invariant is_permutation(rows.gathered(hands), deck[..at])
+    invariant is_permutation(gathered(hands), deck[..at])
 
     row = chosen[at]
-    proof rows.dealing_adds_one(hands, row, tile)
+    proof dealing_adds_one(hands, row, tile)
     if row == hands.size { hands.push([tile]) } else { hands[row].push(tile) }
   }
 

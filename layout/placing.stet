@@ -1,7 +1,8 @@
 // Gives each tile in the rows a position in the frame, and each tier a section.
 
 import ../logowall { Frame, HeldBack, Length, Placement, Plan, Point, Rect, Section, Wall }
-import ./rows { Row, ascent, height, is_ranked, tiers_in, tiles_in, total_height }
+import ./row_terms { all_fit, is_ranked, tiers_in, tiles_in, total_height, width_of }
+import ./rows { Row, ascent, height }
 import ./rules { is_in_rows, is_inside }
 import ./tiles { Tile }
 
@@ -20,7 +21,7 @@ pub fn place(stack: [Row], frame: Frame, plan: Plan) -> Wall? {
       and are_in_sections(wall.placements, wall.sections, stack)
   }
 
-  claim if rows.all_fit(stack, frame.width) and stack_height(stack, plan) <= frame.height {
+  claim if all_fit(stack, frame.width) and stack_height(stack, plan) <= frame.height {
     result is not none
   }
 
@@ -102,7 +103,7 @@ fn place_row(row: [Tile], number: Size, line: Int, width: Length) -> List<Placem
       and every i, tile in row { is_on_line(placed[i], tile, number, line, width) }
   }
 
-  claim (result is not none) == (rows.width_of(row) <= width)
+  claim (result is not none) == (width_of(row) <= width)
 
   spare = width - row.sum(tile => tile.outer_width())
   if spare < 0 { return none }

@@ -4,7 +4,7 @@
 // cuts, from 0 to the number of tiles, with a row between each cut and the next.
 
 import ../logowall { Length }
-import ./rows { each_fits, gathered, hands_fit }
+import ./row_terms { each_fits, gathered, hands_fit }
 import ./tiles { Tile }
 
 // Takes the fewest rows that are within `room` of height, or else the number that's shortest.

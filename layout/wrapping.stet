@@ -3,7 +3,8 @@
 
 import ../logowall { Frame, Length, Plan }
 import ./placing { spare_height }
-import ./rows { Row, all_fit, dealt_rows_fit, each_fits, height, is_ranked, tiles_in }
+import ./row_terms { all_fit, dealt_rows_fit, each_fits, gathered, is_ranked, tiles_in }
+import ./rows { Row, height }
 import ./splitting
 import ./tiles { Tile }
 
@@ -80,11 +81,11 @@ fn split_anew(stack: [Row], width: Length, spare: Int?, plan: Plan) -> List<Row>
 
 proof fn hands_make_rows(hands: [List<Tile>], tier: Int) {
   require every hand in hands { hand.size > 0 }
-  require every tile in rows.gathered(hands) { tile.tier == tier }
+  require every tile in gathered(hands) { tile.tier == tier }
 
   spec made = hands.map(hand => Row { tier, tiles: hand })
 
-  claim is_ranked(made) and tiles_in(made) == rows.gathered(hands)
+  claim is_ranked(made) and tiles_in(made) == gathered(hands)
 }
 
 proof fn rows_join(above: [Row], below: [Row], tier: Int) {

@@ -4,7 +4,7 @@ part of fitting
 
 spec fn is_sound(fit: Fit, job: Job) -> Bool {
   is_stack_of(fit.stack, job.measured)
-    and rows.is_in_order(rows.tiles_in(fit.stack), job.plan)
+    and is_in_order(tiles_in(fit.stack), job.plan)
     and is_wall_of(fit.wall.placements, job.measured, job.frame, job.options)
     and has_sections(fit.wall, job.measured, job.frame, job.plan)
     and keeps_to_plan(fit.wall, job.measured, job.plan)
@@ -12,14 +12,14 @@ spec fn is_sound(fit: Fit, job: Job) -> Bool {
 
 spec fn can_deal(dealing: Dealing, job: Job) -> Bool {
   if dealing is :keep(stack) {
-    is_stack_of(stack, job.measured) and rows.is_in_order(rows.tiles_in(stack), job.plan)
+    is_stack_of(stack, job.measured) and is_in_order(tiles_in(stack), job.plan)
   }
 }
 
 // The rows have one tile for each mark, in its own tier.
 spec fn is_stack_of(stack: [Row], measured: [Measured]) -> Bool {
-  all = rows.tiles_in(stack)
-  rows.is_ranked(stack)
+  all = tiles_in(stack)
+  is_ranked(stack)
     and all.size == measured.size
     and (every at in 0..measured.size {
       any tile in all { tile.mark == at }
@@ -98,7 +98,7 @@ proof fn placements_match_tiles(
 ) {
   require is_stack_of(stack, measured), placing.shows_rows(wall, stack)
   require sized.size == measured.size
-  require every tile in rows.tiles_in(stack) { sized.get(tile.mark) == tile }
+  require every tile in tiles_in(stack) { sized.get(tile.mark) == tile }
   claim wall.size == sized.size
   claim every at in 0..sized.size {
     any placed in wall { placed.mark == at }
@@ -220,16 +220,14 @@ spec fn tiers_of(measured: [Measured]) -> [Int] {
 
 proof fn tiers_match(stack: [Row], measured: [Measured]) {
   require is_stack_of(stack, measured)
-  claim rows.tiers_in(stack) == tiers_of(measured)
+  claim tiers_in(stack) == tiers_of(measured)
 
   of_rows = stack.map(row => row.tier)
   of_marks = measured.map(mark => mark.tier)
-  prove every row in stack { of_marks.has(row.tier) } by {
-    prove rows.tiles_in(stack).has(row.tiles[0])
-  }
+  prove every row in stack { of_marks.has(row.tier) } by { prove tiles_in(stack).has(row.tiles[0]) }
 
   prove every mark in measured { of_rows.has(mark.tier) }
-  same_members_sorted(rows.tiers_in(stack), tiers_of(measured), (a, b) => a < b)
+  same_members_sorted(tiers_in(stack), tiers_of(measured), (a, b) => a < b)
 }
 
 spec fn has_sections(wall: Wall, measured: [Measured], frame: Frame, plan: Plan) -> Bool {
@@ -254,7 +252,7 @@ spec fn keeps_to_plan(wall: Wall, measured: [Measured], plan: Plan) -> Bool {
 }
 
 proof fn placements_follow_plan(wall: Wall, stack: [Row], measured: [Measured], plan: Plan) {
-  require is_stack_of(stack, measured), rows.is_in_order(rows.tiles_in(stack), plan)
+  require is_stack_of(stack, measured), is_in_order(tiles_in(stack), plan)
   require placing.shows_rows(wall.placements, stack)
   require placing.are_in_sections(wall.placements, wall.sections, stack)
   claim keeps_to_plan(wall, measured, plan)

@@ -26,9 +26,9 @@ fn fit_at(step: Int, dealing: Dealing, job: Job, may_add_rows: Bool = true) -> F
   // A tier that keeps its order never keeps its rows, which might no longer be the most even.
   stack = try wrapping.wrapped(dealt, job.frame, job.plan, may_add_rows)
   prove is_stack_of(stack, job.measured)
-  prove rows.is_in_order(rows.tiles_in(stack), job.plan)
+  prove is_in_order(tiles_in(stack), job.plan)
   proof tiers_match(stack, job.measured)
-  proof rows.is_no_taller_than_a_column(stack)
+  proof is_no_taller_than_a_column(stack)
   wall = try edges.place(stack, job.frame, job.plan)
   proof placements_match_tiles(wall.placements, stack, sized, job.measured)
   proof placements_follow_plan(wall, stack, job.measured, job.plan)
