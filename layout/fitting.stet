@@ -11,9 +11,11 @@ part search/heeding, search/choosing, search/crowding, search/growing, search/tr
 
 import ../logowall { Frame, Length, Mark, Options, Placement, Plan, SectionProblem, Wall }
 import ./edges
+import ./forming { Aim }
+import ./ordered/wrapping
 import ./placing
 import ./row_terms { is_in_order, is_no_taller_than_a_column, is_ranked, tiers_in, tiles_in }
-import ./rows { Aim, Row }
+import ./rows { Row }
 import ./rules
 import ./shortfalls
 import ./sizing
@@ -21,7 +23,6 @@ import ./search/jobs { Job }
 import ./search/steps { last_step, scale_at }
 import ./tiles { Measured, Tile }
 import ./twins
-import ./wrapping
 
 // A wall that fits the frame, with the step and the rows that it was made from.
 data Fit { step: Int, stack: List<Row>, wall: Wall }

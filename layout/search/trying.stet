@@ -19,8 +19,8 @@ fn fit_at(step: Int, dealing: Dealing, job: Job, may_add_rows: Bool = true) -> F
 
   if not is_fair(sized) { return none }
   dealt = match dealing {
-    :afresh(aim) => try rows.form(sized, job.frame.width, aim, job.plan)
-    :keep(earlier) => rows.resized(earlier, sized)
+    :afresh(aim) => try forming.form(sized, job.frame.width, aim, job.plan)
+    :keep(earlier) => forming.resized(earlier, sized)
   }
 
   // A tier that keeps its order never keeps its rows, which might no longer be the most even.

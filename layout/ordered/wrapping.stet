@@ -1,12 +1,12 @@
 // Decides how many rows each tier that keeps its order takes. The other tiers' rows stay as they
 // are.
 
-import ../logowall { Frame, Length, Plan }
-import ./placing { spare_height }
-import ./row_terms { all_fit, dealt_rows_fit, each_fits, gathered, is_ranked, tiles_in }
-import ./rows { Row, height }
+import ../../logowall { Frame, Length, Plan }
+import ../placing { spare_height }
+import ../row_terms { all_fit, dealt_rows_fit, each_fits, gathered, is_ranked, tiles_in }
+import ../rows { Row, height }
 import ./splitting
-import ./tiles { Tile }
+import ../tiles { Tile }
 
 // Those tiers take their fewest rows. If the stack is then too tall and `may_add_rows` is set, they
 // take as many more as it needs. Returns none if one of their tiles is wider than the frame.
@@ -64,7 +64,7 @@ fn split_anew(stack: [Row], width: Length, spare: Int?, plan: Plan) -> List<Row>
       before = section.sum(row => height(row.tiles))
       room = spare.map(units => units + saved + before)
       hands = try splitting.split(section.flat_map(row => row.tiles), width, room)
-      saved += before - hands.sum(hand => height(hand))
+      saved += before - rows.height_of_hands(hands)
       proof hands_make_rows(hands, tier)
       proof rows_join(wrapped_rows, hands.map(hand => Row { tier, tiles: hand }), tier)
       wrapped_rows.append(hands.map(hand => Row { tier, tiles: hand }))

@@ -3,9 +3,9 @@
 // The most even split has the least sum of the squares of its rows' widths. A split is a list of
 // cuts, from 0 to the number of tiles, with a row between each cut and the next.
 
-import ../logowall { Length }
-import ./row_terms { each_fits, gathered, hands_fit }
-import ./tiles { Tile }
+import ../../logowall { Length }
+import ../row_terms { each_fits, gathered, hands_fit }
+import ../tiles { Tile }
 
 // Takes the fewest rows that are within `room` of height, or else the number that's shortest.
 // Returns none if some tile is wider than a row may be.

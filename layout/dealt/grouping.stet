@@ -1,9 +1,9 @@
 // Searches the ways to group a tier's tiles into rows, for the one that's shortest. It cares
 // nothing for balance, or for the order that the marks were listed in.
 
-import ../logowall { Length }
-import ./row_terms { dealing_adds_one, each_fits, gathered, hands_fit, is_dealt }
-import ./tiles { Tile }
+import ../../logowall { Length }
+import ../row_terms { dealing_adds_one, each_fits, gathered, hands_fit, is_dealt }
+import ../tiles { Tile }
 
 // Returns none if some tile is wider than a row may be.
 pub fn tightest(tiles: [Tile], width: Length) -> List<List<Tile>>? {

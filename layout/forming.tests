@@ -1,3 +1,5 @@
+import ./dealt/mixing { is_wide }
+import ./rows { height }
 import ./samples { Side }
 
 // Makes a wide tile for each W, and a compact one for any other letter.

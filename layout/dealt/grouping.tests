@@ -1,5 +1,5 @@
 import random
-import ./samples { row_width, stacked_height }
+import ../samples { row_width, stacked_height }
 
 // Every way to group the tiles into rows.
 fn all_groupings(tiles: [Tile]) -> List<List<List<Tile>>> {

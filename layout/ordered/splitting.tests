@@ -1,5 +1,5 @@
 import random
-import ./samples { row_width, stacked_height }
+import ../samples { row_width, stacked_height }
 
 fn tiles_of(widths: [Int]) -> List<Tile> { widths.map(width => samples.tile(width, 10)) }
 
