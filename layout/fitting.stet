@@ -14,7 +14,7 @@ import ./edges
 import ./forming { Aim }
 import ./ordered/wrapping
 import ./placing
-import ./row_terms { is_in_order, is_no_taller_than_a_column, is_ranked, tiers_in, tiles_in }
+import ./row_terms { tiles_keep_orders, is_no_taller_than_a_column, is_ranked, tiers_in, tiles_in }
 import ./rows { Row }
 import ./rules
 import ./shortfalls

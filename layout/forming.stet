@@ -7,7 +7,7 @@ import ./dealt/grouping
 import ./dealt/mixing
 import ./dealt/packing
 import ./row_terms {
-  dealt_rows_fit, each_fits, gathered, hands_fit, is_dealt, is_in_order, is_listed, is_ranked,
+  dealt_rows_fit, each_fits, gathered, hands_fit, is_dealt, tiles_keep_orders, is_listed, is_ranked,
   tiles_in, width_of,
 }
 import ./rows { Row, height_of_hands }
@@ -23,14 +23,14 @@ pub type Aim = fewest | shortest | packed | tightest
 // that keeps its order is left in one row, however wide, for `wrapping` to split.
 pub fn form(tiles: [Tile], width: Length, aim: Aim, plan: Plan) -> List<Row>? {
   claim if result is some(stack) { is_permutation(tiles_in(stack), tiles) and is_ranked(stack) }
-  claim if result is some(stack) and is_listed(tiles) { is_in_order(tiles_in(stack), plan) }
+  claim if result is some(stack) and is_listed(tiles) { tiles_keep_orders(tiles_in(stack), plan) }
   claim if each_fits(tiles, width) { result is some(stack) and dealt_rows_fit(stack, width, plan) }
 
   ranked = tiles.sorted_by(tile => tile.tier)
   var rows = List<Row>(), start = 0
   while start < ranked.size {
     invariant is_permutation(tiles_in(rows), ranked[..start]) and is_ranked(rows)
-    invariant if is_listed(tiles) { is_in_order(tiles_in(rows), plan) }
+    invariant if is_listed(tiles) { tiles_keep_orders(tiles_in(rows), plan) }
     invariant dealt_rows_fit(rows, width, plan)
     invariant every row in rows {
       every later in start..ranked.size { row.tier < ranked[later].tier }
@@ -83,8 +83,8 @@ fn add_dealt_tier(edit rows: List<Row>, tier: Int, hands: [List<Tile>]) {
   }
 
   claim every plan: Plan {
-    if is_in_order(tiles_in(old rows), plan) and not rules.is_ordered(tier, plan) {
-      is_in_order(tiles_in(rows), plan)
+    if tiles_keep_orders(tiles_in(old rows), plan) and not rules.is_ordered(tier, plan) {
+      tiles_keep_orders(tiles_in(rows), plan)
     }
   }
 

@@ -1,7 +1,7 @@
 // Gives each tile in the rows a position in the frame, and each tier a section.
 
 import ../logowall { Frame, HeldBack, Length, Placement, Plan, Point, Rect, Section, Wall }
-import ./row_terms { all_fit, is_ranked, tiers_in, tiles_in, total_height, width_of }
+import ./row_terms { all_fit, is_ranked, tiers_in, tiles_in, height_of_rows, width_of }
 import ./rows { Row, ascent, height }
 import ./rules { is_in_rows, is_inside }
 import ./tiles { Tile }
@@ -195,7 +195,7 @@ spec fn is_on_line(placed: Placement, tile: Tile, row: Size, line: Int, right: I
 }
 
 pub spec fn stack_height(stack: [Row], plan: Plan) -> Int {
-  rules.reserved_height(tiers_in(stack), plan) + total_height(stack)
+  rules.reserved_height(tiers_in(stack), plan) + height_of_rows(stack)
 }
 
 pub spec fn are_in_sections(wall: [Placement], sections: [Section], stack: [Row]) -> Bool {

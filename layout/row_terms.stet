@@ -16,7 +16,7 @@ pub spec fn is_listed(tiles: [Tile]) -> Bool {
 }
 
 // Each tier that keeps its order has its tiles in the order of their marks.
-pub spec fn is_in_order(tiles: [Tile], plan: Plan) -> Bool {
+pub spec fn tiles_keep_orders(tiles: [Tile], plan: Plan) -> Bool {
   every j, tile in tiles {
     every i in 0..j {
       if tiles[i].tier == tile.tier and rules.is_ordered(tile.tier, plan) {
@@ -73,7 +73,7 @@ pub spec fn dealt_rows_fit(stack: [Row], width: Int, plan: Plan) -> Bool {
   }
 }
 
-pub spec fn total_height(stack: [Row]) -> Int { stack.sum(row => height(row.tiles)) }
+pub spec fn height_of_rows(stack: [Row]) -> Int { stack.sum(row => height(row.tiles)) }
 
 // The height of the tiles if each had a row of its own.
 pub spec fn column_height(tiles: [Tile]) -> Int { tiles.sum(tile => tile.outer_height()) }
@@ -88,7 +88,7 @@ pub spec fn hands_fit(hands: [List<Tile>], width: Int) -> Bool {
 
 pub proof fn is_no_taller_than_a_column(stack: [Row]) {
   decreases stack.size
-  claim total_height(stack) <= column_height(tiles_in(stack))
+  claim height_of_rows(stack) <= column_height(tiles_in(stack))
 
   if stack.last() is some(row) { is_no_taller_than_a_column(stack[..stack.size - 1]) }
 }

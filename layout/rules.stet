@@ -124,15 +124,14 @@ pub spec fn is_center(offset: Int, length: Int, cells: Int, ink: Int, moment: In
   cells > 0 and ink > 0 and error <= cells * ink and -error <= cells * ink
 }
 
-// The long side is within half a unit of what the short side calls for.
+// The long side is within half a unit of what the thickness calls for.
 pub spec fn is_in_proportion(width: Int, height: Int, ink_width: Int, ink_height: Int) -> Bool {
   tolerance = min(ink_width, ink_height)
   stretch = 2 * (width * ink_height - height * ink_width)
   stretch <= tolerance and -stretch <= tolerance
 }
 
-// How long `cells` of the ink are, to the nearest unit, if it's drawn with its short side this
-// long.
+// How long `cells` of the ink are, to the nearest unit, if it's drawn this thick.
 pub spec fn drawn_length(cells: Int, thickness: Int, ink_width: Int, ink_height: Int) -> Int {
   short = min(ink_width, ink_height)
   if short > 0 { (2 * thickness * cells + short) / (2 * short) } else { 0 }
@@ -156,7 +155,7 @@ pub spec fn is_within_limits(width: Int, height: Int, options: Options) -> Bool 
     and (if options.max_height is some(most) { height <= most })
 }
 
-// Whether ink would round to more than a limit, if it were drawn with its short side this long.
+// Whether ink would round to more than a limit, if it were drawn this thick.
 pub spec fn would_exceed(
   limit: Limit,
   thickness: Int,

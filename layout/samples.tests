@@ -21,8 +21,8 @@ pub fn block(width: Int, height: Int, coverage: u8 = 255) -> Grid {
   Grid { width, height, coverage: List.filled(width * height, coverage) }
 }
 
-pub type Thickness = Int where 0 <= it <= 5
-pub data Border { left: Thickness, top: Thickness, right: Thickness, bottom: Thickness }
+pub type BorderWidth = Int where 0 <= it <= 5
+pub data Border { left: BorderWidth, top: BorderWidth, right: BorderWidth, bottom: BorderWidth }
 
 pub fn bordered(grid: Grid, border: Border) -> Grid {
   width = border.left + grid.width + border.right

@@ -19,12 +19,12 @@ pub fn filled_in(
   claim is_same_wall(wall, result)
 
   weights =
-    unraised.map(tile => weight(tile.size.width, tile.size.height, marks[tile.mark], options))
+    unraised.map(tile => weight_at(tile.size.width, tile.size.height, marks[tile.mark], options))
   medians = median_by_tier(unraised.map(tile => tile.tier), weights)
   List.filled_by(wall.size, at => {
     placed = wall[at]
     mark = marks[placed.mark]
-    drawn = weight(placed.rect.width, placed.rect.height, mark, options)
+    drawn = weight_at(placed.rect.width, placed.rect.height, mark, options)
     shortfall_percent = shortfall(drawn, medians[mark.tier])
     Placement {
       ..placed,
@@ -33,8 +33,8 @@ pub fn filled_in(
   })
 }
 
-fn weight(width: Length, height: Length, mark: Measured, options: Options) -> F64 {
-  sizing.prominence_of(F64(width * height), mark.shape, options.ink_percent)
+fn weight_at(width: Length, height: Length, mark: Measured, options: Options) -> F64 {
+  sizing.weight_of(F64(width * height), mark.shape, options.ink_percent)
 }
 
 // Limits cut only a minority of a tier, so they don't drag its median down.

@@ -21,7 +21,7 @@ test "a light mark is enlarged, as far as ink_percent says" {
   expect sides(outline, Options { ink_percent: 100 }) == (400, 400)
 }
 
-test "the long side follows the rounded short one" {
+test "the long side follows the rounded thickness" {
   // The ideal size is 707.1 by 14.1.
   expect sides(shape(50, 1)) == (700, 14)
 }

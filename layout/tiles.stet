@@ -33,7 +33,7 @@ pub data Tile {
   margin_below: Length,
   // How much taller the ink is than its weight would make it.
   raised_by: Length = 0,
-  // The outer width before any rounding, in thousandths of the tier's prominence. Rows are dealt by
+  // The outer width before any rounding, in thousandths of the tier's weight. Rows are dealt by
   // this, since it stays the same as a wall grows, apart from limits, least heights and clear
   // spaces in units.
   bulk: Int,
@@ -86,71 +86,63 @@ pub fn measure_all(marks: [Mark]) -> List<Measured> {
 // Measuring a cropped copy keeps the border out of the result, even out of its rounding.
 fn shape_in(grid: Grid, crop: Rect) -> Shape { ink.measure(ink.cropped(grid, crop)) }
 
-// `scale` is the prominence of the highest tier. Returns none if a tile is too large for any frame.
+// `scale` is the weight of the highest tier. Returns none if a tile is too large for any frame.
 pub fn at_scale(marks: [Measured], scale: F64, plan: Plan, options: Options) -> List<Tile>? {
   claim if result is some(sized) { are_tiles_of(sized, marks, options) }
   claim if scale == 0.0 and marks.all(mark => can_be_bare(mark, options)) {
     result is some(sized) and every i, mark in marks { is_bare(sized[i], mark) }
   }
 
-  prominences = prominence_by_tier(marks, scale, plan, options)
+  weights = weight_by_tier(marks, scale, plan, options)
   var tiles = List<Tile>()
   for at, mark in marks {
     invariant tiles.size == at
     invariant every i in 0..at {
       is_tile_of(tiles[i], marks[i], options)
-        and prominences.get(marks[i].tier) is some(prominence)
-        and sizing.size_for(marks[i].shape, prominence, options, marks[i].least_height)
-          == tiles[i].size
+        and weights.get(marks[i].tier) is some(weight)
+        and sizing.size_for(marks[i].shape, weight, options, marks[i].least_height) == tiles[i].size
     }
 
-    tiles.push(try tile_for(mark, prominences[mark.tier], options))
+    tiles.push(try tile_for(mark, weights[mark.tier], options))
   }
 
   tiles
 }
 
-fn prominence_by_tier(
-  marks: [Measured],
-  scale: F64,
-  plan: Plan,
-  options: Options,
-) -> Map<Int, F64> {
+fn weight_by_tier(marks: [Measured], scale: F64, plan: Plan, options: Options) -> Map<Int, F64> {
   claim if scale == 0.0 {
     every _, each in result { each == 0.0 }
   }
 
-  var prominences = Map<Int, F64>(), prominence = scale
+  var weights = Map<Int, F64>(), weight = scale
   for rank, tier in Set.of(marks.map(mark => mark.tier)).keys().sorted() {
     invariant if scale == 0.0 {
-      prominence == 0.0 and every _, each in prominences { each == 0.0 }
+      weight == 0.0 and every _, each in weights { each == 0.0 }
     }
 
     percent = plan.for_tier(tier).size_percent else options.tier_percent
-    if rank > 0 { prominence *= F64(percent) / 100.0 }
-    prominences[tier] = prominence
+    if rank > 0 { weight *= F64(percent) / 100.0 }
+    weights[tier] = weight
   }
 
-  prominences
+  weights
 }
 
-fn tile_for(mark: Measured, prominence: F64, options: Options) -> Tile? {
+fn tile_for(mark: Measured, weight: F64, options: Options) -> Tile? {
   claim if result is some(tile) {
     is_tile_of(tile, mark, options)
-      and sizing.size_for(mark.shape, prominence, options, mark.least_height) == tile.size
+      and sizing.size_for(mark.shape, weight, options, mark.least_height) == tile.size
   }
 
-  claim if prominence == 0.0 and can_be_bare(mark, options) {
+  claim if weight == 0.0 and can_be_bare(mark, options) {
     result is some(tile) and is_bare(tile, mark)
   }
 
-  size = try sizing.size_for(mark.shape, prominence, options, mark.least_height)
+  size = try sizing.size_for(mark.shape, weight, options, mark.least_height)
   clear_space = try in_units(mark.clear_space, size.height)
-  prove if prominence == 0.0 {
-    (prominence * F64(options.gap_percent) / 200.0).round() == 0.0
-  }
+  prove if weight == 0.0 { (weight * F64(options.gap_percent) / 200.0).round() == 0.0 }
 
-  half_gap = try (prominence * F64(options.gap_percent) / 200.0).round().to_int(0, max_length)
+  half_gap = try (weight * F64(options.gap_percent) / 200.0).round().to_int(0, max_length)
   margin = max(clear_space, half_gap)
   (center_x, center_y) = mark.shape.center(size.width, size.height)
   Tile {
@@ -164,31 +156,31 @@ fn tile_for(mark: Measured, prominence: F64, options: Options) -> Tile? {
     margin_x: margin,
     margin_above: margin,
     margin_below: margin,
-    raised_by: raised_by(mark, size, prominence, options),
-    bulk: bulk(mark, size, prominence, options),
+    raised_by: raised_by(mark, size, weight, options),
+    bulk: bulk(mark, size, weight, options),
   }
 }
 
-fn raised_by(mark: Measured, size: Sizing, prominence: F64, options: Options) -> Length {
+fn raised_by(mark: Measured, size: Sizing, weight: F64, options: Options) -> Length {
   if not size.is_raised { return 0 }
-  by_weight = sizing.size_for(mark.shape, prominence, options)
+  by_weight = sizing.size_for(mark.shape, weight, options)
     else panic("no mark is larger without its least height")
   size.height - by_weight.height
 }
 
-fn bulk(mark: Measured, size: Sizing, prominence: F64, options: Options) -> Int {
-  // Near a prominence of 0, lengths are left in the frame's units. Elsewhere `share` is exactly 1.
-  unit = max(prominence, 1.0)
-  share = prominence / unit
+fn bulk(mark: Measured, size: Sizing, weight: F64, options: Options) -> Int {
+  // Near a weight of 0, lengths are left in the frame's units. Elsewhere `share` is exactly 1.
+  unit = max(weight, 1.0)
+  share = weight / unit
 
   shape = mark.shape
-  short_side = if size.is_cut or size.is_raised {
+  thickness = if size.is_cut or size.is_raised {
     F64(min(size.width, size.height)) / unit
   } else {
-    share / sizing.prominence_per_unit(shape, options.ink_percent)
+    share / sizing.weight_per_unit(shape, options.ink_percent)
   }
 
-  cell = short_side / F64(shape.short_side())
+  cell = thickness / F64(shape.short_side())
   clear_space = match mark.clear_space {
     :units(units) => F64(units) / unit
     :percent_of_height(percent) => cell * F64(shape.height * percent) / 100.0

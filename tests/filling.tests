@@ -59,9 +59,12 @@ fn drawn_frame(edit rng: random.Rng) -> Frame {
 
 // A mark's width and height if it were one unit thicker, rounded up.
 fn thicker(placed: Placement) -> (Int, Int) {
-  short = min(placed.rect.width, placed.rect.height) + 1
+  thickness = min(placed.rect.width, placed.rect.height) + 1
   cells = min(placed.crop.width, placed.crop.height)
-  ((short * placed.crop.width).ceil_div(cells), (short * placed.crop.height).ceil_div(cells))
+  (
+    (thickness * placed.crop.width).ceil_div(cells),
+    (thickness * placed.crop.height).ceil_div(cells),
+  )
 }
 
 // Whether a wall of solid blocks would still fit if each was one unit thicker, with gaps to match.

@@ -158,7 +158,7 @@ test "empty borders move nothing on the wall" (sponsors: List<Sponsor>) {
     == arrange(bare, poster).map(placed => placed.rect)
 }
 
-fn prominence(grid: Grid, placed: Placement, ink_percent: Percent) -> F64 {
+fn drawn_weight(grid: Grid, placed: Placement, ink_percent: Percent) -> F64 {
   share = F64(ink_percent) / 100.0
   box = F64(placed.rect.width * placed.rect.height)
   (drawn(grid, placed).area.pow(share) * box.pow(1.0 - share)).sqrt()
@@ -173,7 +173,7 @@ test "as drawn, a tier's marks weigh the same, and more than a lower tier's" (
 ) {
   marks = sponsors.map(sponsor => sponsor.mark())
   wall = as_listed(arrange(marks, poster, Options { ink_percent }))
-  weights = wall.map(placed => prominence(marks[placed.mark].grid, placed, ink_percent))
+  weights = wall.map(placed => drawn_weight(marks[placed.mark].grid, placed, ink_percent))
   for a in wall {
     for b in wall {
       ratio = weights[a.mark] / weights[b.mark]
@@ -198,8 +198,8 @@ test "tiers step down by tier_percent, and their marks are gap_percent apart" (
   for placed in wall {
     tier = marks[placed.mark].tier
     step = (F64(tier_percent) / 100.0).pow(F64(tiers.count(other => other < tier)))
-    weight = prominence(marks[placed.mark].grid, placed, 50)
-    ratio = weight / prominence(marks[top.mark].grid, top, 50)
+    weight = drawn_weight(marks[placed.mark].grid, placed, 50)
+    ratio = weight / drawn_weight(marks[top.mark].grid, top, 50)
     expect (ratio / step - 1.0).abs() < rounding(placed) + rounding(top)
 
     // Each of two margins may be rounded down by half a unit.
@@ -220,9 +220,9 @@ fn expect_true_flags(marks: [Mark], wall: [Placement], options: Options) {
     peers = wall.filter(other => marks[other.mark].tier == marks[placed.mark].tier)
     expect 2 * peers.count(other => shortfall(other) > 0) < peers.size
 
-    weights = peers.map(other => prominence(marks[other.mark].grid, other, options.ink_percent))
+    weights = peers.map(other => drawn_weight(marks[other.mark].grid, other, options.ink_percent))
     median = weights.sorted_by(weight => weight)[(peers.size - 1) / 2]
-    weight = prominence(marks[placed.mark].grid, placed, options.ink_percent)
+    weight = drawn_weight(marks[placed.mark].grid, placed, options.ink_percent)
     if placed.held_back is some(held) {
       lack = max(100.0 * (1.0 - weight / median), 0.0)
       expect lack - 1e-6 <= F64(held.shortfall_percent) < lack + 1.0 - 1e-10
@@ -248,8 +248,8 @@ test "under limits, a mark that's lighter than its tier is flagged with what it 
     expect placed.rect.width <= max_width and placed.rect.height <= max_height
     peers = wall.filter(other => marks[other.mark].tier == marks[placed.mark].tier)
     whole = peers.filter(other => shortfall(other) == 0)
-    full_weight = prominence(marks[whole[0].mark].grid, whole[0], 50)
-    lack = 1.0 - prominence(marks[placed.mark].grid, placed, 50) / full_weight
+    full_weight = drawn_weight(marks[whole[0].mark].grid, whole[0], 50)
+    lack = 1.0 - drawn_weight(marks[placed.mark].grid, placed, 50) / full_weight
     error = (lack - F64(shortfall(placed)) / 100.0).abs()
     expect error < 0.01 + rounding(placed) + rounding(whole[0])
   }
@@ -363,8 +363,8 @@ test "each tier steps down by its own size, or else by the usual percent" (
       if section.tier <= marks[placed.mark].tier { step *= F64(percent) / 100.0 }
     }
 
-    weight = prominence(marks[placed.mark].grid, placed, 50)
-    ratio = weight / prominence(marks[top.mark].grid, top, 50)
+    weight = drawn_weight(marks[placed.mark].grid, placed, 50)
+    ratio = weight / drawn_weight(marks[top.mark].grid, top, 50)
     expect (ratio / step - 1.0).abs() < rounding(placed) + rounding(top)
   }
 }
@@ -413,7 +413,7 @@ test "a mark is raised just far enough, and only if its weight leaves it too sho
   for placed in listed {
     mark = marks[placed.mark]
     gauge = listed[mark.tier - 1]
-    ratio = prominence(mark.grid, placed, 50) / F64(gauge.rect.height)
+    ratio = drawn_weight(mark.grid, placed, 50) / F64(gauge.rect.height)
     expect ratio > 1.0 - rounding(placed) - rounding(gauge)
     if placed.is_raised {
       thinner = min(placed.rect.width, placed.rect.height) - 1

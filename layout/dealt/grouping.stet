@@ -14,7 +14,7 @@ pub fn tightest(tiles: [Tile], width: Length) -> List<List<Tile>>? {
 
   // Tiles that tie here take just the same room, so it doesn't matter which comes first.
   deck = tiles.sorted_by(tile => (-tile.outer_height(), -tile.outer_width(), tile.ascent()))
-  chosen = shortest_choice(deck.map(tile => Extent(tile)), width)
+  chosen = shortest_choice(deck.map(tile => Footprint(tile)), width)
   var hands = List<List<Tile>>()
   for at, tile in deck {
     invariant is_permutation(gathered(hands), deck[..at])
@@ -33,16 +33,16 @@ pub fn tightest(tiles: [Tile], width: Length) -> List<List<Tile>>? {
 }
 
 // The room that a tile takes, or a row of them.
-data Extent { width: Int = 0, ascent: Int = 0, descent: Int = 0 }
+data Footprint { width: Int = 0, ascent: Int = 0, descent: Int = 0 }
 
-fn Extent.new(tile: Tile) -> Extent {
-  Extent { width: tile.outer_width(), ascent: tile.ascent(), descent: tile.descent() }
+fn Footprint.new(tile: Tile) -> Footprint {
+  Footprint { width: tile.outer_width(), ascent: tile.ascent(), descent: tile.descent() }
 }
 
-fn Extent.height(self) -> Int { @ascent + @descent }
+fn Footprint.height(self) -> Int { @ascent + @descent }
 
-fn Extent.beside(self, other: Extent) -> Extent {
-  Extent {
+fn Footprint.beside(self, other: Footprint) -> Footprint {
+  Footprint {
     width: @width + other.width,
     ascent: max(@ascent, other.ascent),
     descent: max(@descent, other.descent),
@@ -50,15 +50,15 @@ fn Extent.beside(self, other: Extent) -> Extent {
 }
 
 // The row that a tile was put in, and what that was before, unless the tile started it.
-data Move { row: Size, before: Extent? }
+data Move { row: Size, before: Footprint? }
 
 // This is enough to try every grouping of nine tiles, and most that matter of a few more.
 const most_tries = 100_000
 
 // Returns a row for each tile, numbered in the order that they're started. It first puts each tile
 // in the first row with room, and then takes moves back, latest first, to try the next row.
-fn shortest_choice(deck: [Extent], width: Length) -> List<Size> {
-  var stack = List<Extent>(), moves = List<Move>(), height = 0, row = 0
+fn shortest_choice(deck: [Footprint], width: Length) -> List<Size> {
+  var stack = List<Footprint>(), moves = List<Move>(), height = 0, row = 0
   var best = List<Size>(), best_height = Int.max_value(), tries = 0
   while tries < most_tries {
     if moves.size < deck.size and row <= stack.size {
@@ -66,7 +66,7 @@ fn shortest_choice(deck: [Extent], width: Length) -> List<Size> {
 
       tile = deck[moves.size]
       before = stack.get(row)
-      after = tile.beside(before else Extent {})
+      after = tile.beside(before else Footprint {})
       taller = height + after.height() - (before?.height() else 0)
       if after.width > width or taller >= best_height {
         row += 1
@@ -87,7 +87,7 @@ fn shortest_choice(deck: [Extent], width: Length) -> List<Size> {
 
       last = moves.pop() else break
       height -= stack[last.row].height() - (last.before?.height() else 0)
-      if last.before is some(extent) { stack[last.row] = extent } else { _ = stack.pop() }
+      if last.before is some(footprint) { stack[last.row] = footprint } else { _ = stack.pop() }
       row = last.row + 1
     }
   }

@@ -5,8 +5,8 @@ import ../../logowall { Frame, Length, Plan }
 import ../placing { spare_height }
 import ../row_terms { all_fit, dealt_rows_fit, each_fits, gathered, is_ranked, tiles_in }
 import ../rows { Row, height }
-import ./splitting
 import ../tiles { Tile }
+import ./splitting
 
 // Those tiers take their fewest rows. If the stack is then too tall and `may_add_rows` is set, they
 // take as many more as it needs. Returns none if one of their tiles is wider than the frame.

@@ -4,7 +4,7 @@ part of fitting
 
 spec fn is_sound(fit: Fit, job: Job) -> Bool {
   is_stack_of(fit.stack, job.measured)
-    and is_in_order(tiles_in(fit.stack), job.plan)
+    and tiles_keep_orders(tiles_in(fit.stack), job.plan)
     and is_wall_of(fit.wall.placements, job.measured, job.frame, job.options)
     and has_sections(fit.wall, job.measured, job.frame, job.plan)
     and keeps_to_plan(fit.wall, job.measured, job.plan)
@@ -12,7 +12,7 @@ spec fn is_sound(fit: Fit, job: Job) -> Bool {
 
 spec fn can_deal(dealing: Dealing, job: Job) -> Bool {
   if dealing is :keep(stack) {
-    is_stack_of(stack, job.measured) and is_in_order(tiles_in(stack), job.plan)
+    is_stack_of(stack, job.measured) and tiles_keep_orders(tiles_in(stack), job.plan)
   }
 }
 
@@ -182,7 +182,8 @@ proof fn marks_keep_rules(
   claim rules.all_hold(wall, marks, frame, options)
 }
 
-spec fn fit_in_a_column(job: Job) -> Bool {
+// This is `rules.fit_with_sections`, for marks that have been measured and that the limits allow.
+spec fn fit_with_sections(job: Job) -> Bool {
   reserved = rules.reserved_height(tiers_of(job.measured), job.plan)
   are_allowed(job.measured, job.options)
     and (every mark in job.measured { tiles.least_extent(mark).width <= job.frame.width })
@@ -201,7 +202,7 @@ proof fn columns_match(marks: [Mark], measured: [Measured], matched: [Measured])
 }
 
 proof fn column_has_room_for_each(job: Job) {
-  claim if fit_in_a_column(job) {
+  claim if fit_with_sections(job) {
     job.measured.all(mark => tiles.can_be_bare(mark, job.options))
   }
 
@@ -252,7 +253,7 @@ spec fn keeps_to_plan(wall: Wall, measured: [Measured], plan: Plan) -> Bool {
 }
 
 proof fn placements_follow_plan(wall: Wall, stack: [Row], measured: [Measured], plan: Plan) {
-  require is_stack_of(stack, measured), is_in_order(tiles_in(stack), plan)
+  require is_stack_of(stack, measured), tiles_keep_orders(tiles_in(stack), plan)
   require placing.shows_rows(wall.placements, stack)
   require placing.are_in_sections(wall.placements, wall.sections, stack)
   claim keeps_to_plan(wall, measured, plan)

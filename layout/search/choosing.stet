@@ -6,7 +6,7 @@ part of fitting
 // second looks start beyond that, in case it refused a wall or left it smaller than it need be.
 fn choose_rows(job: Job) -> Fit? {
   claim if result is some(fit) { is_sound(fit, job) }
-  claim if fit_in_a_column(job) { result is not none }
+  claim if fit_with_sections(job) { result is not none }
 
   var best = first_look(job)
   if job.has_ordered_tier() { best = second_look(best, :shortest, job) }
@@ -22,7 +22,7 @@ fn choose_rows(job: Job) -> Fit? {
 
 fn first_look(job: Job) -> Fit? {
   claim if result is some(fit) { is_sound(fit, job) }
-  claim if fit_in_a_column(job) { result is not none }
+  claim if fit_with_sections(job) { result is not none }
 
   packed_from_zero(grow_from_zero(:shortest, job), job)
 }

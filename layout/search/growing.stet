@@ -5,7 +5,7 @@ part of fitting
 // Grows a wall until it fills the frame. Returns none if it doesn't fit even at the first step.
 fn grow_from_zero(aim: Aim, job: Job) -> Fit? {
   claim if result is some(fit) { is_sound(fit, job) }
-  claim if fit_in_a_column(job) { result is not none }
+  claim if fit_with_sections(job) { result is not none }
 
   smallest = try fit_at(0, :afresh(aim), job)
   grow(smallest, aim, job)

@@ -8,7 +8,7 @@ part of fitting
 // are still raised on any wall that's left.
 fn heed_least_heights(job: Job) -> Fit? {
   claim if result is some(fit) { is_sound(fit, job) }
-  claim if fit_in_a_column(job) { result is not none }
+  claim if fit_with_sections(job) { result is not none }
 
   var heeded = heeding_none(job), ceiling = last_step
   while heeded.measured != job.measured {
@@ -69,7 +69,7 @@ fn heeding_raised(job: Job, sized: [Tile]) -> Job {
 // scaled down to the ceiling.
 fn run_round(ceiling: Int, job: Job) -> Fit? {
   claim if result is some(fit) { is_sound(fit, job) }
-  claim if fit_in_a_column(job) { result is not none }
+  claim if fit_with_sections(job) { result is not none }
 
   fit = try choose_rows(job)
   if fit.step <= ceiling { return fit }

@@ -10,12 +10,12 @@ type Dealing = afresh(Aim) | keep(List<Row>)
 fn fit_at(step: Int, dealing: Dealing, job: Job, may_add_rows: Bool = true) -> Fit? {
   proved require can_deal(dealing, job)
   claim if result is some(fit) { is_sound(fit, job) }
-  claim if step == 0 and dealing is :afresh(_) and fit_in_a_column(job) { result is not none }
+  claim if step == 0 and dealing is :afresh(_) and fit_with_sections(job) { result is not none }
 
   proof column_has_room_for_each(job)
   sized = edges.eased_across(try steps.tiles_at(step, job), job.frame.width)
   prove tiles.are_tiles_of(sized, job.measured, job.options)
-  proof if step == 0 and fit_in_a_column(job) { bare_tiles_fit(sized, job.measured) }
+  proof if step == 0 and fit_with_sections(job) { bare_tiles_fit(sized, job.measured) }
 
   if not is_fair(sized) { return none }
   dealt = match dealing {
@@ -26,7 +26,7 @@ fn fit_at(step: Int, dealing: Dealing, job: Job, may_add_rows: Bool = true) -> F
   // A tier that keeps its order never keeps its rows, which might no longer be the most even.
   stack = try wrapping.wrapped(dealt, job.frame, job.plan, may_add_rows)
   prove is_stack_of(stack, job.measured)
-  prove is_in_order(tiles_in(stack), job.plan)
+  prove tiles_keep_orders(tiles_in(stack), job.plan)
   proof tiers_match(stack, job.measured)
   proof is_no_taller_than_a_column(stack)
   wall = try edges.place(stack, job.frame, job.plan)
