@@ -6,7 +6,7 @@ import ./placing { spare_height }
 import ./row_terms { all_fit, each_fits, is_ranked, tiers_in, tiles_in }
 import ./rows { Row }
 import ./rules
-import ./tiles { Tile }
+import ./tiles { Given, Tile }
 
 // A raised tile that's too wide for the frame keeps only the side margins that there's room for. It
 // then fills its row, so it has no neighbor to come closer to.
@@ -16,7 +16,7 @@ pub fn eased_across(take sized: List<Tile>, width: Length) -> List<Tile> {
 
   for edit tile in sized {
     if tile.size.is_raised and tile.outer_width() > width {
-      tile.margin_x = max(tile.clear_space, (width - tile.size.width) / 2)
+      tile.given.beside = tile.margin - max(tile.clear_space, (width - tile.size.width) / 2)
     }
   }
 
@@ -90,9 +90,7 @@ fn open_sides(stack: [Row]) -> List<Sides> {
 
 // A gap makes up for what a mark was raised by, and no more. Otherwise a mark that was barely
 // raised would be pushed up against the edge, so that the others could grow.
-fn most_to_give(tile: Tile) -> Int {
-  min(tile.raised_by, min(tile.margin_above, tile.margin_below) - tile.clear_space)
-}
+fn most_to_give(tile: Tile) -> Int { min(tile.raised_by, tile.margin - tile.clear_space) }
 
 fn eased(stack: [Row], sides: [Sides], units: Size) -> List<Row> {
   claim has_rows_of(result, stack)
@@ -100,17 +98,15 @@ fn eased(stack: [Row], sides: [Sides], units: Size) -> List<Row> {
   List.filled_by(stack.size, at => Row {
     tier: stack[at].tier,
     tiles: stack[at].tiles.map(tile => {
-      given = min(units, most_to_give(tile))
-      Tile {
-        ..tile,
-        margin_above: tile.margin_above - if sides[at].is_open_above { given } else { 0 },
-        margin_below: tile.margin_below - if sides[at].is_open_below { given } else { 0 },
-      }
+      each = min(units, most_to_give(tile))
+      above = if sides[at].is_open_above { each } else { 0 }
+      below = if sides[at].is_open_below { each } else { 0 }
+      Tile { ..tile, given: Given { ..tile.given, above, below } }
     }),
   })
 }
 
-// Only the margins differ.
+// They differ only in what has given way.
 pub spec fn is_easing_of(after: [Tile], before: [Tile]) -> Bool {
   after.size == before.size and every at, tile in before {
     other = after[at]
@@ -121,6 +117,7 @@ pub spec fn is_easing_of(after: [Tile], before: [Tile]) -> Bool {
       and other.center_x == tile.center_x
       and other.center_y == tile.center_y
       and other.clear_space == tile.clear_space
+      and other.margin == tile.margin
   }
 }
 

@@ -133,7 +133,7 @@ fn place_row(row: [Tile], number: Size, line: Int, width: Length) -> List<Placem
 // Wordmarks that are close together read as one phrase, so spare width goes into the gaps. No gap
 // more than doubles, or a short row would fall apart.
 fn extra_gap(row: [Tile], spare: Length) -> Length {
-  least_margin = row.map(tile => tile.margin_x).min() else 0
+  least_margin = row.map(tile => tile.kept_beside()).min() else 0
   min(spare / (row.size + 1), 2 * least_margin)
 }
 
@@ -144,7 +144,7 @@ fn lean(row: [Tile]) -> Int {
 }
 
 fn place_tile(tile: Tile, row: Size, left: Int, line: Int) -> Placement {
-  x = left + tile.margin_x
+  x = left + tile.kept_beside()
   Placement {
     mark: tile.mark,
     crop: tile.crop,

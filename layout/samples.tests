@@ -56,9 +56,7 @@ pub fn tile(width: Int, height: Int, tier: Int = 1, margin: Int = 0) -> Tile {
     center_x: width / 2,
     center_y: height / 2,
     clear_space: margin,
-    margin_x: margin,
-    margin_above: margin,
-    margin_below: margin,
+    margin,
     bulk: width + 2 * margin,
   }
 }

@@ -17,6 +17,8 @@ pub data Measured {
   shape: Shape,
 }
 
+pub data Given { beside: Length = 0, above: Length = 0, below: Length = 0 }
+
 pub data Tile {
   mark: Size,
   tier: Int,
@@ -26,11 +28,11 @@ pub data Tile {
   center_x: Length,
   center_y: Length,
   clear_space: Length,
-  // The empty space on each side of the ink. These differ only where a raised mark's gap has given
-  // way.
-  margin_x: Length,
-  margin_above: Length,
-  margin_below: Length,
+  // The empty space that the ink asks for on each side, which is its clear space or half its tier's
+  // gap, whichever is more.
+  margin: Length,
+  // How much of that has given way to an edge. Only edges.stet sets this, for a raised mark.
+  given: Given = Given {},
   // How much taller the ink is than its weight would make it.
   raised_by: Length = 0,
   // The outer width before any rounding, in thousandths of the tier's weight. Rows are dealt by
@@ -38,17 +40,22 @@ pub data Tile {
   // spaces in units.
   bulk: Int,
 }
-  where margin_x >= clear_space
-    and margin_above >= clear_space
-    and margin_below >= clear_space
+  where margin - given.beside >= clear_space
+    and margin - given.above >= clear_space
+    and margin - given.below >= clear_space
     and center_y <= size.height
 
-pub fn Tile.outer_width(self) -> Int { @size.width + 2 * @margin_x }
-pub fn Tile.outer_height(self) -> Int { @size.height + @margin_above + @margin_below }
+// What's left of the margin on each side.
+pub fn Tile.kept_beside(self) -> Int { @margin - @given.beside }
+fn Tile.kept_above(self) -> Int { @margin - @given.above }
+fn Tile.kept_below(self) -> Int { @margin - @given.below }
+
+pub fn Tile.outer_width(self) -> Int { @size.width + 2 * @kept_beside() }
+pub fn Tile.outer_height(self) -> Int { @size.height + @kept_above() + @kept_below() }
 
 // How far the tile reaches above and below its center of ink.
-pub fn Tile.ascent(self) -> Int { @center_y + @margin_above }
-pub fn Tile.descent(self) -> Int { @size.height - @center_y + @margin_below }
+pub fn Tile.ascent(self) -> Int { @center_y + @kept_above() }
+pub fn Tile.descent(self) -> Int { @size.height - @center_y + @kept_below() }
 
 pub fn measure_all(marks: [Mark]) -> List<Measured> {
   claim if succeeds { are_measures_of(result, marks) }
@@ -153,9 +160,7 @@ fn tile_for(mark: Measured, weight: F64, options: Options) -> Tile? {
     center_x,
     center_y,
     clear_space,
-    margin_x: margin,
-    margin_above: margin,
-    margin_below: margin,
+    margin,
     raised_by: raised_by(mark, size, weight, options),
     bulk: bulk(mark, size, weight, options),
   }

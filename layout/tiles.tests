@@ -20,10 +20,8 @@ test "each tier is one step smaller, however far apart their numbers are" {
 test "the margin is the clear space or half the gap, whichever is more" {
   spaces: List<ClearSpace> = [:units(10), :units(40), :percent_of_height(61)]
   tiles = tiles_of(spaces.map(clear_space => Mark { grid: block(4, 1), clear_space }))
-  expect tiles.map(tile => (tile.clear_space, tile.margin_x)) == [(10, 25), (40, 40), (31, 31)]
-  expect tiles.all(
-    tile => tile.margin_above == tile.margin_x and tile.margin_below == tile.margin_x
-  )
+  expect tiles.map(tile => (tile.clear_space, tile.margin)) == [(10, 25), (40, 40), (31, 31)]
+  expect tiles.all(tile => tile.given == Given {})
 }
 
 test "the center of ink is scaled with the mark" {

@@ -11,7 +11,7 @@ import ./dealing
 pub fn pack(tiles: [Tile], width: Length) -> List<List<Tile>>? {
   claim if result is some(hands) { is_dealt(hands, tiles) and hands_fit(hands, width) }
 
-  least_margin = try tiles.map(tile => tile.margin_above).min()
+  least_margin = try tiles.map(tile => tile.margin).min()
   deck = tiles.sorted_by(tile => (-fixed_height(tile), -tile.outer_height()))
   var hands = List<List<Tile>>(), widths = List<Int>(), rest = List<Tile>()
   for at, tile in deck {
@@ -39,7 +39,7 @@ pub fn pack(tiles: [Tile], width: Length) -> List<List<Tile>>? {
 
 // The height that a tile needs apart from what its weight gives it.
 fn fixed_height(tile: Tile) -> Int {
-  if tile.size.is_raised { tile.outer_height() } else { 2 * tile.margin_above }
+  if tile.size.is_raised { tile.outer_height() } else { 2 * tile.margin }
 }
 
 proof fn deals_join(hands: [List<Tile>], others: [List<Tile>], rest: [Tile], deck: [Tile]) {

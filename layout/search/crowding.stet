@@ -71,11 +71,11 @@ fn leveled_height(sized: [Tile], width: Length) -> Int? {
   for _, tier in sized.group_by(tile => tile.tier) {
     tallest = try tier.map(tile => tile.size.height).max()
     var free = -1
-    for tile in tier.sorted_by(each => -each.margin_above) {
+    for tile in tier.sorted_by(each => -each.margin) {
       if tile.outer_width() > width { return none }
       if tile.outer_width() > free {
         free = width
-        total += tallest + 2 * tile.margin_above
+        total += tallest + 2 * tile.margin
       }
 
       free -= tile.outer_width()

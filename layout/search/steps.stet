@@ -48,7 +48,7 @@ fn could_fit(sized: [Tile], frame: Frame) -> Bool {
   var free_area = frame.width * frame.height
   for tile in sized {
     // A raised mark's gap may give way.
-    margin = if tile.size.is_raised { tile.clear_space } else { tile.margin_x }
+    margin = if tile.size.is_raised { tile.clear_space } else { tile.margin }
     (width, height) = (tile.size.width + 2 * margin, tile.size.height + 2 * margin)
     if width > frame.width or height > frame.height or width * height > free_area { return false }
     free_area -= width * height
