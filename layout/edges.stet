@@ -1,11 +1,10 @@
 // Lets a raised mark's gap to an edge give way, so that the other marks don't shrink for it. A
 // clear space never gives way, and nor does the gap between two marks of a tier.
 
-import ../logowall { Frame, Length, Plan, Wall }
+import ../logowall { Frame, Length, Plan }
 import ./placing { spare_height }
-import ./row_terms { all_fit, each_fits, is_ranked, tiers_in, tiles_in }
+import ./row_terms { each_fits, tiles_in }
 import ./rows { Row }
-import ./rules
 import ./tiles { Given, Tile }
 
 // A raised tile that's too wide for the frame keeps only the side margins that there's room for. It
@@ -23,39 +22,13 @@ pub fn eased_across(take sized: List<Tile>, width: Length) -> List<Tile> {
   sized
 }
 
-// Places the stack as `placing.place` does, once its gaps have given way above and below.
-pub fn place(stack: [Row], frame: Frame, plan: Plan) -> Wall? {
-  proved require is_ranked(stack)
-  claim if result is some(wall) {
-    placing.shows_rows(wall.placements, stack)
-      and rules.is_in_rows(wall.placements)
-      and every placed in wall.placements { rules.is_inside(placed, frame) }
-  }
-
-  claim if result is some(wall) {
-    wall.sections.map(section => section.tier) == tiers_in(stack)
-      and rules.are_laid_out(wall.sections, frame, plan)
-      and placing.are_in_sections(wall.placements, wall.sections, stack)
-  }
-
-  claim if all_fit(stack, frame.width) and placing.stack_height(stack, plan) <= frame.height {
-    result is not none
-  }
-
-  lower = eased_down(stack, frame, plan) else return placing.place(stack, frame, plan)
-  proof tiles_are_eased(lower, stack)
-  prove lower.map(row => row.tier) == stack.map(row => row.tier)
-  placing.place(lower, frame, plan)
-}
-
 // If the stack is too tall, the raised tiles that nearly span their bands give up as little of
-// their margins above and below as will make it fit. Returns none if nothing gives way.
-fn eased_down(stack: [Row], frame: Frame, plan: Plan) -> List<Row>? {
-  claim if result is some(lower) {
-    has_rows_of(lower, stack) and placing.stack_height(stack, plan) > frame.height
-  }
+// their margins above and below as will make it fit.
+pub fn eased_down(take stack: List<Row>, frame: Frame, plan: Plan) -> List<Row> {
+  claim has_rows_of(result, old stack)
+  claim if placing.stack_height(old stack, plan) <= frame.height { result == old stack }
 
-  if spare_height(stack, frame, plan) >= 0 { return none }
+  if spare_height(stack, frame, plan) >= 0 { return stack }
 
   sides = open_sides(stack)
   var most = 0
@@ -64,7 +37,7 @@ fn eased_down(stack: [Row], frame: Frame, plan: Plan) -> List<Row>? {
     for tile in row.tiles { most = max(most, most_to_give(tile)) }
   }
 
-  if most == 0 { return none }
+  if most == 0 { return stack }
   units = most.partition_point(each => spare_height(eased(stack, sides, each), frame, plan) < 0)
   eased(stack, sides, units)
 }
@@ -127,7 +100,7 @@ pub spec fn has_rows_of(after: [Row], before: [Row]) -> Bool {
   }
 }
 
-proof fn tiles_are_eased(after: [Row], before: [Row]) {
+pub proof fn tiles_are_eased(after: [Row], before: [Row]) {
   require has_rows_of(after, before)
   decreases before.size
   claim is_easing_of(tiles_in(after), tiles_in(before))

@@ -89,6 +89,17 @@ spec fn are_consistent(a: Placement, b: Placement, measured: [Measured]) -> Bool
     })
 }
 
+proof fn easing_keeps_stack(after: [Row], before: [Row], job: Job) {
+  require edges.has_rows_of(after, before)
+  require is_stack_of(before, job.measured), tiles_keep_orders(tiles_in(before), job.plan)
+  claim is_stack_of(after, job.measured) and tiles_keep_orders(tiles_in(after), job.plan)
+  claim tiers_in(after) == tiers_in(before)
+  claim edges.is_easing_of(tiles_in(after), tiles_in(before))
+
+  edges.tiles_are_eased(after, before)
+  prove after.map(row => row.tier) == before.map(row => row.tier)
+}
+
 // However the rows shuffled the tiles, a placement's `mark` leads back to its own.
 proof fn placements_match_tiles(
   wall: [Placement],

@@ -24,13 +24,17 @@ fn fit_at(step: Int, dealing: Dealing, job: Job, may_add_rows: Bool = true) -> F
   }
 
   // A tier that keeps its order never keeps its rows, which might no longer be the most even.
-  stack = try wrapping.wrapped(dealt, job.frame, job.plan, may_add_rows)
-  prove is_stack_of(stack, job.measured)
-  prove tiles_keep_orders(tiles_in(stack), job.plan)
-  proof tiers_match(stack, job.measured)
-  proof is_no_taller_than_a_column(stack)
-  wall = try edges.place(stack, job.frame, job.plan)
-  proof placements_match_tiles(wall.placements, stack, sized, job.measured)
+  wrapped = try wrapping.wrapped(dealt, job.frame, job.plan, may_add_rows)
+  prove is_stack_of(wrapped, job.measured)
+  prove tiles_keep_orders(tiles_in(wrapped), job.plan)
+  proof tiers_match(wrapped, job.measured)
+  proof is_no_taller_than_a_column(wrapped)
+
+  spec uneased = wrapped
+  stack = edges.eased_down(wrapped, job.frame, job.plan)
+  proof easing_keeps_stack(stack, uneased, job)
+  wall = try placing.place(stack, job.frame, job.plan)
+  proof placements_match_tiles(wall.placements, uneased, sized, job.measured)
   proof placements_follow_plan(wall, stack, job.measured, job.plan)
   Fit { step, stack, wall }
 }
