@@ -63,7 +63,9 @@ fn open_sides(stack: [Row]) -> List<Sides> {
 
 // A gap makes up for what a mark was raised by, and no more. Otherwise a mark that was barely
 // raised would be pushed up against the edge, so that the others could grow.
-fn most_to_give(tile: Tile) -> Int { min(tile.raised_by, tile.margin - tile.clear_space) }
+fn most_to_give(tile: Tile) -> Int {
+  min(tile.size.height - tile.unraised.height, tile.margin - tile.clear_space)
+}
 
 fn eased(stack: [Row], sides: [Sides], units: Size) -> List<Row> {
   claim has_rows_of(result, stack)

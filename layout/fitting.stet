@@ -20,7 +20,7 @@ import ./rules
 import ./shortfalls
 import ./sizing
 import ./search/jobs { Job }
-import ./search/steps { last_step, scale_at }
+import ./search/steps { last_step }
 import ./tiles { Measured, Tile }
 import ./twins
 
@@ -66,9 +66,7 @@ pub fn largest_wall(marks: [Mark], frame: Frame, plan: Plan, options: Options) -
   proof columns_match(marks, measured, matched)
   job = Job(matched, frame, plan, options)
   best = heed_least_heights(job) else fail SectionProblem.no_room
-  unraised = tiles.at_scale(without_least_heights(measured), scale_at(best.step), plan, options)
-    else panic("no mark is larger without its least height")
-  placements = shortfalls.filled_in(best.wall.placements, unraised, measured, options)
+  placements = shortfalls.filled_in(best.wall.placements, best.stack, measured, options)
   proof shortfalls_keep_rules(best.wall.placements, placements, job.measured, frame, options)
   proof marks_keep_rules(placements, marks, measured, job.measured, frame, options)
   proof shortfalls_keep_plan(best.wall, placements, marks, measured, job.measured, frame, plan)

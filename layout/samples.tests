@@ -53,6 +53,7 @@ pub fn tile(width: Int, height: Int, tier: Int = 1, margin: Int = 0) -> Tile {
     tier,
     crop: Rect { x: 0, y: 0, width, height },
     size: Sizing { width, height },
+    unraised: Sizing { width, height },
     center_x: width / 2,
     center_y: height / 2,
     clear_space: margin,

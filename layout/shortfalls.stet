@@ -6,21 +6,23 @@
 // account.
 
 import ../logowall { HeldBack, Length, Options, Percent, Placement }
+import ./rows { Row }
 import ./sizing
-import ./tiles { Measured, Tile }
+import ./tiles { Measured }
 
-// `unraised` has each mark's tile at the wall's scale, as it would be with no least height.
+// `stack` has the rows that the wall was placed from.
 pub fn filled_in(
   wall: [Placement],
-  unraised: [Tile],
+  stack: [Row],
   marks: [Measured],
   options: Options,
 ) -> List<Placement> {
   claim is_same_wall(wall, result)
 
+  all = stack.flat_map(row => row.tiles)
   weights =
-    unraised.map(tile => weight_at(tile.size.width, tile.size.height, marks[tile.mark], options))
-  medians = median_by_tier(unraised.map(tile => tile.tier), weights)
+    all.map(tile => weight_at(tile.unraised.width, tile.unraised.height, marks[tile.mark], options))
+  medians = median_by_tier(all.map(tile => tile.tier), weights)
   List.filled_by(wall.size, at => {
     placed = wall[at]
     mark = marks[placed.mark]

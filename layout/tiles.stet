@@ -24,6 +24,8 @@ pub data Tile {
   tier: Int,
   crop: Rect,
   size: Sizing,
+  // The size that the mark would have without its least height.
+  unraised: Sizing,
   // The center of ink, from the ink's top left corner.
   center_x: Length,
   center_y: Length,
@@ -33,8 +35,6 @@ pub data Tile {
   margin: Length,
   // How much of that has given way to an edge. Only edges.stet sets this, for a raised mark.
   given: Given = Given {},
-  // How much taller the ink is than its weight would make it.
-  raised_by: Length = 0,
   // The outer width before any rounding, in thousandths of the tier's weight. Rows are dealt by
   // this, since it stays the same as a wall grows, apart from limits, least heights and clear
   // spaces in units.
@@ -157,20 +157,18 @@ fn tile_for(mark: Measured, weight: F64, options: Options) -> Tile? {
     tier: mark.tier,
     crop: mark.crop,
     size,
+    unraised: if size.is_raised { unraised_size(mark, weight, options) } else { size },
     center_x,
     center_y,
     clear_space,
     margin,
-    raised_by: raised_by(mark, size, weight, options),
     bulk: bulk(mark, size, weight, options),
   }
 }
 
-fn raised_by(mark: Measured, size: Sizing, weight: F64, options: Options) -> Length {
-  if not size.is_raised { return 0 }
-  by_weight = sizing.size_for(mark.shape, weight, options)
+fn unraised_size(mark: Measured, weight: F64, options: Options) -> Sizing {
+  sizing.size_for(mark.shape, weight, options)
     else panic("no mark is larger without its least height")
-  size.height - by_weight.height
 }
 
 fn bulk(mark: Measured, size: Sizing, weight: F64, options: Options) -> Int {

@@ -51,7 +51,8 @@ fn next_ceiling(highest: Int, reached: Int, mark_count: Size) -> Int {
 fn heeding_none(job: Job) -> Job {
   claim heeds_some_of(result, job)
 
-  Job(without_least_heights(job.measured), job.frame, job.plan, job.options)
+  measured = job.measured.map(mark => Measured { ..mark, least_height: 0 })
+  Job(measured, job.frame, job.plan, job.options)
 }
 
 fn heeding_raised(job: Job, sized: [Tile]) -> Job {
@@ -75,10 +76,4 @@ fn run_round(ceiling: Int, job: Job) -> Fit? {
   if fit.step <= ceiling { return fit }
 
   scan_down(0, ceiling, :keep(fit.stack), job) else fit_at(0, :afresh(:shortest), job)
-}
-
-fn without_least_heights(measured: [Measured]) -> List<Measured> {
-  claim tiles.are_alike(result, measured) and result.all(mark => mark.least_height == 0)
-
-  measured.map(mark => Measured { ..mark, least_height: 0 })
 }
