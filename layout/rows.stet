@@ -9,14 +9,18 @@ pub fn ascent(row: [Tile]) -> Size {
   claim every tile in row { tile.ascent() <= result }
   claim result <= row.sum(tile => tile.ascent())
 
-  row.map(tile => tile.ascent()).max() else 0
+  var most = 0
+  for tile in row { most = max(most, tile.ascent()) }
+  most
 }
 
 fn descent(row: [Tile]) -> Size {
   claim every tile in row { tile.descent() <= result }
   claim result <= row.sum(tile => tile.descent())
 
-  row.map(tile => tile.descent()).max() else 0
+  var most = 0
+  for tile in row { most = max(most, tile.descent()) }
+  most
 }
 
 pub fn height(row: [Tile]) -> Int {
