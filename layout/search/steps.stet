@@ -12,6 +12,11 @@ pub fn scale_at(step: Int) -> F64 { F64(step) / F64(steps_per_unit) }
 
 // Returns none if a tile is too large for any frame.
 pub fn tiles_at(step: Int, job: Job) -> List<Tile>? {
+  claim if result is some(sized) { tiles.are_tiles_of(sized, job.measured, job.options) }
+  claim if step == 0 and job.measured.all(mark => tiles.can_be_bare(mark, job.options)) {
+    result is some(sized) and every i, mark in job.measured { tiles.is_bare(sized[i], mark) }
+  }
+
   tiles.at_scale(job.measured, scale_at(step), job.plan, job.options)
 }
 
