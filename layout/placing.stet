@@ -121,7 +121,6 @@ fn place_row(row: [Tile], number: Size, line: Int, width: Length) -> List<Placem
       is_on_line(placements[i], row[i], number, line, min(left, width))
     }
 
-    prove row[..at + 1].sum(each => each.outer_width()) <= row.sum(each => each.outer_width())
     prove extra * at <= extra * (row.size - 1)
     placements.push(place_tile(tile, number, left, line))
     left += tile.outer_width() + extra

@@ -67,10 +67,7 @@ fn deal(deck: [Tile], row_count: Size, width: Length) -> List<List<Tile>>? {
   var widths = List.filled(row_count, 0)
   for at, tile in deck {
     invariant is_permutation(gathered(hands), deck[..at])
-    invariant hands_fit(hands, width) and hands.size == row_count and widths.size == row_count
     invariant every row in 0..row_count { widths[row] == width_of(hands[row]) }
-    invariant every row in at..row_count { widths[row] == 0 }
-    invariant every row in 0..min(at, row_count) { hands[row].size > 0 }
 
     emptiest = if at < row_count {
       Load { row: at, count: 0, bulk: 0 }

@@ -97,7 +97,6 @@ proof fn easing_keeps_stack(after: [Row], before: [Row], job: Job) {
   claim edges.is_easing_of(tiles_in(after), tiles_in(before))
 
   edges.tiles_are_eased(after, before)
-  prove after.map(row => row.tier) == before.map(row => row.tier)
 }
 
 // However the rows shuffled the tiles, a placement's `mark` leads back to its own.

@@ -12,6 +12,7 @@ fn heed_least_heights(job: Job) -> Fit? {
 
   var heeded = heeding_none(job), ceiling = last_step
   while heeded.measured != job.measured {
+    // So a round's wall is right for the whole job too, as long as its marks are tall enough.
     invariant heeds_some_of(heeded, job)
 
     found = run_round(ceiling, heeded)
