@@ -44,12 +44,10 @@ fn fit_at(step: Int, dealing: Dealing, job: Job, may_add_rows: Bool = true) -> F
 fn is_fair(sized: [Tile]) -> Bool {
   claim if sized.all(tile => not tile.size.is_cut) { result }
 
+  if not sized.any(tile => tile.size.is_cut) { return true }
+
   var lead_by_tier = Map<Int, Int>()
   for tile in sized {
-    invariant if sized.all(each => not each.size.is_cut) {
-      every _, lead in lead_by_tier { lead > 0 }
-    }
-
     lead_by_tier.get_or_insert(tile.tier, 0) += if tile.size.is_cut { -1 } else { 1 }
   }
 
